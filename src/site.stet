@@ -1,0 +1,99 @@
+// What the auditors declare about a client's site: its pages, which of them use each shared
+// component, the testing setups, and the days allowed to repair a defect of each severity.
+
+import json { Json }
+import ./names
+
+// Each of these holds a name as the site spells it. Get one from a Site, as in `site.page("/")`.
+pub type Page = distinct Text
+pub type Component = distinct Text
+pub type Setup = distinct Text
+
+pub data Severity { name: Text, days_to_repair: Size }
+
+// A site as it's written in JSON.
+pub data Description {
+  setups: List<Text>,
+  days_to_repair: Map<Text, Size>,
+  pages: List<Text>,
+  components: Map<Text, List<Text>> = Map(),
+}
+
+Description is Json
+
+pub type NameKind = page | component | setup | severity
+pub type NameError = blank(NameKind) | repeated(NameKind, Text) | unknown(NameKind, Text)
+
+NameError is Shown {
+  fn text(self) -> Text {
+    match self {
+      :blank(kind) => "the {kind.name} is blank"
+      :repeated(kind, name) => "the {kind.name} \"{name}\" is listed twice"
+      :unknown(kind, name) => "the site has no {kind.name} \"{name}\""
+    }
+  }
+}
+
+// The declared names of one kind, which can be looked up however they're spelled.
+type Declared { kind: NameKind, spellings: Map<Text, Text> = Map() }
+
+fn Declared.of(kind: NameKind, written: [Text]) -> Declared {
+  var declared = Declared { kind }
+  for name in written {
+    key = names.key(name)
+    if key.is_empty() { fail NameError.blank(kind) }
+    if declared.spellings.has(key) { fail NameError.repeated(kind, name) }
+    declared.spellings[key] = name
+  }
+
+  declared
+}
+
+fn Declared.spelling(self, name: Str) -> Text {
+  key = names.key(name)
+  if key.is_empty() { fail NameError.blank(@kind) }
+  @spellings.get(key) else fail NameError.unknown(@kind, name)
+}
+
+pub type Site {
+  pages: Declared,
+  components: Declared,
+  setups: Declared,
+  severities: Declared,
+  days_to_repair: Map<Text, Size>,
+  users: Map<Component, Set<Page>>,
+}
+
+pub fn Site.new(description: Description) -> Site {
+  pages = Declared.of(:page, description.pages)
+  var users = Map<Component, Set<Page>>()
+  for component, listed in description.components {
+    users[Component(component)] = Set.of(listed.map(name => Page(pages.spelling(name))))
+  }
+
+  Site {
+    pages,
+    components: Declared.of(:component, description.components.keys()),
+    setups: Declared.of(:setup, description.setups),
+    severities: Declared.of(:severity, description.days_to_repair.keys()),
+    days_to_repair: description.days_to_repair,
+    users,
+  }
+}
+
+// An unknown field is refused, since a misspelled "components" would otherwise be lost.
+pub fn Site.from_json(source: [u8]) -> Site { Site.new(json.decode_strict<Description>(source)) }
+
+pub fn Site.page(self, name: Str) -> Page { Page(@pages.spelling(name)) }
+pub fn Site.component(self, name: Str) -> Component { Component(@components.spelling(name)) }
+pub fn Site.setup(self, name: Str) -> Setup { Setup(@setups.spelling(name)) }
+
+pub fn Site.severity(self, name: Str) -> Severity {
+  spelling = @severities.spelling(name)
+  Severity { name: spelling, days_to_repair: @days_to_repair[spelling] }
+}
+
+// Returns the pages that use a component, each of them once.
+pub fn Site.pages_using(self, component: Component) -> Set<Page> {
+  @users.get(component) else Set()
+}
