@@ -1,0 +1,78 @@
+// The state of one defect in one testing setup.
+
+import time { Date }
+import ./site { Page }
+
+pub type Status = open | unverified | waived | fixed
+
+// `until` is the waiver's last day. Without one, it lasts until the defect is fixed.
+pub data Waiver { reason: Text, until: Date? = none }
+
+pub fn Waiver.holds_on(self, day: Date) -> Bool {
+  if @until is some(last_day) { day <= last_day } else { true }
+}
+
+pub type Track {
+  pub readonly failing_pages: Set<Page> = Set(),  // where it failed, and hasn't passed since
+  pub readonly changed_on: Date,  // the last day that it failed, or that a failing page passed
+  pub readonly is_claimed: Bool = false,
+  pub readonly waiver: Waiver? = none,
+  pub readonly has_returned: Bool = false,
+}
+
+pub fn Track.new(page: Page, day: Date) -> Track {
+  claim every other: Page { result.failing_pages.has(other) == (other == page) }
+
+  Track { failing_pages: Set.of([page]), changed_on: day }
+}
+
+pub fn Track.is_fixed(self) -> Bool { @failing_pages.is_empty() }
+
+// One day's audit may pass on one page and fail on the next. That isn't a fix and a return,
+// whichever was written down first, so a fix only counts here once its day is over.
+pub fn Track.was_fixed_before(self, day: Date) -> Bool { @is_fixed() and @changed_on < day }
+
+pub fn Track.is_waived(self, day: Date) -> Bool { @waiver is some(waiver) and waiver.holds_on(day) }
+
+// Returns true if the repair deadline applies to this setup. A claimed fix doesn't lift it.
+pub fn Track.is_owed(self, day: Date) -> Bool { not @is_fixed() and not @is_waived(day) }
+
+// A claimed fix comes before a waiver, so that the auditors see that there's something to retest.
+pub fn Track.status(self, day: Date) -> Status {
+  claim (result == :fixed) == @failing_pages.is_empty()
+
+  if @is_fixed() { return :fixed }
+  if @is_claimed { return :unverified }
+  if @is_waived(day) { :waived } else { :open }
+}
+
+pub fn Track.record_failure(edit self, page: Page, day: Date) {
+  claim every other: Page {
+    @failing_pages.has(other) == (other == page or (old @failing_pages).has(other))
+  }
+
+  // A failure refutes a claimed fix, and a waiver doesn't cover a return.
+  claim not @is_claimed
+  claim if (old self).was_fixed_before(day) { @has_returned and @waiver is none }
+
+  if @was_fixed_before(day) {
+    @has_returned = true
+    @waiver = none
+  }
+
+  @failing_pages.add(page)
+  @changed_on = day
+  @is_claimed = false
+}
+
+pub fn Track.record_pass(edit self, page: Page, day: Date) {
+  claim every other: Page {
+    @failing_pages.has(other) == (other != page and (old @failing_pages).has(other))
+  }
+
+  if @failing_pages.swap_remove(page) { @changed_on = day }
+}
+
+pub fn Track.record_claim(edit self) { @is_claimed = true }
+
+pub fn Track.record_waiver(edit self, take waiver: Waiver) { @waiver = waiver }
