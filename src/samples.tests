@@ -1,7 +1,8 @@
 // What the other tests share.
 
 import time { Date }
-import ./site { Site }
+import ./defect { Check }
+import ./site { Page, Severity, Site }
 
 pub const site_json = """
   \{
@@ -18,3 +19,9 @@ pub fn shop() -> Site { Site.from_json(site_json) }
 pub fn day(n: Int) -> Date {
   Date { year: 2026, month: 12, day: 31 }.plus_days(n) else panic("tests use nearby days")
 }
+
+pub fn critical() -> Severity { Severity { name: "critical", days_to_repair: 7 } }
+pub fn minor() -> Severity { Severity { name: "minor", days_to_repair: 30 } }
+
+pub fn keyboard(page: Page) -> Check { Check { page, setup: "keyboard" } }
+pub fn screen_reader(page: Page) -> Check { Check { page, setup: "screen reader" } }

@@ -1,0 +1,148 @@
+// The life of one defect, across all the setups that it has failed in.
+
+import time { Date }
+import ./site { Page, Setup, Severity }
+import ./track { Status, Track, Waiver }
+
+// One page, tested in one setup.
+pub data Check { page: Page, setup: Setup }
+
+// A claim or a waiver that names no setup covers each one that the defect has failed in so far.
+pub type Event =
+  | found(Check, Severity)
+  | failed(Check, Severity?)  // a retest, which keeps the severity unless it gives one
+  | passed(Check)
+  | claimed(Setup?)
+  | waived(Setup?, Waiver)
+
+// The deadline would be later than any date that can be written.
+pub data DeadlineTooFar {}
+
+DeadlineTooFar is Shown {
+  fn text(self) -> Text { "the deadline would be after the year 9999" }
+}
+
+pub type Defect {
+  pub readonly first_found: Date,
+  pub readonly returns: List<Date> = [],  // each day that it came back after it was fixed
+  pub readonly severity: Severity,        // the most urgent since it was found, or last came back
+  pub readonly due: Date,                 // the last day to repair it
+  pub readonly tracks: Map<Setup, Track>,
+}
+
+// Returns true if the defect has failed this check, and hasn't passed it since.
+pub spec fn Defect.is_failing(self, check: Check) -> Bool {
+  @tracks.get(check.setup) is some(track) and track.failing_pages.has(check.page)
+}
+
+// The rule for closing: only a pass of the very same check undoes a failure.
+pub spec fn is_failing_after(event: Event, check: Check, was_failing: Bool) -> Bool {
+  match event {
+    :found(tested, _) | :failed(tested, _) => was_failing or tested == check
+    :passed(tested) => was_failing and tested != check
+    :claimed(_) | :waived(_, _) => was_failing
+  }
+}
+
+fn deadline(severity: Severity, day: Date) -> Date {
+  claim if succeeds { time.days_between(day, result) == severity.days_to_repair }
+
+  day.plus_days(severity.days_to_repair) else fail DeadlineTooFar {}
+}
+
+pub fn Defect.new(check: Check, severity: Severity, day: Date) -> Defect {
+  claim if succeeds {
+    every other: Check { result.is_failing(other) == (other == check) }
+  }
+
+  tracks = Map.of_pairs([(check.setup, Track.new(check.page, day))])
+  Defect { first_found: day, severity, due: deadline(severity, day), tracks }
+}
+
+pub fn Defect.is_fixed(self) -> Bool { @tracks.all((_, track) => track.is_fixed()) }
+
+pub fn Defect.was_fixed_before(self, day: Date) -> Bool {
+  @tracks.all((_, track) => track.was_fixed_before(day))
+}
+
+// A defect has the status of whichever setup is furthest from being fixed.
+pub fn Defect.status(self, day: Date) -> Status {
+  claim (result == :fixed) == every check: Check { not @is_failing(check) }
+
+  // Each page that a setup still fails on is a failing check.
+  prove every setup, track in @tracks {
+    track.is_fixed() or @is_failing(Check { page: track.failing_pages.key_at(0), setup })
+  }
+
+  if @is_fixed() { return :fixed }
+  if @tracks.any((_, track) => track.status(day) == :open) { return :open }
+  if @tracks.any((_, track) => track.status(day) == :unverified) { :unverified } else { :waived }
+}
+
+pub fn Defect.is_overdue(self, day: Date) -> Bool {
+  // Only a waiver that hasn't run out keeps a late defect off the list.
+  claim result
+    == (day > @due and any _, track in @tracks {
+      not track.failing_pages.is_empty()
+        and (track.waiver is none or track.waiver?.until is some(last_day) and last_day < day)
+    })
+
+  day > @due and @tracks.any((_, track) => track.is_owed(day))
+}
+
+pub fn Defect.is_back(self) -> Bool { not @returns.is_empty() and not @is_fixed() }
+
+// Events have to come in the order of their days.
+pub fn Defect.apply(edit self, event: Event, day: Date) {
+  claim if fails { identical(self, old self) }
+  claim if succeeds {
+    every check: Check {
+      @is_failing(check) == is_failing_after(event, check, (old self).is_failing(check))
+    }
+  }
+
+  claim @first_found == old @first_found
+
+  // Nothing buys more time for a defect that's still there.
+  claim (old self).is_fixed() or @due <= old @due
+
+  // A fixed defect that fails on a later day is back again, and nothing else counts as a return.
+  claim if succeeds {
+    is_return = event is :found(_, _) | :failed(_, _) and (old self).was_fixed_before(day)
+    @returns == if is_return { old @returns + [day] } else { old @returns }
+  }
+
+  match event {
+    :found(check, severity) => @record_failure(check, severity, day)
+    :failed(check, severity) => @record_failure(check, severity else @severity, day)
+    :passed(check) => if edit @tracks.get(check.setup) is some(track) {
+      track.record_pass(check.page, day)
+    }
+    :claimed(scope) => for setup, edit track in @tracks {
+      if covers(scope, setup) { track.record_claim() }
+    }
+    :waived(scope, waiver) => for setup, edit track in @tracks {
+      if covers(scope, setup) { track.record_waiver(waiver) }
+    }
+  }
+}
+
+fn covers(scope: Setup?, setup: Setup) -> Bool { scope is none or scope == setup }
+
+fn Defect.record_failure(edit self, check: Check, severity: Severity, day: Date) {
+  due = deadline(severity, day)
+  if @was_fixed_before(day) {
+    @returns.push(day)
+    @severity = severity
+    @due = due
+  } else {
+    if severity.days_to_repair < @severity.days_to_repair { @severity = severity }
+    if due < @due { @due = due }
+  }
+
+  if edit @tracks.get(check.setup) is some(track) {
+    track.record_failure(check.page, day)
+  } else {
+    @tracks[check.setup] = Track.new(check.page, day)
+  }
+}

@@ -1,0 +1,76 @@
+import ./samples { critical, day, keyboard, minor, screen_reader }
+
+// A minor defect that failed in both setups on day 1, and so is due on day 31.
+fn failing_both() -> Defect {
+  var defect = Defect.new(keyboard("/"), minor(), day(1))
+  defect.apply(:found(screen_reader("/"), minor()), day(1))
+  defect
+}
+
+test "a defect closes only when every setup that failed has passed" {
+  var defect = failing_both()
+  defect.apply(:passed(keyboard("/")), day(2))
+  defect.apply(:passed(screen_reader("/cart")), day(2))
+  expect defect.status(day(2)) == :open
+  defect.apply(:passed(screen_reader("/")), day(3))
+  expect defect.status(day(3)) == :fixed and not defect.is_overdue(day(99))
+}
+
+test "a claimed fix neither closes a defect nor stops the clock" {
+  var defect = failing_both()
+  defect.apply(:claimed("keyboard"), day(2))
+  expect defect.status(day(2)) == :open
+  defect.apply(:claimed(none), day(3))
+  expect defect.status(day(3)) == :unverified
+  expect not defect.is_overdue(day(31)) and defect.is_overdue(day(32))
+}
+
+test "a waiver lifts the deadline only in the setups that it covers" {
+  var defect = failing_both()
+  defect.apply(:waived("screen reader", Waiver { reason: "its own bug", until: day(50) }), day(2))
+  expect defect.status(day(40)) == :open and defect.is_overdue(day(40))
+  defect.apply(:passed(keyboard("/")), day(41))
+  expect defect.status(day(50)) == :waived and not defect.is_overdue(day(50))
+  expect defect.status(day(51)) == :open and defect.is_overdue(day(51))
+}
+
+test "a waiver doesn't cover a setup that fails later" {
+  var defect = Defect.new(keyboard("/"), minor(), day(1))
+  defect.apply(:waived(none, Waiver { reason: "redesign" }), day(2))
+  defect.apply(:found(screen_reader("/"), minor()), day(3))
+  expect defect.status(day(3)) == :open
+}
+
+test "a later finding can bring the deadline forward, and never puts it back" {
+  var defect = failing_both()
+  defect.apply(:failed(keyboard("/"), none), day(5))
+  expect defect.due == day(31)
+  defect.apply(:failed(keyboard("/"), critical()), day(10))
+  defect.apply(:found(keyboard("/"), minor()), day(11))
+  expect defect.due == day(17) and defect.severity == critical()
+}
+
+test "a returning defect keeps its history, and gets a new deadline" {
+  var defect = Defect.new(keyboard("/"), critical(), day(1))
+  defect.apply(:passed(keyboard("/")), day(2))
+  defect.apply(:found(screen_reader("/"), minor()), day(60))
+  expect defect.is_back() and defect.first_found == day(1) and defect.returns == [day(60)]
+  expect defect.due == day(90) and defect.severity == minor()
+  defect.apply(:passed(screen_reader("/")), day(61))
+  expect not defect.is_back() and defect.returns == [day(60)]
+}
+
+test "passing in one setup and failing in another on the same day doesn't restart the clock" {
+  var defect = Defect.new(keyboard("/"), minor(), day(1))
+  defect.apply(:passed(keyboard("/")), day(40))
+  defect.apply(:found(screen_reader("/"), minor()), day(40))
+  expect not defect.is_back() and defect.is_overdue(day(40))
+}
+
+test "a deadline past the end of the calendar is refused" {
+  expect Defect.new(keyboard("/"), minor(), Date {
+    year: 9999,
+    month: 12,
+    day: 2,
+  }) fails DeadlineTooFar {}
+}
