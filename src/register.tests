@@ -1,0 +1,73 @@
+import ./defect { Event }
+import ./entry { Place }
+import ./samples { day, keyboard, minor }
+
+fn entry_on(n: Int, place: Place, event: Event, element: Str = "menu") -> Entry {
+  Entry { date: day(n), subject: Subject.new(place, "2.1.1", element), event, source: "day {n}" }
+}
+
+fn statuses(entries: [Entry], n: Int) -> List<Str> {
+  Register.of(entries, day(n)).records.map((_, record) => record.defect.status(day(n)).name)
+}
+
+test "a component's defect counts once, and a page's own counts for each page" {
+  entries = [
+    entry_on(1, :component("header"), :found(keyboard("/"), minor())),
+    entry_on(1, :component("header"), :found(keyboard("/cart"), minor())),
+    entry_on(1, :page("/"), :found(keyboard("/"), minor())),
+    entry_on(1, :page("/cart"), :found(keyboard("/cart"), minor())),
+  ]
+
+  expect statuses(entries, 1) == ["open", "open", "open"]
+}
+
+test "an audit of one page leaves the others as they were" {
+  entries = [
+    entry_on(1, :page("/"), :found(keyboard("/"), minor())),
+    entry_on(1, :page("/cart"), :found(keyboard("/cart"), minor())),
+    entry_on(2, :page("/"), :passed(keyboard("/"))),
+  ]
+
+  expect statuses(entries, 2) == ["fixed", "open"]
+}
+
+test "a defect that's found again under another spelling is the original" {
+  entries = [
+    entry_on(1, :component("header"), :found(keyboard("/"), minor()), "Coș  link"),
+    entry_on(2, :component("header"), :passed(keyboard("/")), "coş link"),
+    entry_on(3, :component("header"), :found(keyboard("/help"), minor()), "COȘ LINK "),
+  ]
+
+  [record] = Register.of(entries, day(3)).records.values() else panic("there should be one")
+  expect record.subject.element == "Coș link"
+  expect record.defect.is_back() and record.defect.first_found == day(1)
+}
+
+test "entries are taken by date, up to the day asked for" {
+  entries = [
+    entry_on(5, :page("/"), :passed(keyboard("/"))),
+    entry_on(2, :page("/"), :found(keyboard("/"), minor())),
+  ]
+
+  expect statuses(entries, 1).is_empty() and statuses([], 1).is_empty()
+  expect statuses(entries, 4) == ["open"]
+  expect statuses(entries, 5) == ["fixed"]
+}
+
+test "of two results on one day, the one written last stands" {
+  found = entry_on(1, :page("/"), :found(keyboard("/"), minor()))
+  passed = entry_on(2, :page("/"), :passed(keyboard("/")))
+  failed = entry_on(2, :page("/"), :failed(keyboard("/"), none))
+  expect statuses([passed, failed, found], 2) == ["open"]
+  expect statuses([failed, passed, found], 2) == ["fixed"]
+}
+
+test "an entry about a defect that nobody has found is refused, whatever day is asked for" {
+  event: Event = each(:passed(keyboard("/")), :failed(keyboard("/"), minor()), :claimed(none))
+  entries = [
+    entry_on(1, :page("/"), :found(keyboard("/"), minor())),
+    entry_on(2, :page("/"), event, "mneu"),
+  ]
+
+  expect statuses(entries, each(1, 2)) fails Refused { source: "day 2", .. }
+}
