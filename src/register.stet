@@ -14,9 +14,57 @@ pub spec fn Register.is_failing(self, identity: Identity, check: Check) -> Bool 
   @records.get(identity) is some(record) and record.defect.is_failing(check)
 }
 
+spec fn is_failure(entry: Entry, identity: Identity, check: Check) -> Bool {
+  entry.subject.identity == identity
+    and entry.event is :found(tested, _) | :failed(tested, _)
+    and tested == check
+}
+
+spec fn is_pass(entry: Entry, identity: Identity, check: Check) -> Bool {
+  entry.subject.identity == identity and entry.event is :passed(tested) and tested == check
+}
+
+// Every failure stands until that defect passes that check, on the same day or a later one.
+pub spec fn Register.closes_nothing_untested(self, entries: [Entry]) -> Bool {
+  every identity: Identity, check: Check {
+    every failure in entries {
+      if failure.date <= @day and is_failure(failure, identity, check) {
+        @is_failing(identity, check) or any retest in entries {
+          is_pass(retest, identity, check) and failure.date <= retest.date <= @day
+        }
+      }
+    }
+  }
+}
+
+// Whatever is failing has a failure that no later day's pass has answered.
+pub spec fn Register.honors_every_pass(self, entries: [Entry]) -> Bool {
+  every identity: Identity, check: Check {
+    if @is_failing(identity, check) {
+      any failure in entries {
+        failure.date <= @day and is_failure(failure, identity, check) and every retest in entries {
+          not (is_pass(retest, identity, check) and failure.date < retest.date <= @day)
+        }
+      }
+    }
+  }
+}
+
+// It has the defects that the log has named so far, and no others.
+pub spec fn Register.has_just_those_of(self, entries: [Entry]) -> Bool {
+  every identity: Identity {
+    @records.has(identity)
+      == any entry in entries { entry.date <= @day and entry.subject.identity == identity }
+  }
+}
+
 // Returns the register as it stood at the end of `day`. The entries may be in any order, but those
 // of one day are taken in the order given.
 pub fn Register.of(entries: [Entry], day: Date) -> Register {
+  claim if succeeds { result.day == day and result.has_just_those_of(entries) }
+  claim if succeeds { result.closes_nothing_untested(entries) }
+  claim if succeeds { result.honors_every_pass(entries) }
+
   in_order = entries.sorted_by(entry => entry.date)
 
   // Later entries are left out, but a mistake in one is still refused.
@@ -25,8 +73,20 @@ pub fn Register.of(entries: [Entry], day: Date) -> Register {
 }
 
 fn replay(in_order: [Entry], day: Date) -> Register {
+  proved require every i in 0..in_order.size {
+    every j in i..in_order.size { in_order[i].date <= in_order[j].date }
+  }
+
+  claim if succeeds { result.day == day and result.has_just_those_of(in_order) }
+  claim if succeeds { result.closes_nothing_untested(in_order) }
+  claim if succeeds { result.honors_every_pass(in_order) }
+
   var register = Register { day }
-  for entry in in_order {
+  for at, entry in in_order {
+    invariant register.day == day and register.has_just_those_of(in_order[..at])
+    invariant register.closes_nothing_untested(in_order[..at])
+    invariant register.honors_every_pass(in_order[..at])
+
     if entry.date <= day { register.record(entry) }
   }
 
