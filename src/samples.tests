@@ -25,3 +25,8 @@ pub fn minor() -> Severity { Severity { name: "minor", days_to_repair: 30 } }
 
 pub fn keyboard(page: Page) -> Check { Check { page, setup: "keyboard" } }
 pub fn screen_reader(page: Page) -> Check { Check { page, setup: "screen reader" } }
+
+// Returns a log that has these rows.
+pub fn log_of(rows: [Str]) -> Text {
+  "date,event,page,component,criterion,element,setup,severity,until,note\n{rows.join("\n")}\n"
+}

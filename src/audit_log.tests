@@ -1,0 +1,88 @@
+import tasks
+import ./samples { critical, day, keyboard, log_of, minor, screen_reader, shop }
+
+fn read_log(text: Str) -> List<Entry> { parse(shop(), "log", text) }
+
+fn refusal(text: Str) -> Text {
+  _ = read_log(text) catch e { return "{e}" }
+  "accepted"
+}
+
+const every_event: [Str] = [
+  "2027-01-01,found,/cart,header,2.1.1,Menu,keyboard,minor,,Can't be reached",
+  "2027-01-02,claimed,,header,2.1.1,Menu,,,,",
+  "2027-01-03,failed,/,header,2.1.1,Menu,screen reader,critical,,",
+  "2027-01-04,waived,,header,2.1.1,Menu,keyboard,,2027-01-09,\"Redesign,\nnext week\"",
+  "2027-01-05,passed,/help,,2.4.2,,keyboard,,,",
+]
+
+test "each kind of event is read, with its date, its defect and its line" {
+  entries = read_log(log_of(every_event))
+  expect entries.map(entry => entry.event) == [
+    :found(keyboard("/cart"), minor()),
+    :claimed(none),
+    :failed(screen_reader("/"), critical()),
+    :waived("keyboard", Waiver { reason: "Redesign, next week", until: day(9) }),
+    :passed(keyboard("/help")),
+  ]
+
+  expect entries.map(entry => entry.date) == day(1).through(day(5))
+  expect entries[0].subject == Subject.new(:component("header"), "2.1.1", "Menu")
+  expect entries[4].subject == Subject.new(:page("/help"), "2.4.2", "")
+  expect entries[4].source == "log:7"
+}
+
+test "a spreadsheet's export is read, with its own columns and its empty rows" {
+  text = "\u{feff}Event;Date;Auditor;Page;Component;Criterion;Element;Setup;Severity;Until;Note\r\n"
+    + ";;;;;;;;;;\r\n"
+    + "Found; 2027-01-01;Pop, Ioana;/CART;;1.1.1;logo, small;Keyboard;Minor; ;\r\n"
+  expect read_log(text) == [
+    Entry {
+      date: day(1),
+      subject: Subject.new(:page("/cart"), "1.1.1", "logo, small"),
+      event: :found(keyboard("/cart"), minor()),
+      source: "log:3",
+    },
+  ]
+}
+
+test "a log needs every column, and needn't have any rows" {
+  expect read_log(log_of([])).is_empty()
+  expect refusal(log_of([]).replace("until", "untill")) == `log:1: there's no column "until"`
+  expect refusal("") == `log:1: there's no column "date"`
+}
+
+test "a mistake in a row is refused, with its line" {
+  (row, reason) = each(
+    ("2027-02-30,claimed,/,,1,,,,,", `"date" has to be a date such as 2027-01-31`),
+    ("2027-01-02,fixed,/,,1,,,,,", `"fixed" isn't found, failed, passed, claimed or waived`),
+    ("2027-01-02,claimed,,,1,,,,,", "the page and the component are both blank"),
+    ("2027-01-02,claimed,/,,,,,,,", "the criterion is blank"),
+    ("2027-01-02,claimed,/x,header,1,,,,,", `the site has no page "/x"`),
+    ("2027-01-02,claimed,/,heder,1,,,,,", `the site has no component "heder"`),
+    ("2027-01-02,claimed,/,,1,,mouse,,,", `the site has no setup "mouse"`),
+    ("2027-01-02,failed,/,,1,,keyboard,huge,,", `the site has no severity "huge"`),
+    ("2027-01-02,found,/,,1,,keyboard,,,", "the severity is blank"),
+    ("2027-01-02,passed,/,,1,,,,,", "the setup is blank"),
+    ("2027-01-02,passed,,header,1,,keyboard,,,", "the page is blank"),
+    ("2027-01-02,claimed,/,,1,,,,2027-02-01,", `only a waiver can have an "until"`),
+    ("2027-01-02,waived,/,,1,,,,,", "the note is blank"),
+    ("2027-01-02,waived,/,,1,,,,March,why", `"until" has to be a date such as 2027-01-31`),
+    ("2027-01-02,waived,/,,1,,,,2027-01-01,why", "the waiver ends before its own date"),
+    (
+      "2027-01-02,waived,/,header,1,,,,,why",
+      "a component's waiver covers all its pages, so leave the page blank",
+    ),
+    ("2027-01-02,claimed,/", "a row has a different number of cells than the header"),
+  )
+
+  expect refusal(log_of([every_event[0], row])) == "log:3: {reason}"
+}
+
+test "a damaged log is read or refused, with no panic or hang" (position: u16, new_byte: u8?) {
+  var damaged = log_of(every_event).into_bytes()
+  index = Int(position) % damaged.size
+  if new_byte is some(byte) { damaged[index] = byte } else { damaged.truncate(index) }
+  limits = tasks.Limits { cpu: :total(1s), memory: 1 << 28 }
+  _ = tasks.isolated(limits: limits, () => refusal(damaged.utf8_lossy()))
+}
