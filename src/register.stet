@@ -8,7 +8,11 @@ import ./entry { Entry, Identity, Refused, Subject }
 pub data Record { subject: Subject, defect: Defect }
 
 // The defects as they stood at the end of a day, in the order that they were first found.
-pub type Register { pub readonly day: Date, pub readonly records: Map<Identity, Record> = Map() }
+pub type Register {
+  pub readonly day: Date,
+  pub readonly records: Map<Identity, Record> = Map(),
+  pub readonly later_entries: Size,  // how many were left out, for being dated after `day`
+}
 
 pub spec fn Register.is_failing(self, identity: Identity, check: Check) -> Bool {
   @records.get(identity) is some(record) and record.defect.is_failing(check)
@@ -81,7 +85,7 @@ fn replay(in_order: [Entry], day: Date) -> Register {
   claim if succeeds { result.closes_nothing_untested(in_order) }
   claim if succeeds { result.honors_every_pass(in_order) }
 
-  var register = Register { day }
+  var register = Register { day, later_entries: in_order.count(entry => entry.date > day) }
   for at, entry in in_order {
     invariant register.day == day and register.has_just_those_of(in_order[..at])
     invariant register.closes_nothing_untested(in_order[..at])

@@ -1,7 +1,10 @@
 // What the other tests share.
 
 import time { Date }
+import ./audit_log
 import ./defect { Check }
+import ./register { Register }
+import ./report { Report }
 import ./site { Page, Severity, Site }
 
 pub const site_json = """
@@ -29,4 +32,9 @@ pub fn screen_reader(page: Page) -> Check { Check { page, setup: "screen reader"
 // Returns a log that has these rows.
 pub fn log_of(rows: [Str]) -> Text {
   "date,event,page,component,criterion,element,setup,severity,until,note\n{rows.join("\n")}\n"
+}
+
+// Returns the shop's report on the nth day, from a log that has these rows.
+pub fn report_on(n: Int, rows: [Str]) -> Report {
+  Report.new(shop(), Register.of(audit_log.parse(shop(), "log", log_of(rows)), day(n)))
 }

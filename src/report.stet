@@ -1,0 +1,133 @@
+// Says how each defect stands on a day, and which pages it affects.
+
+import time { Date }
+import ./defect { Check, Defect }
+import ./entry { Place }
+import ./register { Record, Register }
+import ./site { Page, Setup, Site }
+import ./track { Status, Track, Waiver }
+
+pub data Report {
+  day: Date,
+  later_entries: Size,          // how many were left out, for being dated after `day`
+  defects: List<DefectReport>,  // the most pressing first
+}
+
+pub data DefectReport {
+  place: Place,
+  criterion: Text,
+  element: Text,
+  status: Status,
+  is_overdue: Bool,
+  is_back: Bool,
+  severity: Text,
+  first_found: Date,
+  returns: List<Date>,
+  due: Date,
+  pages: List<Page>,
+  setups: List<SetupReport>,
+}
+
+pub data SetupReport {
+  setup: Setup,
+  status: Status,
+  is_back: Bool,
+  pages_to_retest: List<Page>,
+  waiver: Waiver?,  // it may have run out
+  fixed_on: Date?,
+}
+
+pub data Totals {
+  defects: Size,
+  open: Size,
+  unverified: Size,
+  waived: Size,
+  fixed: Size,
+  overdue: Size,
+  back: Size,
+}
+
+pub fn Report.new(site: Site, register: Register) -> Report {
+  // Each defect is listed exactly once.
+  claim is_permutation(
+    result.defects,
+    register.records.values().map(record => describe(site, record, register.day)),
+  )
+
+  var defects = register.records.values().map(record => describe(site, record, register.day))
+  defects.sort_by(defect => (not defect.is_overdue, urgency(defect.status), defect.due))
+  Report { day: register.day, later_entries: register.later_entries, defects }
+}
+
+table urgency(status: Status) -> Int {
+  :open       => 1
+  :unverified => 2
+  :waived     => 3
+  :fixed      => 4
+}
+
+// The four statuses add up to `defects`. An overdue or a returning defect has one of them too.
+pub fn Report.totals(self) -> Totals {
+  claim result.defects == @defects.size
+  claim result.open + result.unverified + result.waived + result.fixed == @defects.size
+
+  Totals {
+    defects: @defects.size,
+    open: @defects.count(defect => defect.status == :open),
+    unverified: @defects.count(defect => defect.status == :unverified),
+    waived: @defects.count(defect => defect.status == :waived),
+    fixed: @defects.count(defect => defect.status == :fixed),
+    overdue: @defects.count(defect => defect.is_overdue),
+    back: @defects.count(defect => defect.is_back),
+  }
+}
+
+fn describe(site: Site, record: Record, day: Date) -> DefectReport {
+  claim (result.status == :fixed) == every check: Check { not record.defect.is_failing(check) }
+  claim result.is_overdue == record.defect.is_overdue(day)
+  claim result.is_back == (result.status != :fixed and not record.defect.returns.is_empty())
+  claim result.first_found == record.defect.first_found
+  claim if record.subject.identity.place is :component(component) {
+    every page in site.pages_using(component) { result.pages.has(page) }
+  }
+
+  Record { subject, defect } = record
+  DefectReport {
+    place: subject.identity.place,
+    criterion: subject.criterion,
+    element: subject.element,
+    status: defect.status(day),
+    is_overdue: defect.is_overdue(day),
+    is_back: defect.is_back(),
+    severity: defect.severity.name,
+    first_found: defect.first_found,
+    returns: defect.returns,
+    due: defect.due,
+    pages: affected_pages(site, subject.identity.place, defect),
+    setups: defect.tracks.map((setup, track) => describe_setup(setup, track, day)),
+  }
+}
+
+// The site says where a component is used today, but the log goes back further. So a page where the
+// defect is still failing counts too, even if the site doesn't list it for that component.
+fn affected_pages(site: Site, place: Place, defect: Defect) -> List<Page> {
+  var pages = match place {
+    :page(page) => Set.of([page])
+    :component(component) => site.pages_using(component)
+  }
+
+  for _, track in defect.tracks { pages.add_all(track.failing_pages) }
+  pages.keys().sorted()
+}
+
+fn describe_setup(setup: Setup, track: Track, day: Date) -> SetupReport {
+  is_fixed = track.is_fixed()
+  SetupReport {
+    setup,
+    status: track.status(day),
+    is_back: track.has_returned and not is_fixed,
+    pages_to_retest: track.failing_pages.keys().sorted(),
+    waiver: if is_fixed { none } else { track.waiver },
+    fixed_on: if is_fixed { track.changed_on } else { none },
+  }
+}

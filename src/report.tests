@@ -1,0 +1,53 @@
+import ./samples { day, report_on }
+
+test "a component's defect is traced to pages that nobody audited" {
+  report = report_on(2, ["2027-01-01,found,/cart,header,2.1.1,menu,keyboard,minor,,"])
+  expect report.defects.map(defect => defect.pages) == [["/", "/cart", "/help"]]
+  expect report.defects[0].setups[0].pages_to_retest == ["/cart"]
+}
+
+test "a page that the site doesn't list for a component is affected until it passes" {
+  rows = [
+    "2027-01-01,found,/help,search,2.1.1,box,keyboard,minor,,",
+    "2027-01-03,passed,/help,search,2.1.1,box,keyboard,,,",
+  ]
+
+  expect report_on(2, rows).defects[0].pages == ["/", "/help"]
+  expect report_on(3, rows).defects[0].pages == ["/"]
+}
+
+test "a defect can be back in one setup without ever having closed" {
+  rows = [
+    "2027-01-01,found,/,,2.1.1,,keyboard,minor,,",
+    "2027-01-01,found,/,,2.1.1,,screen reader,minor,,",
+    "2027-01-02,passed,/,,2.1.1,,keyboard,,,",
+    "2027-01-03,failed,/,,2.1.1,,keyboard,,,",
+  ]
+
+  expect report_on(2, rows).defects[0].setups.map(setup => setup.fixed_on) == [day(2), none]
+  defect = report_on(3, rows).defects[0]
+  expect not defect.is_back and defect.setups.map(setup => setup.is_back) == [true, false]
+}
+
+test "overdue defects come first, and each defect is counted under one status" {
+  rows = [
+    "2027-01-01,found,/,,fixed,,keyboard,critical,,",
+    "2027-01-02,passed,/,,fixed,,keyboard,,,",
+    "2027-01-01,found,/,,waived,,keyboard,critical,,",
+    "2027-01-02,waived,/,,waived,,,,,redesign",
+    "2027-01-01,found,/,,back,,keyboard,minor,,",
+    "2027-01-02,passed,/,,back,,keyboard,,,",
+    "2027-01-05,failed,/,,back,,keyboard,,,",
+    "2027-01-03,found,/,,open,,keyboard,minor,,",
+    "2027-01-03,found,/,,late,,keyboard,critical,,",
+    "2027-01-04,claimed,/,,late,,,,,",
+    "2072-01-04,found,/,,mistyped year,,keyboard,minor,,",
+  ]
+
+  report = report_on(20, rows)
+  expect report.defects.map(defect => defect.criterion)
+    == ["late", "open", "back", "waived", "fixed"]
+  expect report.totals()
+    == Totals { defects: 5, open: 2, unverified: 1, waived: 1, fixed: 1, overdue: 1, back: 1 }
+  expect report.later_entries == 1
+}
