@@ -1,0 +1,60 @@
+// These tests run the real main on a simulated machine.
+
+import server/scenarios { CommandResult, run_command, write_file }
+import ./samples { log_of, site_json }
+
+fn with_files(scene: fn()) {
+  scenarios.run(main, autostart: false, () => {
+    write_file("site.json", site_json)
+    write_file("first.csv", log_of(["2027-01-01,found,/,,2.4.2,,keyboard,minor,,"]))
+    write_file("retest.csv", log_of(["2027-01-05,passed,/,,2.4.2,,keyboard,,,"]))
+    scene()
+  })
+}
+
+test "several logs are read as one, in the order of their dates" with scenarios {
+  stdout = """
+    1 defect on 2027-01-06: 0 open, 0 unverified, 0 waived, 1 fixed
+    Of those, 0 overdue and 0 back again
+
+    Page /: 2.4.2
+      fixed
+      minor, first found 2027-01-01
+      keyboard: fixed 2027-01-05
+
+    """
+  with_files(() => {
+    expect run_command("site.json retest.csv first.csv --on 2027-01-06") == CommandResult { stdout }
+  })
+}
+
+test "the report is for today unless a day is given" with scenarios {
+  with_files(() => {
+    expect run_command("site.json first.csv").stdout.contains(" on {time.date(Clock.now())}: ")
+  })
+}
+
+test "a mistake in a file prints no report, and exits with 1" with scenarios {
+  with_files(() => {
+    expect run_command("site.json retest.csv") == CommandResult {
+      exit_code: 1,
+      stderr: "findings: retest.csv:2: no earlier finding has this page or component, criterion "
+        + "and element\n",
+    }
+
+    write_file("site.json", site_json.replace("search", "Header"))
+    expect run_command("site.json first.csv") == CommandResult {
+      exit_code: 1,
+      stderr: "findings: site.json: the component \"Header\" is listed twice\n",
+    }
+  })
+}
+
+test "a file that can't be read, or a wrong command line, exits with 2" with scenarios {
+  with_files(() => {
+    expect run_command("site.json lost.csv")
+      == CommandResult { exit_code: 2, stderr: "findings: \"lost.csv\": no such file or folder\n" }
+    expect run_command("site.json").exit_code == 2
+    expect run_command("site.json first.csv --on 2027-02-30").exit_code == 2
+  })
+}

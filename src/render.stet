@@ -1,0 +1,78 @@
+// Writes a report for people. It has no table, so that it reads well in a screen reader too.
+
+import printf
+import time { Date }
+import ./report { DefectReport, Report, SetupReport }
+import ./site { Page }
+
+pub fn text(report: Report) -> Text {
+  var lines = summary_lines(report)
+  for defect in report.defects {
+    lines.push("")
+    lines.append(defect_lines(defect, report.day))
+  }
+
+  // Names and notes are other people's text, and mustn't be able to drive the terminal.
+  lines.map(line => printf.replace_control_chars(line) + "\n").join("")
+}
+
+fn summary_lines(report: Report) -> List<Text> {
+  totals = report.totals()
+  var lines: List<Text> = [
+    "{totals.defects.with_noun("defect", "defects")} on {report.day}: {totals.open} open, "
+      + "{totals.unverified} unverified, {totals.waived} waived, {totals.fixed} fixed",
+    "Of those, {totals.overdue} overdue and {totals.back} back again",
+  ]
+
+  if report.later_entries > 0 {
+    lines.push("Left out: {report.later_entries.with_noun("entry", "entries")} with a later date")
+  }
+
+  lines
+}
+
+fn defect_lines(defect: DefectReport, day: Date) -> List<Text> {
+  var title = match defect.place {
+    :page(page) => "Page {page}: {defect.criterion}"
+    :component(component) => "Component {component}: {defect.criterion}"
+  }
+
+  if not defect.element.is_empty() { title += ", {defect.element}" }
+
+  var state = "  {defect.status.name}"
+  if defect.is_overdue {
+    state += ", {time.days_between(defect.due, day).with_noun("day", "days")} overdue"
+  }
+
+  if defect.is_back { state += ", back again" }
+
+  var history = "  {defect.severity}, first found {defect.first_found}"
+  for date in defect.returns { history += ", came back {date}" }
+  if defect.status != :fixed { history += ", due {defect.due}" }
+
+  var lines: List<Text> = [title, state, history]
+  if defect.place is :component(_) { lines.push("  pages: {list_or_none(defect.pages)}") }
+  lines + defect.setups.map(setup => setup_line(setup, day))
+}
+
+fn setup_line(setup: SetupReport, day: Date) -> Text {
+  if setup.fixed_on is some(date) { return "  {setup.setup}: fixed {date}" }
+
+  var line = "  {setup.setup}: {setup.status.name}"
+  if setup.is_back { line += ", back again" }
+  line += "; retest {list_or_none(setup.pages_to_retest)}"
+  if setup.waiver is some(waiver) {
+    term = match waiver.until {
+      none => "has no end date"
+      some(last_day) => if waiver.holds_on(day) { "ends {last_day}" } else { "ended {last_day}" }
+    }
+
+    line += "; waiver {term} ({waiver.reason})"
+  }
+
+  line
+}
+
+fn list_or_none(pages: [Page]) -> Text {
+  if pages.is_empty() { "none" } else { pages.map(page => Text(page)).join(", ") }
+}
