@@ -11,19 +11,23 @@ import ./audit_log
 import ./entry { Entry, Refused }
 import ./register { Register }
 import ./render
-import ./report { Report }
+import ./report { Report, View }
 import ./site { Site }
 
 // Reports which of a site's accessibility defects are open, overdue, unverified or back again.
 data Options {
-  site: cli.File,  // the site's pages, components, setups and deadlines, as JSON
-  logs: Logs,      // findings, claimed fixes, retests and waivers, as CSV
-  on: Date?,       // report as of the end of this day (default: today)
+  site: cli.File,    // the site's pages, components, setups and deadlines, as JSON
+  logs: Logs,        // findings, claimed fixes, retests and waivers, as CSV
+  on: Date?,         // report as of the end of this day (default: today)
+  only: List<View>,  // show only these defects
+  page: Text?,       // show only the defects that affect this page
 }
 
 type Logs = List<cli.File> where it.size > 0
 
-Options is cli.Cli { site as "SITE", logs as "LOG", on as "--on DATE" }
+Options is cli.Cli {
+  site as "SITE", logs as "LOG", on as "--on DATE", only as "--only", page as "--page PAGE"
+}
 
 fn today() -> Date { zone.local(system.time_zone()).to_local(Clock.now()).date }
 
@@ -39,7 +43,10 @@ fn make_report(options: Options) -> Text {
     entries.append(audit_log.parse(site, "{file.path()}", io.read_text(file.path())))
   }
 
-  render.text(Report.new(site, Register.of(entries, options.on else today())))
+  var report = Report.new(site, Register.of(entries, options.on else today()))
+  if not options.only.is_empty() { report.keep_only(options.only) }
+  if options.page is some(name) { report.keep_page(site.page(name)) }
+  render.text(report)
 }
 
 fn report_error(exit_code: u8, message: Str) -> u8 {

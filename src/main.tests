@@ -58,3 +58,14 @@ test "a file that can't be read, or a wrong command line, exits with 2" with sce
     expect run_command("site.json first.csv --on 2027-02-30").exit_code == 2
   })
 }
+
+test "--only and --page narrow the report" with scenarios {
+  with_files(() => {
+    command = "site.json first.csv --on 2027-01-06"
+    expect run_command("{command} --only open --only back --page /").stdout.starts_with("1 defect ")
+    expect run_command("{command} --only overdue").stdout.starts_with("0 defects ")
+    expect run_command("{command} --page /cart").stdout.starts_with("0 defects ")
+    expect run_command("{command} --page /x")
+      == CommandResult { exit_code: 2, stderr: "findings: the site has no page \"/x\"\n" }
+  })
+}

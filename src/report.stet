@@ -59,6 +59,29 @@ pub fn Report.new(site: Site, register: Register) -> Report {
   Report { day: register.day, later_entries: register.later_entries, defects }
 }
 
+// What a reader may ask to see. A defect can be in several of these.
+pub type View = open | overdue | unverified | back | waived | fixed
+
+pub fn DefectReport.is_in(self, view: View) -> Bool {
+  match view {
+    :open => @status == :open
+    :overdue => @is_overdue
+    // A claimed fix needs a retest even while the defect is open in another setup.
+    :unverified => @setups.any(setup => setup.status == :unverified)
+    :back => @is_back
+    :waived => @status == :waived
+    :fixed => @status == :fixed
+  }
+}
+
+// Keeps the defects that are in any of these views.
+pub fn Report.keep_only(edit self, views: [View]) {
+  @defects.retain(defect => views.any(view => defect.is_in(view)))
+}
+
+// Keeps the page's own defects, and those of the components on it.
+pub fn Report.keep_page(edit self, page: Page) { @defects.retain(defect => defect.pages.has(page)) }
+
 table urgency(status: Status) -> Int {
   :open       => 1
   :unverified => 2

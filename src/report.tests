@@ -29,25 +29,63 @@ test "a defect can be back in one setup without ever having closed" {
   expect not defect.is_back and defect.setups.map(setup => setup.is_back) == [true, false]
 }
 
-test "overdue defects come first, and each defect is counted under one status" {
-  rows = [
-    "2027-01-01,found,/,,fixed,,keyboard,critical,,",
-    "2027-01-02,passed,/,,fixed,,keyboard,,,",
-    "2027-01-01,found,/,,waived,,keyboard,critical,,",
-    "2027-01-02,waived,/,,waived,,,,,redesign",
-    "2027-01-01,found,/,,back,,keyboard,minor,,",
-    "2027-01-02,passed,/,,back,,keyboard,,,",
-    "2027-01-05,failed,/,,back,,keyboard,,,",
-    "2027-01-03,found,/,,open,,keyboard,minor,,",
-    "2027-01-03,found,/,,late,,keyboard,critical,,",
-    "2027-01-04,claimed,/,,late,,,,,",
-    "2072-01-04,found,/,,mistyped year,,keyboard,minor,,",
-  ]
+// Each criterion says how its defect stands on day 20.
+const one_of_each: [Str] = [
+  "2027-01-01,found,/,,fixed,,keyboard,critical,,",
+  "2027-01-02,passed,/,,fixed,,keyboard,,,",
+  "2027-01-01,found,/,,waived,,keyboard,critical,,",
+  "2027-01-02,waived,/,,waived,,,,,redesign",
+  "2027-01-01,found,/,,back,,keyboard,minor,,",
+  "2027-01-02,passed,/,,back,,keyboard,,,",
+  "2027-01-05,failed,/,,back,,keyboard,,,",
+  "2027-01-03,found,/,,open,,keyboard,minor,,",
+  "2027-01-03,found,/,,late,,keyboard,critical,,",
+  "2027-01-04,claimed,/,,late,,,,,",
+  "2072-01-04,found,/,,mistyped year,,keyboard,minor,,",
+]
 
-  report = report_on(20, rows)
+test "overdue defects come first, and each defect is counted under one status" {
+  report = report_on(20, one_of_each)
   expect report.defects.map(defect => defect.criterion)
     == ["late", "open", "back", "waived", "fixed"]
   expect report.totals()
     == Totals { defects: 5, open: 2, unverified: 1, waived: 1, fixed: 1, overdue: 1, back: 1 }
   expect report.later_entries == 1
+}
+
+test "a report can be narrowed to some views" {
+  (views, criteria): (List<View>, List<Text>) = each(
+    ([:open], ["open", "back"]),
+    ([:overdue], ["late"]),
+    ([:unverified, :overdue], ["late"]),
+    ([:unverified, :back], ["late", "back"]),
+    ([:waived], ["waived"]),
+    ([:fixed], ["fixed"]),
+  )
+
+  var report = report_on(20, one_of_each)
+  report.keep_only(views)
+  expect report.defects.map(defect => defect.criterion) == criteria
+}
+
+test "a page has its own defects, and those of its components" {
+  var report = report_on(1, [
+    "2027-01-01,found,/,header,1,,keyboard,minor,,",
+    "2027-01-01,found,/,search,2,,keyboard,minor,,",
+    "2027-01-01,found,/,,3,,keyboard,minor,,",
+    "2027-01-01,found,/cart,,4,,keyboard,minor,,",
+  ])
+
+  report.keep_page("/cart")
+  expect report.defects.map(defect => defect.criterion) == ["1", "4"]
+}
+
+test "a fix that's claimed for just one setup is in the unverified view" {
+  report = report_on(2, [
+    "2027-01-01,found,/,,2.1.1,,keyboard,minor,,",
+    "2027-01-01,found,/,,2.1.1,,screen reader,minor,,",
+    "2027-01-02,claimed,/,,2.1.1,,keyboard,,,",
+  ])
+
+  expect report.defects[0].is_in(:unverified) and report.defects[0].is_in(:open)
 }
