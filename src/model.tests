@@ -1,0 +1,229 @@
+// Compares the whole library, from CSV to the report, with a slow model. The model keeps no state,
+// and answers each question by searching the log.
+
+import ./entry { Refused }
+import ./report { DefectReport, SetupReport }
+import ./samples { day, report_on }
+import ./site { Page, Setup }
+import ./track { Status, Waiver }
+
+// There are few of each, so that steps often meet.
+type Day = Int where 1 <= it <= 12
+
+table Kind {
+  found
+  failed
+  passed
+  claimed
+  waived
+}
+
+table TestedPage | path: Str {
+  home           | "/"
+  cart           | "/cart"
+}
+
+table TestedSetup | title: Str {
+  keyboard        | "keyboard"
+  screen_reader   | "screen reader"
+}
+
+table Level | days: Int {
+  critical  | 7
+  minor     | 30
+}
+
+data Step {
+  date: Day,
+  kind: Kind,
+  is_shared: Bool,  // it's about the header's defect, and not the page's own
+  page: TestedPage,
+  setup: TestedSetup,
+  level: Level,
+  // it leaves out what it can: a retest's severity, or a claim's or a waiver's setup
+  is_brief: Bool,
+  waived_for: Day?,
+}
+
+// Steps are four days apart, so that a dozen days span both deadlines.
+fn Step.day(self) -> Int { @date * 4 }
+
+fn Step.place(self) -> Str {
+  if @is_shared { "header" } else { @page.path }
+}
+
+fn Step.is_failure(self) -> Bool { @kind is :found | :failed }
+fn Step.is_test(self) -> Bool { @is_failure() or @kind == :passed }
+fn Step.is_graded(self) -> Bool { @kind == :found or @kind == :failed and not @is_brief }
+
+fn Step.covers(self, setup: TestedSetup) -> Bool { @setup == setup or @is_brief and not @is_test() }
+
+fn Step.last_waived_day(self) -> Int? { @waived_for.map(days => @day() + days - 1) }
+
+fn Step.row(self) -> Text {
+  page = if @is_test() or not @is_shared { @page.path } else { "" }
+  component = if @is_shared { "header" } else { "" }
+  setup = if @is_test() or not @is_brief { @setup.title } else { "" }
+  severity = if @is_graded() { @level.name } else { "" }
+  until = if @kind == :waived and @last_waived_day() is some(n) { "{day(n)}" } else { "" }
+  "{day(@day())},{@kind.name},{page},{component},2.1.1,,{setup},{severity},{until},why"
+}
+
+// From here on, `steps` are those of one defect, in order.
+fn failing_pages(steps: [Step], setup: TestedSetup) -> List<TestedPage> {
+  TestedPage.all.filter(page => {
+    last = steps.last_where(step => step.is_test() and step.setup == setup and step.page == page)
+    last is some(step) and step.is_failure()
+  })
+}
+
+fn is_clear(steps: [Step], setups: [TestedSetup]) -> Bool {
+  setups.all(setup => failing_pages(steps, setup).is_empty())
+}
+
+// Returns the position of each failure that came after a night on which those setups were clear.
+// The first is when the defect was found in them, and the rest are returns.
+fn openings(steps: [Step], setups: [TestedSetup]) -> List<Int> {
+  var positions = List<Int>()
+  for at, step in steps {
+    if not step.is_failure() or not setups.has(step.setup) { continue }
+    is_first_today = not steps[..at].any(other => {
+      other.date == step.date and other.is_failure() and setups.has(other.setup)
+    })
+
+    if is_first_today and is_clear(steps.filter(other => other.date < step.date), setups) {
+      positions.push(at)
+    }
+  }
+
+  positions
+}
+
+fn expected_setup(steps: [Step], setup: TestedSetup, today: Int) -> SetupReport {
+  opened = openings(steps, [setup])
+  since = steps[opened[opened.size - 1]..].filter(step => step.covers(setup))
+  failing = failing_pages(steps, setup)
+  is_fixed = failing.is_empty()
+  is_claimed =
+    since.last_where(step => step.is_failure() or step.kind == :claimed)?.kind == :claimed
+  waiver = since.last_where(step => step.kind == :waived and not is_fixed).map(step => {
+    Waiver { reason: "why", until: step.last_waived_day().map(day) }
+  })
+
+  status: Status = if is_fixed {
+    :fixed
+  } else if is_claimed {
+    :unverified
+  } else if is_in_force(waiver, today) {
+    :waived
+  } else {
+    :open
+  }
+
+  // It was fixed by the first of the steps after which it has stayed clear.
+  var fixed_at = steps.size - 1
+  while is_fixed and is_clear(steps[..fixed_at], [setup]) { fixed_at -= 1 }
+
+  SetupReport {
+    setup: Setup(setup.title),
+    status,
+    is_back: opened.size > 1 and not is_fixed,
+    pages_to_retest: failing.map(page => Page(page.path)),
+    waiver,
+    fixed_on: if is_fixed { day(steps[fixed_at].day()) } else { none },
+  }
+}
+
+fn is_in_force(waiver: Waiver?, today: Int) -> Bool {
+  waiver is some(given) and (given.until else day(today)) >= day(today)
+}
+
+// A retest that gives no severity has the most urgent one of the latest spell before it.
+fn level_at(steps: [Step], at: Int) -> Level {
+  if steps[at].is_graded() { steps[at].level } else { most_urgent(steps[..at]) }
+}
+
+// Returns the day and the severity of each failure since the defect was found or last came back.
+fn latest_spell(steps: [Step]) -> List<(Int, Level)> {
+  start = openings(steps, TestedSetup.all).last() else panic("a defect starts with a finding")
+  var failures = List<(Int, Level)>()
+  for at in start..steps.size {
+    if at == start or steps[at].is_graded() {
+      failures.push((steps[at].day(), level_at(steps, at)))
+    }
+  }
+
+  failures
+}
+
+fn most_urgent(steps: [Step]) -> Level {
+  if latest_spell(steps).any(((_, level)) => level == :critical) { :critical } else { :minor }
+}
+
+fn expected_defect(steps: [Step], today: Int) -> DefectReport {
+  first = steps[0]
+  var failed_in = List<TestedSetup>()
+  for step in steps {
+    if step.is_failure() { _ = failed_in.push_unique(step.setup) }
+  }
+
+  setups = failed_in.map(setup => expected_setup(steps, setup, today))
+  status =
+    [Status.open, :unverified, :waived].first_where(s => setups.any(each => each.status == s))
+  returns = openings(steps, TestedSetup.all)[1..].map(at => day(steps[at].day()))
+  due = latest_spell(steps).map(((date, level)) => date + level.days).min() else panic("it failed")
+  is_owed = setups.any(setup => setup.status != :fixed and not is_in_force(setup.waiver, today))
+  DefectReport {
+    place: if first.is_shared { :component("header") } else { :page(Page(first.page.path)) },
+    criterion: "2.1.1",
+    element: "",
+    status: status else :fixed,
+    is_overdue: today > due and is_owed,
+    is_back: status is not none and not returns.is_empty(),
+    severity: most_urgent(steps).name,
+    first_found: day(first.day()),
+    returns,
+    due: day(due),
+    pages: if first.is_shared { ["/", "/cart", "/help"] } else { [Page(first.page.path)] },
+    setups,
+  }
+}
+
+// Checks the report on each day, from before the first step until every deadline has passed.
+fn expect_agreement(steps: [Step]) {
+  histories = ["header", "/", "/cart"].map(place => {
+    steps.filter(step => step.place() == place).sorted_by(step => step.date)
+  })
+
+  rows = steps.map(step => step.row())
+  if histories.any(history => history.first() is some(first) and first.kind != :found) {
+    expect report_on(1, rows.map(row => row[..])) fails Refused { .. }
+    return
+  }
+
+  for today in 3..=80 {
+    so_far = histories.map(history => history.filter(step => step.day() <= today))
+    expected = so_far.filter(each => not each.is_empty()).map(each => expected_defect(each, today))
+    report = report_on(today, rows.map(row => row[..]))
+    expect report.defects.size == expected.size
+    for defect in expected {
+      expect report.defects.first_where(reported => reported.place == defect.place) == defect
+    }
+  }
+}
+
+test "any log is refused or reported as the model says" (steps: List<Step>) {
+  expect_agreement(steps)
+}
+
+// Most random logs are refused, so these begin with a finding, and keep to one defect.
+test "one defect's life is reported as the model says" (first: Step, later: List<Step>) {
+  steps = [Step { ..first, date: 1, kind: :found }] + later
+  expect_agreement(steps.map(step => {
+    Step {
+      ..step,
+      is_shared: first.is_shared,
+      page: if first.is_shared { step.page } else { first.page },
+    }
+  }))
+}
