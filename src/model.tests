@@ -227,3 +227,11 @@ test "one defect's life is reported as the model says" (first: Step, later: List
     }
   }))
 }
+
+// With several pages and setups a defect seldom closes, so here there's just one of each.
+test "fixes and returns are reported as the model says" (first: Step, later: List<Step>) {
+  steps = [Step { ..first, date: 1, kind: :found }] + later
+  expect_agreement(steps.map(step => {
+    Step { ..step, is_shared: first.is_shared, page: first.page, setup: first.setup }
+  }))
+}
