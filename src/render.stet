@@ -19,13 +19,13 @@ pub fn text(report: Report) -> Text {
 fn summary_lines(report: Report) -> List<Text> {
   totals = report.totals()
   var lines: List<Text> = [
-    "{totals.defects.with_noun("defect", "defects")} on {report.day}: {totals.open} open, "
+    "{counted(totals.defects, "defect", "defects")} on {report.day}: {totals.open} open, "
       + "{totals.unverified} unverified, {totals.waived} waived, {totals.fixed} fixed",
     "Of those, {totals.overdue} overdue and {totals.back} back again",
   ]
 
   if report.later_entries > 0 {
-    lines.push("Left out: {report.later_entries.with_noun("entry", "entries")} with a later date")
+    lines.push("Left out: {counted(report.later_entries, "entry", "entries")} with a later date")
   }
 
   lines
@@ -41,7 +41,7 @@ fn defect_lines(defect: DefectReport, day: Date) -> List<Text> {
 
   var state = "  {defect.status.name}"
   if defect.is_overdue {
-    state += ", {time.days_between(defect.due, day).with_noun("day", "days")} overdue"
+    state += ", {counted(time.days_between(defect.due, day), "day", "days")} overdue"
   }
 
   if defect.is_back { state += ", back again" }
@@ -75,4 +75,9 @@ fn setup_line(setup: SetupReport, day: Date) -> Text {
 
 fn list_or_none(pages: [Page]) -> Text {
   if pages.is_empty() { "none" } else { pages.map(page => Text(page)).join(", ") }
+}
+
+// Unlike `with_noun`, this doesn't group digits by commas, which a Romanian reads as decimal marks.
+fn counted(count: Int, one: Str, many: Str) -> Text {
+  "{count} {if count == 1 { one } else { many }}"
 }

@@ -46,3 +46,5 @@ test "a control character in the log doesn't reach the terminal" {
   report = report_on(1, ["2027-01-01,found,/,,1.1.1,logo\u{1b}[2J,keyboard,minor,,"])
   expect text(report).contains("logo\u{fffd}[2J")
 }
+
+expect counted(40_010, "defect", "defects") == "40010 defects"
