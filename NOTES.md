@@ -22,3 +22,45 @@ SPEC.md leaves these open. Each says what the program does until the owner decid
 5. An unfixed defect that's past its deadline is overdue, unless a waiver is in force for every setup
    where it fails. Finding it again never buys more time.
 6. A mistake in the log is refused, and never skipped.
+
+## Other rules
+**Names**
+- Names match whatever their case and spacing, however an accent was typed, and with ş and ţ for ș and
+  ț. So a site can't have two pages whose names differ only in case.
+- A page, component, setup or severity that the site doesn't list is refused.
+- A defect is shown with the spelling of its first finding.
+- A component's defect may be logged on a page that the site doesn't list for it, since sites change.
+  That page counts as affected until it passes there.
+
+**The order of entries**
+- Entries are taken by date. Those of one day are taken as written, log by log, so the last result
+  for a page and setup stands.
+- Only `found` can introduce a defect. Any other entry about an unknown one is refused.
+- Entries after the report's day are left out, and the report says how many. They're still checked.
+
+**Statuses**
+- A defect has the status of the setup that's furthest from fixed: open, unverified, waived, fixed.
+  Being overdue or back again comes on top of that.
+- `--only unverified` also shows an open defect that has a claimed fix in some setup.
+- A defect is back again from when it fails after having been fixed, until it's fixed once more. A
+  single setup can be back again too, which only its own line shows.
+- A failure on the very day of the fix isn't a return. The defect just never closed.
+- A pass where the defect wasn't failing changes nothing.
+
+**Deadlines**
+- A finding is due its severity's number of days after its date, and is overdue from the next day.
+- Until a defect is fixed, it keeps the earliest deadline and the most urgent severity that it's been
+  given. A return starts both afresh, with the old severity if the retest gives none.
+- A deadline after the year 9999 is refused.
+
+**Claims and waivers**
+- One that names no setup covers those where the defect has failed so far, and none that fails later.
+  Neither covers a return.
+- A failure in a setup cancels the claimed fix there. It doesn't cancel a waiver, even at a higher
+  severity.
+- A waiver holds through its `until` date, or with none, until the defect is fixed in that setup. A
+  later waiver replaces it, so to end one, log another with that day as its `until`.
+- A waiver doesn't move the deadline, so a late defect is overdue as soon as its waiver ends.
+- A waived defect with a claimed fix shows as unverified, and isn't overdue while the waiver holds.
+- A component's waiver covers all its pages, and is refused if it names one.
+- `until` is refused on anything but a waiver, and if it's before the waiver's date.

@@ -69,3 +69,17 @@ test "--only and --page narrow the report" with scenarios {
       == CommandResult { exit_code: 2, stderr: "findings: the site has no page \"/x\"\n" }
   })
 }
+
+const example_site: [u8] = embed "../example/site.json"
+const example_log: [u8] = embed "../example/log.csv"
+
+test "the README's example has a defect of each kind" with scenarios {
+  with_files(() => {
+    write_file("site.json", example_site)
+    write_file("log.csv", example_log)
+    expect run_command("site.json log.csv --on 2027-01-07").stdout.lines()[..2] == [
+      "4 defects on 2027-01-07: 1 open, 1 unverified, 1 waived, 1 fixed",
+      "Of those, 1 overdue and 1 back again",
+    ]
+  })
+}
