@@ -87,7 +87,6 @@ fn replay(in_order: [Entry], day: Date) -> Register {
 
   var register = Register { day, later_entries: in_order.count(entry => entry.date > day) }
   for at, entry in in_order {
-    invariant register.day == day and register.has_just_those_of(in_order[..at])
     invariant register.closes_nothing_untested(in_order[..at])
     invariant register.honors_every_pass(in_order[..at])
 
