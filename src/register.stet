@@ -111,6 +111,12 @@ fn Register.record(edit self, entry: Entry) {
     }
   }
 
+  claim if succeeds and not (old @records).has(named) {
+    @records.get(named) is some(added)
+      and added.subject == entry.subject
+      and added.defect.first_found == entry.date
+  }
+
   // A known defect, even a fixed one, is never entered a second time.
   claim if succeeds { @records.has(named) }
   claim if (old @records).get(named) is some(before) {

@@ -106,6 +106,8 @@ pub fn Report.totals(self) -> Totals {
 }
 
 fn describe(site: Site, record: Record, day: Date) -> DefectReport {
+  claim result.place == record.subject.identity.place
+  claim result.criterion == record.subject.criterion and result.element == record.subject.element
   claim (result.status == :fixed) == every check: Check { not record.defect.is_failing(check) }
   claim result.is_overdue == record.defect.is_overdue(day)
   claim result.is_back == (result.status != :fixed and not record.defect.returns.is_empty())
