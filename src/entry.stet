@@ -20,6 +20,10 @@ pub type Subject {
 }
 
 pub fn Subject.new(place: Place, criterion: Str, element: Str) -> Subject {
+  claim result.identity.place == place
+  claim result.identity.criterion == names.key(criterion)
+  claim result.identity.element == names.key(element)
+
   Subject {
     identity: Identity { place, criterion: names.key(criterion), element: names.key(element) },
     criterion: names.tidy(criterion),

@@ -1,10 +1,10 @@
 // Compares the whole library, from CSV to the report, with a slow model. The model keeps no state,
 // and answers each question by searching the log.
 
-import ./entry { Refused }
+import ./entry { Place, Refused }
 import ./report { DefectReport, SetupReport }
 import ./samples { day, report_on }
-import ./site { Page, Setup }
+import ./site { Component, Page, Setup }
 import ./track { Status, Waiver }
 
 // There are few of each, so that steps often meet.
@@ -33,10 +33,47 @@ table Level | days: Int {
   minor     | 30
 }
 
+// The site has the header on every page, and the search box only on the home page.
+table TestedComponent {
+  header
+  search
+}
+
+// The second and the third each differ from the first in just one name.
+table Fault       | criterion: Str | element: Str {
+  cart_link       | "WCAG 2.1.1"   | "Link to coș"
+  other_criterion | "WCAG 2.1.10"  | "Link to coș"
+  no_element      | "WCAG 2.1.1"   | ""
+}
+
+// How an auditor types each name in a row.
+table Spelling {
+  usual
+  other_case
+  spaced
+  cedilla
+}
+
+fn Spelling.write(self, name: Str) -> Text {
+  match self {
+    :usual => name
+    :other_case => if name == name.lower_ascii() { name.upper_ascii() } else { name.lower_ascii() }
+    :spaced => " {name.replace(" ", " \u{a0}")} "
+    :cedilla => name.replace("ș", "ş")
+  }
+}
+
+// A report keeps the spelling, apart from its spacing.
+fn Spelling.show(self, name: Str) -> Text {
+  if self == :spaced { name } else { @write(name) }
+}
+
 data Step {
   date: Day,
   kind: Kind,
-  is_shared: Bool,  // it's about the header's defect, and not the page's own
+  component: TestedComponent?,  // none if it's about the page's own defect
+  fault: Fault,
+  spelling: Spelling,
   page: TestedPage,
   setup: TestedSetup,
   level: Level,
@@ -48,8 +85,18 @@ data Step {
 // Steps are four days apart, so that a dozen days span both deadlines.
 fn Step.day(self) -> Int { @date * 4 }
 
-fn Step.place(self) -> Str {
-  if @is_shared { "header" } else { @page.path }
+fn Step.place(self) -> Place {
+  if @component is some(part) { :component(Component(part.name)) } else { :page(Page(@page.path)) }
+}
+
+fn Step.has_defect_of(self, other: Step) -> Bool {
+  @place() == other.place() and @fault == other.fault
+}
+
+// Returns this step, changed to be about the other's defect.
+fn Step.about(self, other: Step) -> Step {
+  page = if other.component is none { other.page } else { @page }
+  Step { ..self, component: other.component, fault: other.fault, page }
 }
 
 fn Step.is_failure(self) -> Bool { @kind is :found | :failed }
@@ -61,12 +108,13 @@ fn Step.covers(self, setup: TestedSetup) -> Bool { @setup == setup or @is_brief 
 fn Step.last_waived_day(self) -> Int? { @waived_for.map(days => @day() + days - 1) }
 
 fn Step.row(self) -> Text {
-  page = if @is_test() or not @is_shared { @page.path } else { "" }
-  component = if @is_shared { "header" } else { "" }
+  page = if @is_test() or @component is none { @page.path } else { "" }
+  component = @component?.name else ""
   setup = if @is_test() or not @is_brief { @setup.title } else { "" }
   severity = if @is_graded() { @level.name } else { "" }
   until = if @kind == :waived and @last_waived_day() is some(n) { "{day(n)}" } else { "" }
-  "{day(@day())},{@kind.name},{page},{component},2.1.1,,{setup},{severity},{until},why"
+  names = [page, component, @fault.criterion, @fault.element, setup, severity]
+  "{day(@day())},{@kind.name},{names.map(name => @spelling.write(name)).join(",")},{until},why"
 }
 
 // From here on, `steps` are those of one defect, in order.
@@ -160,6 +208,25 @@ fn most_urgent(steps: [Step]) -> Level {
   if latest_spell(steps).any(((_, level)) => level == :critical) { :critical } else { :minor }
 }
 
+fn expected_pages(first: Step, setups: [SetupReport]) -> List<Page> {
+  is_cart_failing = setups.any(setup => setup.pages_to_retest.has("/cart"))
+  match first.component {
+    none => [Page(first.page.path)]
+    some(:header) => ["/", "/cart", "/help"]
+    some(:search) => if is_cart_failing { ["/", "/cart"] } else { ["/"] }
+  }
+}
+
+// Returns the first step that's written about each defect.
+fn one_for_each_defect(steps: [Step]) -> List<Step> {
+  var firsts = List<Step>()
+  for step in steps {
+    if not firsts.any(first => step.has_defect_of(first)) { firsts.push(step) }
+  }
+
+  firsts
+}
+
 fn expected_defect(steps: [Step], today: Int) -> DefectReport {
   first = steps[0]
   var failed_in = List<TestedSetup>()
@@ -174,9 +241,9 @@ fn expected_defect(steps: [Step], today: Int) -> DefectReport {
   due = latest_spell(steps).map(((date, level)) => date + level.days).min() else panic("it failed")
   is_owed = setups.any(setup => setup.status != :fixed and not is_in_force(setup.waiver, today))
   DefectReport {
-    place: if first.is_shared { :component("header") } else { :page(Page(first.page.path)) },
-    criterion: "2.1.1",
-    element: "",
+    place: first.place(),
+    criterion: first.spelling.show(first.fault.criterion),
+    element: first.spelling.show(first.fault.element),
     status: status else :fixed,
     is_overdue: today > due and is_owed,
     is_back: status is not none and not returns.is_empty(),
@@ -184,19 +251,19 @@ fn expected_defect(steps: [Step], today: Int) -> DefectReport {
     first_found: day(first.day()),
     returns,
     due: day(due),
-    pages: if first.is_shared { ["/", "/cart", "/help"] } else { [Page(first.page.path)] },
+    pages: expected_pages(first, setups),
     setups,
   }
 }
 
 // Checks the report on each day, from before the first step until every deadline has passed.
 fn expect_agreement(steps: [Step]) {
-  histories = ["header", "/", "/cart"].map(place => {
-    steps.filter(step => step.place() == place).sorted_by(step => step.date)
+  histories = one_for_each_defect(steps).map(first => {
+    steps.filter(step => step.has_defect_of(first)).sorted_by(step => step.date)
   })
 
   rows = steps.map(step => step.row())
-  if histories.any(history => history.first() is some(first) and first.kind != :found) {
+  if histories.any(history => history[0].kind != :found) {
     expect report_on(1, rows.map(row => row[..])) fails Refused { .. }
     return
   }
@@ -207,7 +274,9 @@ fn expect_agreement(steps: [Step]) {
     report = report_on(today, rows.map(row => row[..]))
     expect report.defects.size == expected.size
     for defect in expected {
-      expect report.defects.first_where(reported => reported.place == defect.place) == defect
+      name = (defect.place, defect.criterion, defect.element)
+      expect report.defects.first_where(it => (it.place, it.criterion, it.element) == name)
+        == defect
     }
   }
 }
@@ -216,22 +285,22 @@ test "any log is refused or reported as the model says" (steps: List<Step>) {
   expect_agreement(steps)
 }
 
-// Most random logs are refused, so these begin with a finding, and keep to one defect.
+// Most random logs are refused, so these begin with a finding of each defect.
+test "several defects are recognized and kept apart as the model says" (later: List<Step>) {
+  findings = one_for_each_defect(later).map(step => Step { ..step, date: 1, kind: :found })
+  expect_agreement(findings + later)
+}
+
+// Keeping to one defect gives it a longer history.
 test "one defect's life is reported as the model says" (first: Step, later: List<Step>) {
   steps = [Step { ..first, date: 1, kind: :found }] + later
-  expect_agreement(steps.map(step => {
-    Step {
-      ..step,
-      is_shared: first.is_shared,
-      page: if first.is_shared { step.page } else { first.page },
-    }
-  }))
+  expect_agreement(steps.map(step => step.about(first)))
 }
 
 // With several pages and setups a defect seldom closes, so here there's just one of each.
 test "fixes and returns are reported as the model says" (first: Step, later: List<Step>) {
   steps = [Step { ..first, date: 1, kind: :found }] + later
   expect_agreement(steps.map(step => {
-    Step { ..step, is_shared: first.is_shared, page: first.page, setup: first.setup }
+    Step { ..step.about(first), page: first.page, setup: first.setup }
   }))
 }
