@@ -37,7 +37,16 @@ NameError is Shown {
 // The declared names of one kind, which can be looked up however they're spelled.
 type Declared { kind: NameKind, spellings: Map<Text, Text> = Map() }
 
+// Each of these names is found under its own key, and nothing else is there.
+spec fn Declared.has_just(self, written: [Text]) -> Bool {
+  (every name in written {
+    not names.key(name).is_empty() and @spellings.get(names.key(name)) == name
+  }) and every key, name in @spellings { written.has(name) and key == names.key(name) }
+}
+
 fn Declared.of(kind: NameKind, written: [Text]) -> Declared {
+  claim if succeeds { result.has_just(written) }
+
   var declared = Declared { kind }
   for name in written {
     key = names.key(name)
@@ -49,7 +58,22 @@ fn Declared.of(kind: NameKind, written: [Text]) -> Declared {
   declared
 }
 
+// These are the pages that the names stand for, and no others.
+spec fn Declared.are_named(self, pages: Set<Page>, listed: [Text]) -> Bool {
+  (every name in listed {
+    not names.key(name).is_empty()
+      and @spellings.get(names.key(name)) is some(page)
+      and pages.has(Page(page))
+  })
+    and every page in pages {
+      any name in listed { @spellings.get(names.key(name)) == Text(page) }
+    }
+}
+
 fn Declared.spelling(self, name: Str) -> Text {
+  claim succeeds == (not names.key(name).is_empty() and @spellings.has(names.key(name)))
+  claim if succeeds { @spellings.get(names.key(name)) == result }
+
   key = names.key(name)
   if key.is_empty() { fail NameError.blank(@kind) }
   @spellings.get(key) else fail NameError.unknown(@kind, name)
@@ -65,9 +89,42 @@ pub type Site {
 }
 
 pub fn Site.new(description: Description) -> Site {
+  // A component is used by each page that the auditors listed for it, and by no other.
+  claim if succeeds {
+    every component, listed in description.components {
+      every name in listed {
+        result.pages_using(result.component(component)).has(result.page(name))
+      }
+    }
+  }
+
+  claim if succeeds {
+    every component, listed in description.components {
+      every page in result.pages_using(result.component(component)) {
+        any name in listed { names.key(name) == names.key(Text(page)) }
+      }
+    }
+  }
+
+  // Pages and severities are as the auditors declared them.
+  claim if succeeds {
+    every name in description.pages { result.page(name) == Page(name) }
+  }
+
+  claim if succeeds {
+    every name, days in description.days_to_repair {
+      result.severity(name) == Severity { name, days_to_repair: days }
+    }
+  }
+
   pages = Declared.of(:page, description.pages)
   var users = Map<Component, Set<Page>>()
   for component, listed in description.components {
+    invariant every done, its_pages in description.components {
+      _rest.has(done)
+        or users.get(Component(done)) is some(used) and pages.are_named(used, its_pages)
+    }
+
     users[Component(component)] = Set.of(listed.map(name => Page(pages.spelling(name))))
   }
 

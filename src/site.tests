@@ -24,6 +24,19 @@ test "a component is traced to each of its pages once" {
   expect twice.pages_using("search").keys() == ["/help", "/"]
 }
 
+test "a component is traced to all the pages listed for it, however many there are" {
+  pages = List.filled_by(each(0, 1, 4, 300), n => "/page {n}")
+  site = Site.new(Description {
+    setups: ["keyboard"],
+    days_to_repair: Map(),
+    pages: pages + ["/unused"],
+    components: Map.of_pairs([("Top  Bar", pages.map(page => page.upper_ascii())), ("chat", [])]),
+  })
+
+  expect site.pages_using(site.component("top bar")).keys() == pages.map(page => Page(page))
+  expect site.pages_using(site.component("chat")).is_empty()
+}
+
 test "a site with a bad name is refused" {
   expect site_with(`["/"]`, `["/home"]`) fails NameError.unknown(:page, "/home")
   expect site_with("search", "Header") fails NameError.repeated(:component, "Header")

@@ -43,3 +43,6 @@ Of those, 10 overdue and $pages back again
 END
 head -n 2 report | diff expected -
 test "$(grep -c "^  keyboard: open; retest /$pages\$" report)" = 10
+
+# Each component's defect is traced to every page.
+test "$(awk -F ', ' -v pages="$pages" '/^  pages: / && NF == pages' report | wc -l)" -eq 10
