@@ -1,7 +1,7 @@
 // These tests run the real main on a simulated machine.
 
 import server/scenarios { CommandResult, run_command, write_file }
-import ./samples { log_of, site_json }
+import ./samples { log_of, report_on, site_json }
 
 fn with_files(scene: fn()) {
   scenarios.run(main, autostart: false, () => {
@@ -25,6 +25,55 @@ test "several logs are read as one, in the order of their dates" with scenarios 
     """
   with_files(() => {
     expect run_command("site.json retest.csv first.csv --on 2027-01-06") == CommandResult { stdout }
+  })
+}
+
+test "of two logs' results on one day, the later log's stands" with scenarios {
+  with_files(() => {
+    write_file("again.csv", log_of(["2027-01-05,failed,/,,2.4.2,,keyboard,,,"]))
+    (logs, status) = each(
+      ("first.csv retest.csv again.csv", "open"),
+      ("first.csv again.csv retest.csv", "fixed"),
+      ("retest.csv first.csv again.csv", "open"),
+      ("again.csv retest.csv first.csv", "fixed"),
+    )
+
+    expect run_command("site.json {logs} --on 2027-01-06").stdout.lines()[4] == "  {status}"
+  })
+}
+
+// These are all on one day, so only their order says what they come to.
+const one_busy_day: [Str] = [
+  "2027-01-05,found,/,header,2.1.1,Menu,keyboard,minor,,",
+  "2027-01-05,found,/cart,header,2.1.1,MENU,screen reader,critical,,",
+  "2027-01-05,waived,,header,2.1.1,menu,,,,First reason",
+  "2027-01-05,passed,/,header,2.1.1,menu,keyboard,,,",
+  "2027-01-05,claimed,,header,2.1.1,menu,,,,",
+  "2027-01-05,failed,/,header,2.1.1,menu,keyboard,,,",
+  "2027-01-05,waived,,header,2.1.1,menu,keyboard,,,Second reason",
+]
+
+test "a log that's cut into three gives the report of the whole" with scenarios {
+  first_cut = each(0..=one_busy_day.size)
+  second_cut = each(first_cut..=one_busy_day.size)
+  stdout = render.text(report_on(6, one_busy_day))
+  with_files(() => {
+    // The names aren't in alphabetical order, which mustn't matter.
+    write_file("b.csv", log_of(one_busy_day[..first_cut]))
+    write_file("c.csv", log_of(one_busy_day[first_cut..second_cut]))
+    write_file("a.csv", log_of(one_busy_day[second_cut..]))
+    expect run_command("site.json b.csv c.csv a.csv --on 2027-01-06") == CommandResult { stdout }
+  })
+}
+
+test "a mistake in any of the logs is refused" with scenarios {
+  with_files(() => {
+    write_file("bad.csv", log_of(["2027-01-05,past,/,,2.4.2,,keyboard,,,"]))
+    logs = each("bad.csv first.csv", "first.csv bad.csv", "first.csv bad.csv retest.csv")
+    expect run_command("site.json {logs}") == CommandResult {
+      exit_code: 1,
+      stderr: "findings: bad.csv:2: \"past\" isn't found, failed, passed, claimed or waived\n",
+    }
   })
 }
 
