@@ -122,6 +122,25 @@ test "--only and --page narrow the report" with scenarios {
 const example_site: [u8] = embed "../example/site.json"
 const example_log: [u8] = embed "../example/log.csv"
 
+test "every --only is applied, along with --page" with scenarios {
+  (options, titles): (Str, List<Str>) = each(
+    ("--only overdue --only back", ["Page /cart", "Component header"]),
+    (
+      "--only fixed --only open --only waived",
+      ["Component header", "Component chat", "Page /contact"],
+    ),
+    ("--page /CONTACT", ["Component header", "Component chat", "Page /contact"]),
+    ("--only unverified --only fixed --page /contact", ["Page /contact"]),
+  )
+
+  with_files(() => {
+    write_file("site.json", example_site)
+    write_file("log.csv", example_log)
+    printed = run_command("site.json log.csv --on 2027-01-07 {options}").stdout
+    expect printed.split_text("\n\n").list()[1..].map(defect => defect.cut(':').0) == titles
+  })
+}
+
 test "the README's example has a defect of each kind" with scenarios {
   with_files(() => {
     write_file("site.json", example_site)

@@ -74,13 +74,30 @@ pub fn DefectReport.is_in(self, view: View) -> Bool {
   }
 }
 
+// What a reader expects from these views. It doesn't call `is_in`, so that it can catch a slip
+// there.
+spec fn DefectReport.is_asked_for(self, views: [View]) -> Bool {
+  views.has(:open) and @status == :open
+    or views.has(:waived) and @status == :waived
+    or views.has(:fixed) and @status == :fixed
+    or views.has(:overdue) and @is_overdue
+    or views.has(:back) and @is_back
+    or views.has(:unverified) and any setup in @setups { setup.status == :unverified }
+}
+
 // Keeps the defects that are in any of these views.
 pub fn Report.keep_only(edit self, views: [View]) {
+  claim self == Report { ..old self, defects: (old @defects).filter(it => it.is_asked_for(views)) }
+
   @defects.retain(defect => views.any(view => defect.is_in(view)))
 }
 
 // Keeps the page's own defects, and those of the components on it.
-pub fn Report.keep_page(edit self, page: Page) { @defects.retain(defect => defect.pages.has(page)) }
+pub fn Report.keep_page(edit self, page: Page) {
+  claim self == Report { ..old self, defects: (old @defects).filter(it => it.pages.has(page)) }
+
+  @defects.retain(defect => defect.pages.has(page))
+}
 
 table urgency(status: Status) -> Int {
   :open       => 1
@@ -93,6 +110,11 @@ table urgency(status: Status) -> Int {
 pub fn Report.totals(self) -> Totals {
   claim result.defects == @defects.size
   claim result.open + result.unverified + result.waived + result.fixed == @defects.size
+  claim result.open == @defects.count(defect => defect.status == :open)
+  claim result.unverified == @defects.count(defect => defect.status == :unverified)
+  claim result.waived == @defects.count(defect => defect.status == :waived)
+  claim result.overdue == @defects.count(defect => defect.is_overdue)
+  claim result.back == @defects.count(defect => defect.is_back)
 
   Totals {
     defects: @defects.size,

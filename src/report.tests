@@ -80,6 +80,50 @@ test "a page has its own defects, and those of its components" {
   expect report.defects.map(defect => defect.criterion) == ["1", "4"]
 }
 
+// On day 20, each of these is in two states at once, or has been in another.
+const mixed: [Str] = [
+  "2027-01-01,found,/,,back and late,,keyboard,critical,,",
+  "2027-01-02,passed,/,,back and late,,keyboard,,,",
+  "2027-01-03,failed,/,,back and late,,keyboard,,,",
+  "2027-01-01,found,/cart,,fixed twice,,keyboard,critical,,",
+  "2027-01-02,passed,/cart,,fixed twice,,keyboard,,,",
+  "2027-01-03,failed,/cart,,fixed twice,,keyboard,,,",
+  "2027-01-04,passed,/cart,,fixed twice,,keyboard,,,",
+  "2027-01-01,found,/,header,half waived,,keyboard,minor,,",
+  "2027-01-01,found,/,header,half waived,,screen reader,minor,,",
+  "2027-01-02,waived,,header,half waived,,keyboard,,,redesign",
+  "2027-01-01,found,/,search,back and waived,,keyboard,critical,,",
+  "2027-01-02,passed,/,search,back and waived,,keyboard,,,",
+  "2027-01-03,failed,/,search,back and waived,,keyboard,,,",
+  "2027-01-04,waived,,search,back and waived,,,,,redesign",
+]
+
+test "a view goes by how the whole defect stands today" {
+  (view, criteria): (View, List<Text>) = each(
+    (:open, ["back and late", "half waived"]),
+    (:overdue, ["back and late"]),
+    (:unverified, []),
+    (:back, ["back and late", "back and waived"]),
+    (:waived, ["back and waived"]),
+    (:fixed, ["fixed twice"]),
+  )
+
+  var report = report_on(20, mixed)
+  report.keep_only([view])
+  expect report.defects.map(defect => defect.criterion) == criteria
+}
+
+test "a page keeps its defects whatever their status" {
+  (page, criteria): (Page, List<Text>) = each(
+    ("/", ["back and late", "half waived", "back and waived"]),
+    ("/cart", ["half waived", "fixed twice"]),
+  )
+
+  var report = report_on(20, mixed)
+  report.keep_page(page)
+  expect report.defects.map(defect => defect.criterion) == criteria
+}
+
 test "a fix that's claimed for just one setup is in the unverified view" {
   report = report_on(2, [
     "2027-01-01,found,/,,2.1.1,,keyboard,minor,,",
