@@ -121,6 +121,7 @@ test "--only and --page narrow the report" with scenarios {
 
 const example_site: [u8] = embed "../example/site.json"
 const example_log: [u8] = embed "../example/log.csv"
+const readme: Str = embed "../README.md"
 
 test "every --only is applied, along with --page" with scenarios {
   (options, titles): (Str, List<Str>) = each(
@@ -138,6 +139,16 @@ test "every --only is applied, along with --page" with scenarios {
     write_file("log.csv", example_log)
     printed = run_command("site.json log.csv --on 2027-01-07 {options}").stdout
     expect printed.split_text("\n\n").list()[1..].map(defect => defect.cut(':').0) == titles
+  })
+}
+
+test "the README's example prints what the README shows" with scenarios {
+  stdout = readme.cut_text("```text\n").1?.cut_text("```").0 else panic("it has an example")
+  with_files(() => {
+    write_file("site.json", example_site)
+    write_file("log.csv", example_log)
+    expect run_command("site.json log.csv --on 2027-01-07 --only overdue --only back")
+      == CommandResult { stdout }
   })
 }
 

@@ -1,4 +1,5 @@
-import ./samples { report_on }
+import ./samples { day, report_on }
+import ./site { Setup }
 
 expect text(report_on(1, [])) == """
   0 defects on 2027-01-01: 0 open, 0 unverified, 0 waived, 0 fixed
@@ -40,6 +41,51 @@ test "a report gives each defect's state, history, pages and setups" {
     """
   expect text(report_on(12, rows)).contains("waiver ends 2027-01-12 (Holidays)\n")
   expect text(report_on(19, rows)).contains("  fixed\n  minor, first found 2027-01-01\n")
+}
+
+test "every return is printed, even once the defect is fixed again" {
+  var rows: List<Text> = ["2027-01-01,found,/,,2.4.2,,keyboard,critical,,"]
+  for n in [2, 4, 6] {
+    rows.push("{day(n)},passed,/,,2.4.2,,keyboard,,,")
+    rows.push("{day(n + 1)},failed,/,,2.4.2,,keyboard,,,")
+  }
+
+  history = "  critical, first found 2027-01-01, came back 2027-01-03, came back 2027-01-05"
+  expect text(report_on(6, rows.map(row => row[..]))).contains("\n  fixed\n{history}\n")
+  expect text(report_on(7, rows.map(row => row[..])))
+    .contains("\n  open, back again\n{history}, came back 2027-01-07, due 2027-01-14\n")
+}
+
+test "every setup and every page to retest is printed" {
+  pages = List.filled_by(12, n => Page("/{n}"))
+  var report = report_on(1, ["2027-01-01,found,/,header,2.1.1,,keyboard,minor,,"])
+  edit defect = report.defects[0]
+  setup = defect.setups[0]
+  defect.pages = pages
+  defect.setups = List.filled_by(5, n => {
+    SetupReport { ..setup, setup: Setup("setup {n}"), pages_to_retest: pages }
+  })
+
+  listed = "/0, /1, /2, /3, /4, /5, /6, /7, /8, /9, /10, /11"
+  setup_lines = List.filled_by(5, n => "  setup {n}: open; retest {listed}\n")
+  expect text(report).ends_with("\n  pages: {listed}\n{setup_lines.join("")}")
+}
+
+// No two of the counts are the same, so none can be printed in place of another.
+test "each total is printed under its own name" {
+  var report = report_on(1, ["2027-01-01,found,/,,2.4.2,,keyboard,minor,,"])
+  defect = replace(edit report.defects, [])[0]
+  report.defects += List.filled(1, DefectReport { ..defect, status: :open, is_overdue: true })
+  report.defects += List.filled(2, DefectReport { ..defect, status: :fixed })
+  report.defects += List.filled(3, DefectReport { ..defect, status: :waived, is_back: true })
+  report.defects += List.filled(4, DefectReport { ..defect, status: :unverified, is_overdue: true })
+  report.defects += List.filled(6, DefectReport { ..defect, status: :open, is_back: true })
+  report.later_entries = 8
+  expect text(report).lines()[..3] == [
+    "16 defects on 2027-01-01: 7 open, 4 unverified, 3 waived, 2 fixed",
+    "Of those, 5 overdue and 9 back again",
+    "Left out: 8 entries with a later date",
+  ]
 }
 
 test "a control character in the log doesn't reach the terminal" {
