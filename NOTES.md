@@ -50,7 +50,8 @@ SPEC.md leaves these open. Each says what the program does until the owner decid
 **Deadlines**
 - A finding is due its severity's number of days after its date, and is overdue from the next day.
 - Until a defect is fixed, it keeps the earliest deadline and the most urgent severity that it's been
-  given. A return starts both afresh, with the old severity if the retest gives none.
+  given. Of two severities that allow the same number of days, the one given first stays. A return
+  starts both afresh, with the old severity if the retest gives none.
 - A deadline after the year 9999 is refused.
 
 **Claims and waivers**

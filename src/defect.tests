@@ -50,6 +50,16 @@ test "a later finding can bring the deadline forward, and never puts it back" {
   expect defect.due == day(17) and defect.severity == critical()
 }
 
+test "of two severities that allow the same number of days, the earlier stays" {
+  blocker = Severity { name: "blocker", days_to_repair: 7 }
+  var defect = Defect.new(keyboard("/"), critical(), day(1))
+  defect.apply(
+    each(:found(keyboard("/"), blocker), :failed(keyboard("/"), blocker)),
+    each(day(1), day(2)),
+  )
+  expect defect.severity == critical() and defect.due == day(8)
+}
+
 test "a returning defect keeps its history, and gets a new deadline" {
   var defect = Defect.new(keyboard("/"), critical(), day(1))
   defect.apply(:passed(keyboard("/")), day(2))

@@ -30,6 +30,7 @@ table TestedSetup | title: Str {
 
 table Level | days: Int {
   critical  | 7
+  blocker   | 7
   minor     | 30
 }
 
@@ -204,8 +205,10 @@ fn latest_spell(steps: [Step]) -> List<(Int, Level)> {
   failures
 }
 
+// Of two that are equally urgent, it's the one that was given first.
 fn most_urgent(steps: [Step]) -> Level {
-  if latest_spell(steps).any(((_, level)) => level == :critical) { :critical } else { :minor }
+  levels = latest_spell(steps).map(((_, level)) => level)
+  levels.first_where(level => level != :minor) else :minor
 }
 
 fn expected_pages(first: Step, setups: [SetupReport]) -> List<Page> {
