@@ -1,6 +1,8 @@
 // The life of one defect, across all the setups that it has failed in.
 
 import time { Date }
+import ./entry { Entry }
+import ./history
 import ./site { Page, Setup, Severity }
 import ./track { Status, Track, Waiver }
 
@@ -53,6 +55,14 @@ fn deadline(severity: Severity, day: Date) -> Date {
 pub fn Defect.new(check: Check, severity: Severity, day: Date) -> Defect {
   claim if succeeds {
     every other: Check { result.is_failing(other) == (other == check) }
+  }
+
+  claim if succeeds {
+    every first: Entry {
+      if first.event == :found(check, severity) and first.date == day {
+        history.leads_to([first], result)
+      }
+    }
   }
 
   tracks = Map.of_pairs([(check.setup, Track.new(check.page, day))])
@@ -110,6 +120,14 @@ pub fn Defect.apply(edit self, event: Event, day: Date) {
   claim if succeeds {
     is_return = event is :found(_, _) | :failed(_, _) and (old self).was_fixed_before(day)
     @returns == if is_return { old @returns + [day] } else { old @returns }
+  }
+
+  claim if succeeds {
+    every past: [Entry], next: Entry {
+      if history.leads_to(past, old self) and history.is_next(past, next, event, day) {
+        history.leads_to(past + [next], self)
+      }
+    }
   }
 
   match event {

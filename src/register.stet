@@ -3,6 +3,7 @@
 import time { Date }
 import ./defect { Check, Defect, is_failing_after }
 import ./entry { Entry, Identity, Refused, Subject }
+import ./history
 
 // `subject` is spelled as it was in the first finding.
 pub data Record { subject: Subject, defect: Defect }
@@ -62,33 +63,62 @@ pub spec fn Register.has_just_those_of(self, entries: [Entry]) -> Bool {
   }
 }
 
+// Each defect is named as in its first entry, and is in the state that its own entries lead to.
+pub spec fn Register.follows(self, in_order: [Entry]) -> Bool {
+  every identity: Identity {
+    past = history.of(in_order, identity, @day)
+    if @records.get(identity) is some(record) { record.follows(past) } else { past.size == 0 }
+  }
+}
+
+pub spec fn Record.follows(self, past: [Entry]) -> Bool {
+  past.size > 0 and @subject == past[0].subject and history.leads_to(past, @defect)
+}
+
 // Returns the register as it stood at the end of `day`. The entries may be in any order, but those
 // of one day are taken in the order given.
 pub fn Register.of(entries: [Entry], day: Date) -> Register {
   claim if succeeds { result.day == day and result.has_just_those_of(entries) }
   claim if succeeds { result.closes_nothing_untested(entries) }
   claim if succeeds { result.honors_every_pass(entries) }
+  claim if succeeds { result.follows(by_date(entries)) }
 
-  in_order = entries.sorted_by(entry => entry.date)
+  in_order = by_date(entries)
 
   // Later entries are left out, but a mistake in one is still refused.
   if in_order.last() is some(last) and last.date > day { _ = replay(in_order, last.date) }
   replay(in_order, day)
 }
 
-fn replay(in_order: [Entry], day: Date) -> Register {
-  proved require every i in 0..in_order.size {
-    every j in i..in_order.size { in_order[i].date <= in_order[j].date }
+// Returns the entries in the order that they're taken.
+fn by_date(entries: [Entry]) -> List<Entry> {
+  claim is_in_order(result)
+
+  // It has the same entries, and those of one day stay in the order given.
+  claim keeps_ties(result, entries, (a, b) => a.date < b.date)
+
+  entries.sorted_by(entry => entry.date)
+}
+
+spec fn is_in_order(log: [Entry]) -> Bool {
+  every i in 0..log.size {
+    every j in i..log.size { log[i].date <= log[j].date }
   }
+}
+
+fn replay(in_order: [Entry], day: Date) -> Register {
+  proved require is_in_order(in_order)
 
   claim if succeeds { result.day == day and result.has_just_those_of(in_order) }
   claim if succeeds { result.closes_nothing_untested(in_order) }
   claim if succeeds { result.honors_every_pass(in_order) }
+  claim if succeeds { result.follows(in_order) }
 
   var register = Register { day, later_entries: in_order.count(entry => entry.date > day) }
   for at, entry in in_order {
     invariant register.closes_nothing_untested(in_order[..at])
     invariant register.honors_every_pass(in_order[..at])
+    invariant register.follows(in_order[..at])
 
     if entry.date <= day { register.record(entry) }
   }
@@ -124,6 +154,18 @@ fn Register.record(edit self, entry: Entry) {
       and @records.get(named) is some(after)
       and after.subject == before.subject
       and after.defect.first_found == before.defect.first_found
+  }
+
+  claim if succeeds and not (old @records).has(named) {
+    @records.get(named) is some(added) and added.follows([entry])
+  }
+
+  claim if succeeds and (old @records).get(named) is some(before) {
+    every past: [Entry] {
+      if before.follows(past) and every earlier in past { earlier.date <= entry.date } {
+        @records.get(named) is some(after) and after.follows(past + [entry])
+      }
+    }
   }
 
   identity = entry.subject.identity
