@@ -37,6 +37,16 @@ pub spec fn Defect.is_failing(self, check: Check) -> Bool {
   @tracks.get(check.setup) is some(track) and track.failing_pages.has(check.page)
 }
 
+// Returns true if nothing is failing, and every fix was on an earlier day. Claims use this in place
+// of `was_fixed_before`, so that they can catch a slip there.
+pub spec fn Defect.is_settled_before(self, day: Date) -> Bool {
+  every _, track in @tracks { track.failing_pages.is_empty() and track.changed_on < day }
+}
+
+pub spec fn Defect.is_unchanged_after(self, day: Date) -> Bool {
+  every _, track in @tracks { track.changed_on <= day }
+}
+
 // The rule for closing: only a pass of the very same check undoes a failure.
 pub spec fn is_failing_after(event: Event, check: Check, was_failing: Bool) -> Bool {
   match event {
@@ -118,16 +128,24 @@ pub fn Defect.apply(edit self, event: Event, day: Date) {
 
   // A fixed defect that fails on a later day is back again, and nothing else counts as a return.
   claim if succeeds {
-    is_return = event is :found(_, _) | :failed(_, _) and (old self).was_fixed_before(day)
+    is_return = event is :found(_, _) | :failed(_, _) and (old self).is_settled_before(day)
     @returns == if is_return { old @returns + [day] } else { old @returns }
   }
 
-  claim if succeeds {
-    every past: [Entry], next: Entry {
-      if history.leads_to(past, old self) and history.is_next(past, next, event, day) {
-        history.leads_to(past + [next], self)
-      }
+  claim if succeeds and (old self).is_unchanged_after(day) {
+    @is_unchanged_after(day)
+      and @is_settled_before(day)
+        == ((old self).is_settled_before(day) and event is not :found(_, _) | :failed(_, _))
+  }
+
+  // Whatever history led to this defect, that history and this event lead to the new one.
+  claim every past: [Entry], next: Entry {
+    if succeeds and history.leads_to(past, old self) and history.is_next(past, next, event, day) {
+      history.leads_to(past + [next], self)
     }
+  } by {
+    history.agree_on_return(past, old self, day)
+    history.stays_clear(past, next)
   }
 
   match event {

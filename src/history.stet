@@ -16,14 +16,75 @@ pub spec fn is_failing(history: [Entry], check: Check) -> Bool {
   is_failing_after(last.event, check, is_failing(history[..history.size - 1], check))
 }
 
+// Returns true if no check is failing.
+pub spec fn is_clear(history: [Entry]) -> Bool {
+  every check: Check { not is_failing(history, check) }
+}
+
+// Returns true if the defect was fixed on an earlier day, and hasn't failed since.
+pub spec fn was_clear_before(history: [Entry], day: Date) -> Bool {
+  last = history.last() else return false
+  is_clear(history) and (last.date < day or was_clear_before(history[..history.size - 1], day))
+}
+
+pub spec fn is_return(earlier: [Entry], entry: Entry) -> Bool {
+  entry.event is :found(_, _) | :failed(_, _) and was_clear_before(earlier, entry.date)
+}
+
+// Returns each day on which the defect came back.
+pub spec fn returns(history: [Entry]) -> [Date] {
+  last = history.last() else return []
+  earlier = history[..history.size - 1]
+  if is_return(earlier, last) { returns(earlier) + [last.date] } else { returns(earlier) }
+}
+
 // Returns true if the defect is in the state that this history leads to.
 pub spec fn leads_to(history: [Entry], defect: Defect) -> Bool {
   history.size > 0
     and defect.first_found == history[0].date
-    and every check: Check { defect.is_failing(check) == is_failing(history, check) }
+    and (every check: Check { defect.is_failing(check) == is_failing(history, check) })
+    and defect.returns == returns(history)
+    and knows_when_fixed(history, defect)
+}
+
+// This ties the days that the tracks remember to the log.
+pub spec fn knows_when_fixed(history: [Entry], defect: Defect) -> Bool {
+  last = history.last() else return false
+  defect.is_unchanged_after(last.date)
+    and defect.is_settled_before(last.date) == was_clear_before(history, last.date)
 }
 
 // Returns true if this entry can be the next in the history, and records this event on this day.
 pub spec fn is_next(history: [Entry], entry: Entry, event: Event, day: Date) -> Bool {
   entry.event == event and entry.date == day and every earlier in history { earlier.date <= day }
+}
+
+// A defect and its history agree on whether a failure on this day would be a return.
+pub proof fn agree_on_return(history: [Entry], defect: Defect, day: Date) {
+  require leads_to(history, defect), every entry in history { entry.date <= day }
+
+  claim defect.is_settled_before(day) == was_clear_before(history, day)
+  claim defect.is_unchanged_after(day)
+
+  // Each page that a setup still fails on is a failing check.
+  prove every setup, track in defect.tracks {
+    track.failing_pages.is_empty()
+      or is_failing(history, Check { page: track.failing_pages.key_at(0), setup })
+  }
+}
+
+// Only a failure disturbs a defect that was fixed on an earlier day.
+pub proof fn stays_clear(history: [Entry], next: Entry) {
+  claim was_clear_before(history + [next], next.date)
+    == (was_clear_before(history, next.date) and next.event is not :found(_, _) | :failed(_, _))
+
+  prove every check: Check {
+    is_failing(history + [next], check)
+      == is_failing_after(next.event, check, is_failing(history, check))
+  }
+
+  match next.event {
+    :found(check, _) | :failed(check, _) => prove is_failing(history + [next], check)
+    else => {}
+  }
 }
