@@ -4,6 +4,7 @@
 import time { Date }
 import ./defect { Check, Defect, Event, is_failing_after }
 import ./entry { Entry, Identity }
+import ./site { Severity }
 
 // Returns a defect's history until the end of `day`, from a log that's in order.
 pub spec fn of(log: [Entry], identity: Identity, day: Date) -> [Entry] {
@@ -38,12 +39,40 @@ pub spec fn returns(history: [Entry]) -> [Date] {
   if is_return(earlier, last) { returns(earlier) + [last.date] } else { returns(earlier) }
 }
 
+// How urgent a repair is, and its last day.
+pub data Terms { severity: Severity, due: Date }
+
+// The first finding sets the terms, and so does a return. Any other failure can only tighten them.
+// Returns none for a history that has to be refused.
+pub spec fn terms(history: [Entry]) -> Terms? {
+  last = try history.last()
+  earlier = history[..history.size - 1]
+  before = terms(earlier)
+  severity = match last.event {
+    :found(_, given) => given
+    :failed(_, given) => given else (try before).severity
+    :passed(_) | :claimed(_) | :waived(_, _) => return before
+  }
+
+  fresh = Terms { severity, due: try last.date.plus_days(severity.days_to_repair) }
+  if earlier.size == 0 or is_return(earlier, last) { fresh } else { tightened(try before, fresh) }
+}
+
+pub spec fn tightened(kept: Terms, fresh: Terms) -> Terms {
+  is_more_urgent = fresh.severity.days_to_repair < kept.severity.days_to_repair
+  Terms {
+    severity: if is_more_urgent { fresh.severity } else { kept.severity },
+    due: if fresh.due < kept.due { fresh.due } else { kept.due },
+  }
+}
+
 // Returns true if the defect is in the state that this history leads to.
 pub spec fn leads_to(history: [Entry], defect: Defect) -> Bool {
   history.size > 0
     and defect.first_found == history[0].date
     and (every check: Check { defect.is_failing(check) == is_failing(history, check) })
     and defect.returns == returns(history)
+    and terms(history) == Terms { severity: defect.severity, due: defect.due }
     and knows_when_fixed(history, defect)
 }
 
