@@ -138,6 +138,20 @@ pub fn Defect.apply(edit self, event: Event, day: Date) {
         == ((old self).is_settled_before(day) and event is not :found(_, _) | :failed(_, _))
   }
 
+  // A claim or a waiver reaches the setups that it covers, and no others.
+  claim if event is :claimed(scope) {
+    every setup, before in old @tracks {
+      @tracks.get(setup)?.is_claimed == (before.is_claimed or scope is none or scope == setup)
+    }
+  }
+
+  claim if event is :waived(scope, waiver) {
+    every setup, before in old @tracks {
+      @tracks.get(setup) is some(after)
+        and after.waiver == if scope is none or scope == setup { waiver } else { before.waiver }
+    }
+  }
+
   // Whatever history led to this defect, that history and this event lead to the new one.
   claim every past: [Entry], next: Entry {
     if succeeds and history.leads_to(past, old self) and history.is_next(past, next, event, day) {

@@ -4,7 +4,8 @@
 import time { Date }
 import ./defect { Check, Defect, Event, is_failing_after }
 import ./entry { Entry, Identity }
-import ./site { Severity }
+import ./site { Setup, Severity }
+import ./track { Waiver }
 
 // Returns a defect's history until the end of `day`, from a log that's in order.
 pub spec fn of(log: [Entry], identity: Identity, day: Date) -> [Entry] {
@@ -66,6 +67,13 @@ pub spec fn tightened(kept: Terms, fresh: Terms) -> Terms {
   }
 }
 
+// Returns true if someone logged this waiver, for this setup or for all of them.
+pub spec fn has_waiver(history: [Entry], setup: Setup, waiver: Waiver) -> Bool {
+  any entry in history {
+    entry.event is :waived(scope, given) and given == waiver and (scope is none or scope == setup)
+  }
+}
+
 // Returns true if the defect is in the state that this history leads to.
 pub spec fn leads_to(history: [Entry], defect: Defect) -> Bool {
   history.size > 0
@@ -74,6 +82,9 @@ pub spec fn leads_to(history: [Entry], defect: Defect) -> Bool {
     and defect.returns == returns(history)
     and terms(history) == Terms { severity: defect.severity, due: defect.due }
     and knows_when_fixed(history, defect)
+    and every setup, track in defect.tracks {
+      if track.waiver is some(waiver) { has_waiver(history, setup, waiver) }
+    }
 }
 
 // This ties the days that the tracks remember to the log.

@@ -53,7 +53,9 @@ pub fn Track.record_failure(edit self, page: Page, day: Date) {
 
   // A failure refutes a claimed fix, and a waiver doesn't cover a return.
   claim not @is_claimed
-  claim if (old self).was_fixed_before(day) { @has_returned and @waiver is none }
+  spec is_return = (old @failing_pages).is_empty() and old @changed_on < day
+  claim @has_returned == (is_return or old @has_returned)
+  claim @waiver == if is_return { none } else { old @waiver }
 
   if @was_fixed_before(day) {
     @has_returned = true
