@@ -48,11 +48,18 @@ pub data Totals {
 }
 
 pub fn Report.new(site: Site, register: Register) -> Report {
+  claim result.day == register.day and result.later_entries == register.later_entries
+
   // Each defect is listed exactly once.
   claim is_permutation(
     result.defects,
     register.records.values().map(record => describe(site, record, register.day)),
   )
+
+  // Overdue defects come first.
+  claim every i in 1..result.defects.size {
+    result.defects[i - 1].is_overdue or not result.defects[i].is_overdue
+  }
 
   var defects = register.records.values().map(record => describe(site, record, register.day))
   defects.sort_by(defect => (not defect.is_overdue, urgency(defect.status), defect.due))
@@ -127,13 +134,45 @@ pub fn Report.totals(self) -> Totals {
   }
 }
 
+pub spec fn DefectReport.asks_to_retest(self, check: Check) -> Bool {
+  any line in @setups {
+    line.setup == check.setup and line.pages_to_retest.has(check.page)
+  }
+}
+
+spec fn belongs_to(site: Site, place: Place, page: Page) -> Bool {
+  match place {
+    :page(own) => page == own
+    :component(component) => site.pages_using(component).has(page)
+  }
+}
+
+spec fn is_failing_on(defect: Defect, page: Page) -> Bool {
+  any _, track in defect.tracks { track.failing_pages.has(page) }
+}
+
 fn describe(site: Site, record: Record, day: Date) -> DefectReport {
   claim result.place == record.subject.identity.place
   claim result.criterion == record.subject.criterion and result.element == record.subject.element
   claim (result.status == :fixed) == every check: Check { not record.defect.is_failing(check) }
   claim result.is_overdue == record.defect.is_overdue(day)
   claim result.is_back == (result.status != :fixed and not record.defect.returns.is_empty())
-  claim result.first_found == record.defect.first_found
+  claim result.first_found == record.defect.first_found and result.returns == record.defect.returns
+  claim result.due == record.defect.due and result.severity == record.defect.severity.name
+
+  // It asks for a retest of each failing check, and of no other.
+  claim every check: Check {
+    result.asks_to_retest(check) == record.defect.is_failing(check)
+  }
+
+  // It lists the pages that it belongs to and those that it's failing on, each of them once.
+  claim result.pages.all_distinct(page => page)
+  claim every page: Page {
+    result.pages.has(page)
+      == (belongs_to(site, record.subject.identity.place, page)
+        or is_failing_on(record.defect, page))
+  }
+
   claim if record.subject.identity.place is :component(component) {
     every page in site.pages_using(component) { result.pages.has(page) }
   }
@@ -158,16 +197,36 @@ fn describe(site: Site, record: Record, day: Date) -> DefectReport {
 // The site says where a component is used today, but the log goes back further. So a page where the
 // defect is still failing counts too, even if the site doesn't list it for that component.
 fn affected_pages(site: Site, place: Place, defect: Defect) -> List<Page> {
+  claim result.all_distinct(page => page)
+  claim every page: Page {
+    result.has(page) == (belongs_to(site, place, page) or is_failing_on(defect, page))
+  }
+
   var pages = match place {
     :page(page) => Set.of([page])
     :component(component) => site.pages_using(component)
   }
 
-  for _, track in defect.tracks { pages.add_all(track.failing_pages) }
+  for _, track in defect.tracks {
+    invariant every page: Page {
+      pages.has(page)
+        == (belongs_to(site, place, page) or any setup, done in defect.tracks {
+          not _rest.has(setup) and done.failing_pages.has(page)
+        })
+    }
+
+    pages.add_all(track.failing_pages)
+  }
+
   pages.keys().sorted()
 }
 
 fn describe_setup(setup: Setup, track: Track, day: Date) -> SetupReport {
+  claim result.setup == setup and (result.status == :fixed) == track.failing_pages.is_empty()
+  claim every page: Page {
+    result.pages_to_retest.has(page) == track.failing_pages.has(page)
+  }
+
   is_fixed = track.is_fixed()
   SetupReport {
     setup,
