@@ -91,7 +91,7 @@ pub fn Register.of(entries: [Entry], day: Date) -> Register {
 }
 
 // Returns the entries in the order that they're taken.
-fn by_date(entries: [Entry]) -> List<Entry> {
+pub fn by_date(entries: [Entry]) -> List<Entry> {
   claim is_in_order(result)
 
   // It has the same entries, and those of one day stay in the order given.
@@ -100,7 +100,7 @@ fn by_date(entries: [Entry]) -> List<Entry> {
   entries.sorted_by(entry => entry.date)
 }
 
-spec fn is_in_order(log: [Entry]) -> Bool {
+pub spec fn is_in_order(log: [Entry]) -> Bool {
   every i in 0..log.size {
     every j in i..log.size { log[i].date <= log[j].date }
   }
