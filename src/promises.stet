@@ -7,7 +7,7 @@ import time { Date }
 import ./defect { Check, Defect }
 import ./entry { Entry, Identity }
 import ./history
-import ./register { Register, by_date, is_in_order }
+import ./register { Record, Register, by_date, is_in_order }
 
 // A finding that nobody has passed or waived is overdue once its own days are up, whatever else is
 // in the log.
@@ -41,10 +41,70 @@ pub spec fn is_neglected(entries: [Entry], finding: Entry, today: Date) -> Bool 
     if entry.subject.identity == finding.subject.identity and entry.date <= today {
       match entry.event {
         :passed(tested) => tested != check or entry.date < finding.date
-        :waived(scope, waiver) => scope is some(setup) and setup != check.setup
-          or waiver.until is some(until) and until < today
+        :waived(scope, waiver) =>
+          scope is some(setup) and setup != check.setup or waiver.until is some(end) and end < today
         :found(_, _) | :failed(_, _) | :claimed(_) => true
       }
     }
   }
+}
+
+// A later report still has the defect, under the same name and with the same first date. If the
+// defect was fixed and no longer is, it's back again.
+pub proof fn no_return_looks_new(entries: [Entry], identity: Identity, earlier: Date, later: Date) {
+  require earlier <= later
+
+  claim if record_on(entries, identity, earlier) is some(before)
+      and Register.of(entries, later) returns register {
+    register.records.get(identity) is some(after)
+      and after.subject == before.subject
+      and after.defect.first_found == before.defect.first_found
+      and if before.defect.status(earlier) == :fixed {
+        after.defect.status(later) == :fixed or after.defect.is_back()
+      }
+  }
+
+  log = by_date(entries)
+  past = history.of(log, identity, later)
+  history_is_in_order(log, identity, later)
+  history_until(log, identity, earlier, later)
+  starts_alike(past, earlier)
+  if record_on(entries, identity, earlier) is some(before)
+      and before.defect.status(earlier) == :fixed {
+    clear_or_returned(past, earlier)
+  }
+}
+
+// Unless a defect was fixed at the end of some day in between, a later report gives it no more
+// time, and doesn't say that it came back.
+pub proof fn no_time_is_bought(entries: [Entry], identity: Identity, earlier: Date, later: Date) {
+  require earlier <= later
+  require every day: Date {
+    if earlier <= day < later {
+      not history.is_clear(history.of(by_date(entries), identity, day))
+    }
+  }
+
+  claim if record_on(entries, identity, earlier) is some(before)
+      and record_on(entries, identity, later) is some(after) {
+    after.defect.due <= before.defect.due and after.defect.returns == before.defect.returns
+  }
+
+  log = by_date(entries)
+  past = history.of(log, identity, later)
+  history_is_in_order(log, identity, later)
+  history_until(log, identity, earlier, later)
+  prove every day: Date {
+    if earlier <= day < later { not history.is_clear(until(past, day)) }
+  } by {
+    history_until(log, identity, day, later)
+  }
+
+  if record_on(entries, identity, earlier) is not none { terms_only_tighten(past, earlier, later) }
+}
+
+// Returns none if the log is refused, or the defect hadn't been found by that day.
+fn record_on(entries: [Entry], identity: Identity, day: Date) -> Record? {
+  register = Register.of(entries, day) catch _ { return none }
+  register.records.get(identity)
 }

@@ -24,7 +24,7 @@ proof fn history_is_overdue(past: [Entry], defect: Defect, finding: Entry, today
   prove not track.failing_pages.is_empty()
   if track.waiver is some(waiver) {
     prove history.has_waiver(past, check.setup, waiver)
-    prove waiver.until is some(until) and until < today
+    prove waiver.until is some(end) and end < today
   }
 
   prove track.is_owed(today)
@@ -43,5 +43,104 @@ proof fn failure_stands(past: [Entry], finding: Entry, check: Check, last_day: D
 
   if past[past.size - 1] != finding {
     failure_stands(past[..past.size - 1], finding, check, last_day)
+  }
+}
+
+// Returns a history as it was at the end of a day.
+spec fn until(past: [Entry], day: Date) -> [Entry] { past.filter(entry => entry.date <= day) }
+
+proof fn history_until(log: [Entry], identity: Identity, earlier: Date, later: Date) {
+  require earlier <= later
+
+  claim identical(
+    until(history.of(log, identity, later), earlier),
+    history.of(log, identity, earlier),
+  )
+}
+
+// Leaving off the last entry changes nothing about the days before it.
+proof fn until_last(past: [Entry], day: Date) {
+  require is_in_order(past), past.size > 0
+
+  claim identical(
+    until(past, day),
+    if past[past.size - 1].date <= day { past } else { until(past[..past.size - 1], day) },
+  )
+}
+
+proof fn starts_alike(past: [Entry], day: Date) {
+  require is_in_order(past)
+
+  claim if until(past, day).size > 0 { identical(until(past, day)[0], past[0]) }
+}
+
+// After a day on which it was clear, the first failure is a return.
+proof fn clear_or_returned(past: [Entry], earlier: Date) {
+  require is_in_order(past), until(past, earlier).size > 0, history.is_clear(until(past, earlier))
+
+  claim history.returns(past).size > 0
+    or history.is_clear(past)
+      and (past[past.size - 1].date <= earlier
+        or history.was_clear_before(past, past[past.size - 1].date))
+
+  last = past[past.size - 1]
+  until_last(past, earlier)
+  if last.date > earlier {
+    rest = past[..past.size - 1]
+    clear_or_returned(rest, earlier)
+    history.stays_clear(rest, last)
+    prove identical(rest + [last], past)
+  }
+}
+
+// A return needs a day that ended with the defect clear.
+proof fn no_return(past: [Entry], earlier: Date, date: Date) {
+  require is_in_order(past), earlier < date
+  require every day: Date {
+    if earlier <= day < date { not history.is_clear(until(past, day)) }
+  }
+
+  claim not history.was_clear_before(past, date)
+
+  last = past.last() else return
+  if last.date < date {
+    until_last(past, if last.date < earlier { earlier } else { last.date })
+  } else {
+    rest = past[..past.size - 1]
+    prove every day: Date {
+      if earlier <= day < date { not history.is_clear(until(rest, day)) }
+    } by {
+      until_last(past, day)
+    }
+
+    no_return(rest, earlier, date)
+  }
+}
+
+proof fn terms_only_tighten(past: [Entry], earlier: Date, later: Date) {
+  require is_in_order(past),
+    until(past, earlier).size > 0,
+    every entry in past { entry.date <= later }
+  require every day: Date {
+    if earlier <= day < later { not history.is_clear(until(past, day)) }
+  }
+
+  claim history.returns(past) == history.returns(until(past, earlier))
+  claim if history.terms(past) is some(after) {
+    history.terms(until(past, earlier)) is some(before) and after.due <= before.due
+  }
+
+  last = past[past.size - 1]
+  until_last(past, earlier)
+  if last.date > earlier {
+    rest = past[..past.size - 1]
+    prove every day: Date {
+      if earlier <= day < last.date { not history.is_clear(until(rest, day)) }
+    } by {
+      until_last(past, day)
+    }
+
+    no_return(rest, earlier, last.date)
+    terms_only_tighten(rest, earlier, last.date)
   }
 }
