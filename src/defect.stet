@@ -2,7 +2,7 @@
 
 import time { Date }
 import ./entry { Entry }
-import ./history
+import ./history { History }
 import ./site { Page, Setup, Severity }
 import ./track { Status, Track, Waiver }
 
@@ -153,13 +153,15 @@ pub fn Defect.apply(edit self, event: Event, day: Date) {
   }
 
   // Whatever history led to this defect, that history and this event lead to the new one.
-  claim every past: [Entry], next: Entry {
-    if succeeds and history.leads_to(past, old self) and history.is_next(past, next, event, day) {
-      history.leads_to(past + [next], self)
+  claim every past: History, next: Entry {
+    if succeeds
+        and history.leads_to(past.entries, old self)
+        and history.is_next(past.entries, next, event, day) {
+      history.leads_to(past.entries + [next], self)
     }
   } by {
-    history.agree_on_return(past, old self, day)
-    history.stays_clear(past, next)
+    history.agree_on_return(past.entries, old self, day)
+    history.stays_clear(past.entries, next)
   }
 
   match event {

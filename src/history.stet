@@ -7,6 +7,10 @@ import ./entry { Entry, Identity }
 import ./site { Setup, Severity }
 import ./track { Waiver }
 
+// This is for a claim about every history. With a plain `every past: [Entry]`, the prover is very
+// slow to apply such a claim to a filtered log.
+pub spec data History { entries: [Entry] }
+
 // Returns a defect's history until the end of `day`, from a log that's in order.
 pub spec fn of(log: [Entry], identity: Identity, day: Date) -> [Entry] {
   log.filter(entry => entry.subject.identity == identity and entry.date <= day)

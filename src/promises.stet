@@ -68,10 +68,11 @@ pub proof fn no_return_looks_new(entries: [Entry], identity: Identity, earlier: 
   past = history.of(log, identity, later)
   history_is_in_order(log, identity, later)
   history_until(log, identity, earlier, later)
-  starts_alike(past, earlier)
-  if record_on(entries, identity, earlier) is some(before)
-      and before.defect.status(earlier) == :fixed {
-    clear_or_returned(past, earlier)
+  before = record_on(entries, identity, earlier) else return
+  if Register.of(entries, later) returns register {
+    prove register.follows_for(identity, past)
+    after = register.records.get(identity) else return
+    return_is_seen(history.of(log, identity, earlier), past, before, after, earlier, later)
   }
 }
 
@@ -105,6 +106,8 @@ pub proof fn no_time_is_bought(entries: [Entry], identity: Identity, earlier: Da
 
 // Returns none if the log is refused, or the defect hadn't been found by that day.
 fn record_on(entries: [Entry], identity: Identity, day: Date) -> Record? {
+  claim if result is some(record) { record.follows(history.of(by_date(entries), identity, day)) }
+
   register = Register.of(entries, day) catch _ { return none }
   register.records.get(identity)
 }

@@ -1,9 +1,11 @@
 // Folds a log into a register, which holds each defect once.
 
+part proofs/register
+
 import time { Date }
 import ./defect { Check, Defect, is_failing_after }
 import ./entry { Entry, Identity, Refused, Subject }
-import ./history
+import ./history { History }
 
 // `subject` is spelled as it was in the first finding.
 pub data Record { subject: Subject, defect: Defect }
@@ -65,10 +67,11 @@ pub spec fn Register.has_just_those_of(self, entries: [Entry]) -> Bool {
 
 // Each defect is named as in its first entry, and is in the state that its own entries lead to.
 pub spec fn Register.follows(self, in_order: [Entry]) -> Bool {
-  every identity: Identity {
-    past = history.of(in_order, identity, @day)
-    if @records.get(identity) is some(record) { record.follows(past) } else { past.size == 0 }
-  }
+  every identity: Identity { @follows_for(identity, history.of(in_order, identity, @day)) }
+}
+
+pub spec fn Register.follows_for(self, identity: Identity, past: [Entry]) -> Bool {
+  if @records.get(identity) is some(record) { record.follows(past) } else { past.size == 0 }
 }
 
 pub spec fn Record.follows(self, past: [Entry]) -> Bool {
@@ -120,7 +123,11 @@ fn replay(in_order: [Entry], day: Date) -> Register {
     invariant register.honors_every_pass(in_order[..at])
     invariant register.follows(in_order[..at])
 
+    spec before = register
+    spec past = History { entries: history.of(in_order[..at], entry.subject.identity, day) }
+    prove history.is_next(past.entries, entry, entry.event, entry.date)
     if entry.date <= day { register.record(entry) }
+    proof follows_next(in_order, at, before, register)
   }
 
   register
@@ -156,15 +163,12 @@ fn Register.record(edit self, entry: Entry) {
       and after.defect.first_found == before.defect.first_found
   }
 
-  claim if succeeds and not (old @records).has(named) {
-    @records.get(named) is some(added) and added.follows([entry])
-  }
-
-  claim if succeeds and (old @records).get(named) is some(before) {
-    every past: [Entry] {
-      if before.follows(past) and every earlier in past { earlier.date <= entry.date } {
-        @records.get(named) is some(after) and after.follows(past + [entry])
-      }
+  // Whatever history the defect followed before, it now follows that and this entry.
+  claim every past: History {
+    if succeeds
+        and (old self).follows_for(named, past.entries)
+        and history.is_next(past.entries, entry, entry.event, entry.date) {
+      @follows_for(named, past.entries + [entry])
     }
   }
 

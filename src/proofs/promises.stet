@@ -74,6 +74,33 @@ proof fn starts_alike(past: [Entry], day: Date) {
   claim if until(past, day).size > 0 { identical(until(past, day)[0], past[0]) }
 }
 
+proof fn return_is_seen(
+  start: [Entry],
+  past: [Entry],
+  before: Record,
+  after: Record,
+  earlier: Date,
+  later: Date,
+) {
+  require is_in_order(past), identical(start, until(past, earlier))
+  require before.follows(start), after.follows(past)
+
+  claim after.subject == before.subject and after.defect.first_found == before.defect.first_found
+  claim if before.defect.status(earlier) == :fixed {
+    after.defect.status(later) == :fixed or after.defect.is_back()
+  }
+
+  starts_alike(past, earlier)
+  prove identical(start[0], past[0])
+  if before.defect.status(earlier) == :fixed {
+    prove history.is_clear(start)
+    clear_or_returned(past, earlier)
+    prove if after.defect.status(later) != :fixed {
+      not history.is_clear(past) and not after.defect.is_fixed()
+    }
+  }
+}
+
 // After a day on which it was clear, the first failure is a return.
 proof fn clear_or_returned(past: [Entry], earlier: Date) {
   require is_in_order(past), until(past, earlier).size > 0, history.is_clear(until(past, earlier))
