@@ -122,11 +122,6 @@ pub proof fn stays_clear(history: [Entry], next: Entry) {
   claim was_clear_before(history + [next], next.date)
     == (was_clear_before(history, next.date) and next.event is not :found(_, _) | :failed(_, _))
 
-  prove every check: Check {
-    is_failing(history + [next], check)
-      == is_failing_after(next.event, check, is_failing(history, check))
-  }
-
   match next.event {
     :found(check, _) | :failed(check, _) => prove is_failing(history + [next], check)
     else => {}

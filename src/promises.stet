@@ -23,10 +23,8 @@ pub proof fn neglect_is_overdue(entries: [Entry], finding: Entry, today: Date) {
     log = by_date(entries)
     past = history.of(log, finding.subject.identity, today)
     history_is_in_order(log, finding.subject.identity, today)
-    prove log.has(finding)
     prove past.has(finding)
     prove every entry in past { entries.has(entry) }
-    prove is_neglected(past, finding, today)
     if register.records.get(finding.subject.identity) is some(record) {
       history_is_overdue(past, record.defect, finding, today)
     }
@@ -70,7 +68,6 @@ pub proof fn no_return_looks_new(entries: [Entry], identity: Identity, earlier: 
   history_until(log, identity, earlier, later)
   before = record_on(entries, identity, earlier) else return
   if Register.of(entries, later) returns register {
-    prove register.follows_for(identity, past)
     after = register.records.get(identity) else return
     return_is_seen(history.of(log, identity, earlier), past, before, after, earlier, later)
   }
@@ -95,11 +92,6 @@ pub proof fn no_time_is_bought(entries: [Entry], identity: Identity, earlier: Da
   past = history.of(log, identity, later)
   history_is_in_order(log, identity, later)
   history_until(log, identity, earlier, later)
-  prove every day: Date {
-    if earlier <= day < later { not history.is_clear(until(past, day)) }
-  } by {
-    history_until(log, identity, day, later)
-  }
 
   if record_on(entries, identity, earlier) is not none { terms_only_tighten(past, earlier, later) }
 }

@@ -121,6 +121,8 @@ fn replay(in_order: [Entry], day: Date) -> Register {
   for at, entry in in_order {
     invariant register.closes_nothing_untested(in_order[..at])
     invariant register.honors_every_pass(in_order[..at])
+
+    // Each defect is in the state that its entries so far lead to.
     invariant register.follows(in_order[..at])
 
     spec before = register

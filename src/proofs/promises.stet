@@ -18,16 +18,7 @@ proof fn history_is_overdue(past: [Entry], defect: Defect, finding: Entry, today
   :found(check, severity) = finding.event else return
   last_day = finding.date.plus_days(severity.days_to_repair) else return
   failure_stands(past, finding, check, last_day)
-  prove defect.due < today
   prove defect.is_failing(check)
-  track = defect.tracks.get(check.setup) else return
-  prove not track.failing_pages.is_empty()
-  if track.waiver is some(waiver) {
-    prove history.has_waiver(past, check.setup, waiver)
-    prove waiver.until is some(end) and end < today
-  }
-
-  prove track.is_owed(today)
 }
 
 // Until its check passes, a finding keeps the defect from closing, and so from getting new terms.
@@ -68,12 +59,6 @@ proof fn until_last(past: [Entry], day: Date) {
   )
 }
 
-proof fn starts_alike(past: [Entry], day: Date) {
-  require is_in_order(past)
-
-  claim if until(past, day).size > 0 { identical(until(past, day)[0], past[0]) }
-}
-
 proof fn return_is_seen(
   start: [Entry],
   past: [Entry],
@@ -90,15 +75,7 @@ proof fn return_is_seen(
     after.defect.status(later) == :fixed or after.defect.is_back()
   }
 
-  starts_alike(past, earlier)
-  prove identical(start[0], past[0])
-  if before.defect.status(earlier) == :fixed {
-    prove history.is_clear(start)
-    clear_or_returned(past, earlier)
-    prove if after.defect.status(later) != :fixed {
-      not history.is_clear(past) and not after.defect.is_fixed()
-    }
-  }
+  if before.defect.status(earlier) == :fixed { clear_or_returned(past, earlier) }
 }
 
 // After a day on which it was clear, the first failure is a return.
@@ -111,13 +88,7 @@ proof fn clear_or_returned(past: [Entry], earlier: Date) {
         or history.was_clear_before(past, past[past.size - 1].date))
 
   last = past[past.size - 1]
-  until_last(past, earlier)
-  if last.date > earlier {
-    rest = past[..past.size - 1]
-    clear_or_returned(rest, earlier)
-    history.stays_clear(rest, last)
-    prove identical(rest + [last], past)
-  }
+  if last.date > earlier { clear_or_returned(past[..past.size - 1], earlier) }
 }
 
 // A return needs a day that ended with the defect clear.
@@ -130,18 +101,7 @@ proof fn no_return(past: [Entry], earlier: Date, date: Date) {
   claim not history.was_clear_before(past, date)
 
   last = past.last() else return
-  if last.date < date {
-    until_last(past, if last.date < earlier { earlier } else { last.date })
-  } else {
-    rest = past[..past.size - 1]
-    prove every day: Date {
-      if earlier <= day < date { not history.is_clear(until(rest, day)) }
-    } by {
-      until_last(past, day)
-    }
-
-    no_return(rest, earlier, date)
-  }
+  if last.date >= date { no_return(past[..past.size - 1], earlier, date) }
 }
 
 proof fn terms_only_tighten(past: [Entry], earlier: Date, later: Date) {
@@ -161,12 +121,6 @@ proof fn terms_only_tighten(past: [Entry], earlier: Date, later: Date) {
   until_last(past, earlier)
   if last.date > earlier {
     rest = past[..past.size - 1]
-    prove every day: Date {
-      if earlier <= day < last.date { not history.is_clear(until(rest, day)) }
-    } by {
-      until_last(past, day)
-    }
-
     no_return(rest, earlier, last.date)
     terms_only_tighten(rest, earlier, last.date)
   }

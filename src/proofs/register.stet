@@ -15,20 +15,4 @@ proof fn follows_next(in_order: [Entry], at: Int, before: Register, after: Regis
   }
 
   claim after.follows(in_order[..at + 1])
-
-  prove every identity: Identity {
-    after.follows_for(identity, history.of(in_order[..at + 1], identity, after.day))
-  } by {
-    entry = in_order[at]
-    earlier = history.of(in_order[..at], identity, after.day)
-    now = history.of(in_order[..at + 1], identity, after.day)
-    prove before.follows_for(identity, earlier)
-    if entry.subject.identity == identity and entry.date <= after.day {
-      prove after.follows_for(identity, earlier + [entry])
-      prove identical(now, earlier + [entry])
-    } else {
-      prove identical(now, earlier)
-      prove after.follows_for(identity, earlier)
-    }
-  }
 }
