@@ -45,7 +45,10 @@ SPEC.md leaves these open. Each says what the program does until the owner decid
 - A defect is back again from when it fails after having been fixed, until it's fixed once more. A
   single setup can be back again too, which only its own line shows.
 - A failure on the very day of the fix isn't a return. The defect just never closed.
-- A pass where the defect wasn't failing changes nothing.
+- A pass where the defect wasn't failing changes nothing. Nor does a claim or a waiver for a setup in
+  which it has never failed.
+- The report lists overdue defects first. Then it goes by status in the order above, by deadline, and
+  by which was found first. Pages are sorted by name.
 
 **Deadlines**
 - A finding is due its severity's number of days after its date, and is overdue from the next day.

@@ -79,6 +79,27 @@ test "a mistake in a row is refused, with its line" {
   expect refusal(log_of([every_event[0], row])) == "log:3: {reason}"
 }
 
+test "a row with any of its cells left blank is read or refused, and never skipped" {
+  cells = "2027-01-01,waived,/,header,2.1.1,Menu,keyboard,minor,2027-01-09,why".split(',').list()
+
+  // Each bit says whether a cell is kept.
+  for kept in 1..1 << 10 {
+    row = List.filled_by(cells.size, at => if ((kept >> at) & 1) == 1 { cells[at] } else { "" })
+    entries = read_log(log_of([every_event[0], row.join(","), every_event[1]])) catch e {
+      expect e is Refused(refused) and refused.source == "log:3"
+      continue
+    }
+
+    expect entries.map(entry => entry.source) == ["log:2", "log:3", "log:4"]
+  }
+}
+
+test "a log that isn't well-formed CSV is refused, with its line" {
+  expect refusal(log_of([every_event[0], `2027-01-02,claimed,/,,1,,,,,"Done`, every_event[1]]))
+    == "log:3: a quote isn't closed"
+  expect refusal(log_of([]).replace("note", "note,Date")) == "log:1: two columns have the same name"
+}
+
 test "a damaged log is read or refused, with no panic or hang" (position: u16, new_byte: u8?) {
   var damaged = log_of(every_event).into_bytes()
   index = Int(position) % damaged.size

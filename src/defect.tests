@@ -41,6 +41,16 @@ test "a waiver doesn't cover a setup that fails later" {
   expect defect.status(day(3)) == :open
 }
 
+test "a claim or a waiver for a setup that has never failed changes nothing" {
+  found = Defect.new(keyboard("/"), minor(), day(1))
+  var defect = copy found
+  defect.apply(
+    each(:claimed("screen reader"), :waived("screen reader", Waiver { reason: "redesign" })),
+    day(2),
+  )
+  expect defect == found
+}
+
 test "a later finding can bring the deadline forward, and never puts it back" {
   var defect = failing_both()
   defect.apply(:failed(keyboard("/"), none), day(5))

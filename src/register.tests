@@ -54,6 +54,17 @@ test "entries are taken by date, up to the day asked for" {
   expect statuses(entries, 5) == ["fixed"]
 }
 
+test "every entry after the day is counted as left out" {
+  entries = [3, 1, 2, 3].map(n => entry_on(n, :page("/"), :found(keyboard("/"), minor())))
+  expect [0, 1, 2, 3].map(n => Register.of(entries, day(n)).later_entries) == [4, 3, 2, 0]
+}
+
+test "a deadline past the end of the calendar is refused, whatever day is asked for" {
+  found = entry_on(1, :page("/"), :found(keyboard("/"), minor()))
+  far = Entry { ..found, date: Date { year: 9999, month: 12, day: 2 }, source: "far" }
+  expect statuses([far, found], 1) fails Refused { source: "far", .. }
+}
+
 test "of two results on one day, the one written last stands" {
   found = entry_on(1, :page("/"), :found(keyboard("/"), minor()))
   passed = entry_on(2, :page("/"), :passed(keyboard("/")))

@@ -53,6 +53,31 @@ test "overdue defects come first, and each defect is counted under one status" {
   expect report.later_entries == 1
 }
 
+test "defects are listed by status, then by deadline, then as they were found" {
+  report = report_on(5, [
+    "2027-01-01,found,/,,waived,,keyboard,critical,,",
+    "2027-01-01,waived,/,,waived,,,,,redesign",
+    "2027-01-02,found,/,,unverified,,keyboard,critical,,",
+    "2027-01-02,claimed,/,,unverified,,,,,",
+    "2027-01-03,found,/,,tied first,,keyboard,minor,,",
+    "2027-01-03,found,/,,also tied,,keyboard,minor,,",
+    "2027-01-04,found,/,,due sooner,,keyboard,critical,,",
+  ])
+
+  expect report.defects.map(defect => defect.criterion)
+    == ["due sooner", "tied first", "also tied", "unverified", "waived"]
+}
+
+test "pages are sorted by name, whichever was seen first" {
+  report = report_on(1, [
+    "2027-01-01,found,/help,search,2.1.1,,keyboard,minor,,",
+    "2027-01-01,found,/cart,search,2.1.1,,keyboard,minor,,",
+  ])
+
+  expect report.defects[0].pages == ["/", "/cart", "/help"]
+  expect report.defects[0].setups[0].pages_to_retest == ["/cart", "/help"]
+}
+
 test "a report can be narrowed to some views" {
   (views, criteria): (List<View>, List<Text>) = each(
     ([:open], ["open", "back"]),
