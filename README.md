@@ -78,22 +78,49 @@ If your entries don't come from CSV, build them as src/entry.stet describes.
 
 ## What's proved, and what's tested
 
-These are proved for every list of entries that's accepted:
-- A failure stands until that defect passes on the same page and in the same setup, on that day or a
-  later one. A later day's pass always answers it. A defect is reported as fixed exactly when none of
-  its failures stands, so claims, waivers and audits of other pages close nothing.
+**Proved of the report, for every list of entries that's accepted:**
+- A failure stands until that defect passes on the same page and in the same setup. The last such
+  result stands, going by date and then by the list's order. A defect is reported as fixed exactly when
+  none of its failures stands, so claims, waivers and audits of other pages close nothing. The pages to
+  retest are exactly those where one stands.
 - An entry changes no defect but the one that it names.
-- The report has each defect in the log so far exactly once. One that comes back is still that
-  defect, and keeps the date it was first found.
-- A component's defect lists every page that the site has for that component.
+- The report has each defect in the log so far exactly once, with the name and the date of its first
+  entry. Overdue defects come first.
+- A defect's returns are exactly the days on which it failed after being fixed on an earlier day. One
+  that's fixed in one report and unfixed in a later one is back again.
+- Its deadline and severity are those that NOTES.md's rules give. A later report never has a later
+  deadline, unless the defect was fixed at the end of some day in between.
 - A defect is overdue exactly when its deadline has passed and it still fails in a setup that has no
-  waiver in force. While it's unfixed, its deadline never moves later.
+  waiver in force. A setup's waiver is always one that was logged for it. So a finding that nobody has
+  passed or waived is overdue once its own days are up, whatever else is in the log.
+- A component's defect lists each page that the site has for that component, each page where it's still
+  failing, and no others.
 
-These are only tested:
-- Against a slow model, on generated logs: the deadline's date, the severity, what counts as a return,
-  which setups a claim or a waiver covers, and the choice among open, unverified and waived.
-- By examples: reading the files, which logs are refused, matching names that are spelled differently,
-  `--only` and `--page`, and the report's order and wording.
-- test/large.sh runs half a million entries, which take under 2 seconds and about 450 MB.
+**Proved of the other calls:**
+- A site that's accepted has exactly the pages that its description lists for each component, and the
+  days that it gives each severity.
+- `Subject.new` tells defects apart by just their place and the keys of their criterion and element.
+- `keep_only` and `keep_page` keep exactly the defects that were asked for, in order. The totals count
+  those that are left.
 
-That a page's own defect is tested on that page is checked at run time, whenever an entry is built.
+src/history.stet has the rules that the proofs compare the code with, and src/promises.stet has the
+harms that they rule out.
+
+**Where the proofs stop.** They begin with a site's description and a list of entries, and end with a
+`Report`, so they cover neither the files nor the printed text. They don't say which logs or sites are
+accepted, which spellings share a key, or that a call never panics. Which setups a claim or a waiver
+reaches, and that a return ends a waiver, are proved for one entry at a time, and only tested over a
+whole log.
+
+**Only tested:**
+- Against a slow model, on generated logs of several defects in several spellings: reading the CSV,
+  recognizing a defect, refusing an entry about an unknown one and accepting the rest, which claim and
+  waiver each setup has, when a single setup was fixed or is back, and the choice among open,
+  unverified and waived.
+- By examples: reading the site, the other refusals, that no row is skipped, which spellings match, that
+  the command takes its logs in the order given and applies its options, the count of later entries,
+  the rest of the report's order, and its wording.
+- By scripts: test/large.sh runs half a million entries, which take under 2 seconds and about 450 MB.
+  test/machine.sh checks the local date, and a report that can't be written.
+
+**Checked at run time:** that a page's own defect is tested on that page, whenever an entry is built.
