@@ -107,3 +107,14 @@ test "a damaged log is read or refused, with no panic or hang" (position: u16, n
   limits = tasks.Limits { cpu: :total(1s), memory: 1 << 28 }
   _ = tasks.isolated(limits: limits, () => refusal(damaged.utf8_lossy()))
 }
+
+test "two stray quotes can't make a row part of an earlier one's note" {
+  (first_note, second_note) = each((`"Fine now, says Ana`, `On the 13"`), (`"`, `"`))
+  log = log_of([
+    "2027-01-01,found,/,,1.1.1,Logo,keyboard,minor,,",
+    "2027-01-02,passed,/,,1.1.1,Logo,keyboard,,,{first_note}",
+    "2027-01-03,failed,/,,1.1.1,Logo,keyboard,critical,,{second_note}",
+  ])
+
+  expect refusal(log) == "log:3: a quote is left open, and takes in a later row"
+}
