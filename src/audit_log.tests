@@ -118,3 +118,47 @@ test "two stray quotes can't make a row part of an earlier one's note" {
 
   expect refusal(log) == "log:3: a quote is left open, and takes in a later row"
 }
+
+// These are the cells of a header and four rows. The last column isn't one of the log's own.
+const sheet: [Str] = [
+  "date|event|page|component|criterion|element|setup|severity|until|note|auditor",
+  "2027-01-01|found|/cart|header|2.1.1|Menu|keyboard|minor||No focus|Ana",
+  "2027-01-02| Claimed ||header|2.1.1|Menu|||||",
+  "2027-01-03|passed|/||2.4.2||keyboard||||Ioana",
+  "2027-01-04|waived|/||2.4.2||||2027-01-09|Redesign|",
+]
+
+// Returns the sheet's cells, with that many columns moved from its start to its end.
+fn cells_of_sheet(moved: Int) -> List<List<Text>> {
+  sheet.map(row => {
+    cells: List<Text> = row.split('|').map(cell => "{cell}")
+    cells[moved..] + cells[..moved]
+  })
+}
+
+test "wherever two stray quotes are, each row is read or the log is refused" {
+  (separator, line_end) = each((",", "\n"), (";", "\r\n"))
+  clean = cells_of_sheet(each(0..11))
+  width = clean[0].size
+  for opens in 0..clean.size * width {
+    for closes in opens..clean.size * width {
+      var cells = copy clean
+      cells[opens / width][opens % width].insert(0, `"`)
+      cells[closes / width][closes % width].add(`"`)
+      text = cells.map(row => row.join(separator)).join(line_end)
+      entries = read_log(text) catch _ { continue }
+      expect entries.map(entry => entry.date) == day(1).through(day(4))
+    }
+  }
+}
+
+test "a note may have several lines, and mention dates and results" {
+  note = each(
+    "History:\n2026-10-05, found\n2026-11-16, failed",
+    "Seen on:\n/a, /b, /c, /d, /e, /f, /g, /h, /i, /j, /k, 2026-10-05",
+    "Seen on:\n/a, /b, /c, /d, /e, /f, /g, /h, /i, /j, /k, failed",
+    "Corrects 2026-10-05,2026-10-06,found,/,,1.1.1,Logo,keyboard,minor,,",
+  )
+
+  expect read_log(log_of([`2027-01-01,found,/,,1,,keyboard,minor,,"` + note + `"`])).size == 1
+}
