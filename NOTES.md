@@ -32,6 +32,10 @@ SPEC.md leaves these open. Each says what the program does until the owner decid
 - A component's defect may be logged on a page that the site doesn't list for it, since sites change.
   That page counts as affected until it passes there.
 
+**The log's file**
+- A cell may have several lines, unless it reads like a row: ten or more separated values, with a date
+  and an event among them. That's refused, since it's how two stray quotes hide the rows between them.
+
 **The order of entries**
 - Entries are taken by date. Those of one day are taken as written, log by log, so the last result
   for a page and setup stands.

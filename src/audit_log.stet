@@ -27,6 +27,7 @@ type EventName = found | failed | passed | claimed | waived
 
 type Mistake =
   | no_column(Column)
+  | row_in_quotes
   | blank(Column)
   | bad_date(Column)
   | unknown_event(Text)
@@ -39,6 +40,7 @@ Mistake is Shown {
   fn text(self) -> Text {
     match self {
       :no_column(column) => "there's no column \"{column.name}\""
+      :row_in_quotes => "a quote is left open, and takes in a later row"
       :blank(column) => "the {column.name} is blank"
       :bad_date(column) => "\"{column.name}\" has to be a date such as 2027-01-31"
       :unknown_event(name) => "\"{name}\" isn't found, failed, passed, claimed or waived"
@@ -55,7 +57,9 @@ pub fn parse(site: Site, log_name: Str, text: Str) -> List<Entry> fails Refused 
   var entries = List<Entry>(), line = 1
   {
     // A spreadsheet that's set up for Romanian saves CSV with semicolons.
-    var rows = csv.named_reader(text, csv.guess_separator(text.cut('\n').0))
+    separator = csv.guess_separator(text.cut('\n').0)
+    var rows = csv.named_reader(text, separator)
+    check_quotes(rows.names, separator)
     rows.rename_columns(names.key)
     for column in Column.all {
       if not rows.names.has(column.name) { fail Mistake.no_column(column) }
@@ -63,6 +67,7 @@ pub fn parse(site: Site, log_name: Str, text: Str) -> List<Entry> fails Refused 
 
     while rows.next() {
       line = rows.line
+      check_quotes(rows.row, separator)
       if rows.row.all(cell => unicode.trim(cell).is_empty()) { continue }
       entries.push(read_entry(site, Row { rows }, "{log_name}:{line}"))
     }
@@ -77,6 +82,21 @@ pub fn parse(site: Site, log_name: Str, text: Str) -> List<Entry> fails Refused 
   }
 
   entries
+}
+
+// A quote that's left open runs on to the next stray one, such as a ditto mark or the inches of
+// 13". That's still valid CSV, but the rows between have become part of one cell.
+fn check_quotes(cells: [Text], separator: csv.Separator) {
+  if cells.any(cell => cell.has('\n') and reads_like_a_row(cell, separator)) {
+    fail Mistake.row_in_quotes
+  }
+}
+
+fn reads_like_a_row(text: Str, separator: csv.Separator) -> Bool {
+  cells = text.lines().flat_map(line => line.split(separator).map(cell => unicode.trim(cell)))
+  cells.size >= Column.all.size
+    and cells.any(cell => Date.parse(cell) is not none)
+    and cells.any(cell => event_named(cell) is not none)
 }
 
 // The row that a reader is on.
@@ -107,9 +127,11 @@ fn read_place(site: Site, row: Row) -> Place {
   :page(page else fail Mistake.no_place)
 }
 
+fn event_named(name: Str) -> EventName? { EventName.from_name(name.lower_ascii()) }
+
 fn read_event(site: Site, row: Row, date: Date) -> Event {
   written = row.required(:event)
-  name = EventName.from_name(written.lower_ascii()) else fail Mistake.unknown_event(written)
+  name = event_named(written) else fail Mistake.unknown_event(written)
   if name != :waived and row.cell(:until) is not none { fail Mistake.until_without_waiver }
 
   setup = row.cell(:setup).map(cell => site.setup(cell))
