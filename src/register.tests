@@ -82,3 +82,13 @@ test "an entry about a defect that nobody has found is refused, whatever day is 
 
   expect statuses(entries, each(1, 2)) fails Refused { source: "day 2", .. }
 }
+
+test "a defect comes back as itself when its name was pasted with a soft hyphen" {
+  entries = [
+    entry_on(1, :component("header"), :found(keyboard("/"), minor()), "Autentificare"),
+    entry_on(2, :component("header"), :passed(keyboard("/")), "Autentificare"),
+    entry_on(3, :component("header"), :found(keyboard("/"), minor()), "Auten\u{ad}tificare"),
+  ]
+
+  expect statuses(entries, 3) == ["open"]
+}
