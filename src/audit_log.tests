@@ -162,3 +162,11 @@ test "a note may have several lines, and mention dates and results" {
 
   expect read_log(log_of([`2027-01-01,found,/,,1,,keyboard,minor,,"` + note + `"`])).size == 1
 }
+
+test "a cell is read as it looks, whatever invisible characters are around it" {
+  invisible = each("\u{ad}", "\u{200b}", "\u{200e}", " \u{feff} ")
+  rows = cells_of_sheet(0) + [List.filled(11, Text(""))]
+  pasted = rows.map(row => row.map(cell => invisible + cell + invisible))
+  expect read_log(pasted.map(row => row.join(",")).join("\n"))
+    == read_log(rows.map(row => row.join(",")).join("\n"))
+}

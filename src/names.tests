@@ -16,3 +16,16 @@ test "different names stay apart" {
 }
 
 expect tidy(" Menu \n button ") == "Menu button"
+
+test "no invisible character matters, wherever it is" {
+  name = "Cos\u{327} de  achiziții".char_list()
+  for code in 0..0xe1000 {
+    invisible = Char.of(u32(code)) else continue
+    if not unicode.is_default_ignorable(invisible) { continue }
+    for at in 0..=name.size {
+      var pasted = copy name
+      pasted.insert(at, invisible)
+      expect key(pasted.map(c => "{c}").join("")) == key("coș de achiziții")
+    }
+  }
+}
