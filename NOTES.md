@@ -27,6 +27,8 @@ SPEC.md leaves these open. Each says what the program does until the owner decid
 **Names**
 - Names match whatever their case and spacing, however an accent was typed, and with ş and ţ for ș and
   ț. So a site can't have two pages whose names differ only in case.
+- Invisible characters, such as a soft hyphen or a zero-width space, don't count in a name. A cell
+  that has nothing else is blank.
 - A page, component, setup or severity that the site doesn't list is refused.
 - A defect is shown with the spelling of its first finding.
 - A component's defect may be logged on a page that the site doesn't list for it, since sites change.

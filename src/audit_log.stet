@@ -2,7 +2,6 @@
 
 import csv
 import time { Date }
-import unicode
 import ./defect { Check, Event }
 import ./entry { Entry, Place, Refused, Subject }
 import ./names
@@ -68,7 +67,7 @@ pub fn parse(site: Site, log_name: Str, text: Str) -> List<Entry> fails Refused 
     while rows.next() {
       line = rows.line
       check_quotes(rows.row, separator)
-      if rows.row.all(cell => unicode.trim(cell).is_empty()) { continue }
+      if rows.row.all(cell => names.trim(cell).is_empty()) { continue }
       entries.push(read_entry(site, Row { rows }, "{log_name}:{line}"))
     }
   } catch e {
@@ -93,7 +92,7 @@ fn check_quotes(cells: [Text], separator: csv.Separator) {
 }
 
 fn reads_like_a_row(text: Str, separator: csv.Separator) -> Bool {
-  cells = text.lines().flat_map(line => line.split(separator).map(cell => unicode.trim(cell)))
+  cells = text.lines().flat_map(line => line.split(separator).map(cell => names.trim(cell)))
   cells.size >= Column.all.size
     and cells.any(cell => Date.parse(cell) is not none)
     and cells.any(cell => event_named(cell) is not none)
@@ -104,7 +103,7 @@ type Row { rows: read csv.Reader }
 
 // Returns none if the cell is blank.
 fn Row.cell(self, column: Column) -> Str? {
-  text = unicode.trim(@rows.get(column.name) else panic("the header has every column"))
+  text = names.trim(@rows.get(column.name) else panic("the header has every column"))
   if text.is_empty() { none } else { text }
 }
 
