@@ -170,3 +170,15 @@ test "a cell is read as it looks, whatever invisible characters are around it" {
   expect read_log(pasted.map(row => row.join(",")).join("\n"))
     == read_log(rows.map(row => row.join(",")).join("\n"))
 }
+
+test "a log isn't refused for a blank first line, or for the names of its other columns" {
+  header = "date;event;page;component;criterion;element;setup;severity;until;note"
+  row = "2027-01-01;found;/;;1.1.1;Logo;keyboard;minor;;"
+  text = each(
+    "\n{header}\n{row}\n",
+    "\"Auditor's\nname\";{header}\nAna;{row}\n",
+    "{header};Screenshot;Screenshot\n{row};a.png;b.png\n",
+  )
+
+  expect read_log(text).map(entry => entry.event) == [:found(keyboard("/"), minor())]
+}
