@@ -182,3 +182,48 @@ test "a log isn't refused for a blank first line, or for the names of its other 
 
   expect read_log(text).map(entry => entry.event) == [:found(keyboard("/"), minor())]
 }
+
+// What another column may be called, or may hold.
+table Other  | text: Str {
+  blank      | ""
+  word       | "Screenshot"
+  same_word  | "screenshot "
+  two_lines  | "Auditor's\nname"
+  commas     | "a,b,c,d,e,f,g,h,i,j,k,l,m,n,o,p"
+  semicolons | "a;b;c;d;e;f;g;h;i;j;k;l;m;n;o;p"
+  quoted     | `the "13" inch`
+}
+
+data OtherColumn { at: u8, heading: Other, cell: Other }
+
+data Layout {
+  has_semicolons: Bool,
+  has_byte_order_mark: Bool,
+  blank_lines: Few,  // before the header
+  empty_rows: Few,   // before the header too
+  others: List<OtherColumn>,
+}
+
+type Few = Int where 0 <= it <= 2
+
+test "a log's entries don't depend on its separator, its start or its other columns" (
+  layout: Layout,
+) {
+  var rows = cells_of_sheet(0)
+  for other in layout.others {
+    at = Int(other.at) % (rows[0].size + 1)
+    for n, edit row in rows {
+      row.insert(at, if n == 0 { other.heading.text } else { other.cell.text })
+    }
+  }
+
+  var writer = csv.Writer.for_programs(if layout.has_semicolons { ';' } else { ',' })
+  for _ in 0..layout.empty_rows { writer.write_row(List.filled(rows[0].size, Text(""))) }
+  for row in rows { writer.write_row(row) }
+  start = if layout.has_byte_order_mark { "\u{feff}" } else { "" }
+  text = start + "\r\n".repeat(layout.blank_lines) + writer.take_text()
+
+  plain = sheet.map(row => row.replace("|", ",")).join("\n")
+  expect read_log(text).map(entry => Entry { ..entry, source: "" })
+    == read_log(plain).map(entry => Entry { ..entry, source: "" })
+}
