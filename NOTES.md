@@ -35,6 +35,8 @@ SPEC.md leaves these open. Each says what the program does until the owner decid
   That page counts as affected until it passes there.
 
 **The log's file**
+- The header is the first row that isn't blank, and blank rows are passed over. One of the ten columns
+  can't be there twice, but any other can. Tabs or bars may separate the cells too.
 - A cell may have several lines, unless it reads like a row: ten or more separated values, with a date
   and an event among them. That's refused, since it's how two stray quotes hide the rows between them.
 

@@ -26,6 +26,8 @@ type EventName = found | failed | passed | claimed | waived
 
 type Mistake =
   | no_column(Column)
+  | repeated_column
+  | wrong_width
   | row_in_quotes
   | blank(Column)
   | bad_date(Column)
@@ -39,6 +41,8 @@ Mistake is Shown {
   fn text(self) -> Text {
     match self {
       :no_column(column) => "there's no column \"{column.name}\""
+      :repeated_column => "two columns have the same name"
+      :wrong_width => "a row has a different number of cells than the header"
       :row_in_quotes => "a quote is left open, and takes in a later row"
       :blank(column) => "the {column.name} is blank"
       :bad_date(column) => "\"{column.name}\" has to be a date such as 2027-01-31"
@@ -53,22 +57,19 @@ Mistake is Shown {
 
 // Returns the log's entries in the order written. Each one's source is `log_name` and its line.
 pub fn parse(site: Site, log_name: Str, text: Str) -> List<Entry> fails Refused {
-  var entries = List<Entry>(), line = 1
+  separator = find_separator(text)
+  var rows = csv.reader(text, separator), entries = List<Entry>(), line = 1
   {
-    // A spreadsheet that's set up for Romanian saves CSV with semicolons.
-    separator = csv.guess_separator(text.cut('\n').0)
-    var rows = csv.named_reader(text, separator)
-    check_quotes(rows.names, separator)
-    rows.rename_columns(names.key)
-    for column in Column.all {
-      if not rows.names.has(column.name) { fail Mistake.no_column(column) }
-    }
+    if not next_filled_row(edit rows) { fail Mistake.no_column(:date) }
+    line = rows.line
+    check_quotes(rows.row, separator)
+    header = Header.of(rows.row)
 
-    while rows.next() {
+    while next_filled_row(edit rows) {
       line = rows.line
       check_quotes(rows.row, separator)
-      if rows.row.all(cell => names.trim(cell).is_empty()) { continue }
-      entries.push(read_entry(site, Row { rows }, "{log_name}:{line}"))
+      if rows.row.size != header.width { fail Mistake.wrong_width }
+      entries.push(read_entry(site, Row { header, cells: rows.row }, "{log_name}:{line}"))
     }
   } catch e {
     fail match e {
@@ -81,6 +82,27 @@ pub fn parse(site: Site, log_name: Str, text: Str) -> List<Entry> fails Refused 
   }
 
   entries
+}
+
+// A spreadsheet that's set up for Romanian saves CSV with semicolons.
+const separators: [csv.Separator] = [',', ';', '\t', '|']
+
+// Returns the separator that finds the most of the log's columns in the header.
+fn find_separator(text: Str) -> csv.Separator {
+  separators.max_by(separator => {
+    var rows = csv.reader(text, separator)
+    _ = next_filled_row(edit rows) catch _ { return 0 }
+    Column.all.count(column => rows.row.any(heading => names.key(heading) == column.name))
+  }) else panic("there are separators")
+}
+
+// Moves to the next row that isn't blank, or returns false if there's none.
+fn next_filled_row(edit rows: csv.Reader) -> Bool {
+  while rows.next() {
+    if rows.row.any(cell => not names.trim(cell).is_empty()) { return true }
+  }
+
+  false
 }
 
 // A quote that's left open runs on to the next stray one, such as a ditto mark or the inches of
@@ -98,12 +120,25 @@ fn reads_like_a_row(text: Str, separator: csv.Separator) -> Bool {
     and cells.any(cell => event_named(cell) is not none)
 }
 
-// The row that a reader is on.
-type Row { rows: read csv.Reader }
+// Where each of the log's columns is. `width` counts the other columns too.
+type Header { positions: Map<Column, Size>, width: Size }
+
+fn Header.of(headings: [Text]) -> Header {
+  keys = headings.map(heading => names.key(heading))
+  var positions = Map<Column, Size>()
+  for column in Column.all {
+    positions[column] = keys.find(column.name) else fail Mistake.no_column(column)
+    if keys.count(key => key == column.name) > 1 { fail Mistake.repeated_column }
+  }
+
+  Header { positions, width: headings.size }
+}
+
+type Row { header: read Header, cells: [Text] }
 
 // Returns none if the cell is blank.
 fn Row.cell(self, column: Column) -> Str? {
-  text = names.trim(@rows.get(column.name) else panic("the header has every column"))
+  text = names.trim(@cells[@header.positions[column]])
   if text.is_empty() { none } else { text }
 }
 

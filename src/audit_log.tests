@@ -52,6 +52,13 @@ test "a log needs every column, and needn't have any rows" {
   expect refusal("") == `log:1: there's no column "date"`
 }
 
+test "a missing column is named, on the header's own line, whatever the separator" {
+  header = log_of([]).replace(",", each(",", ";", "\t", "|"))
+  expect read_log(header).is_empty()
+  expect refusal("\n" + header.replace("date", "data")) == `log:2: there's no column "date"`
+  expect refusal("\n" + header.replace("note", "nota")) == `log:2: there's no column "note"`
+}
+
 test "a mistake in a row is refused, with its line" {
   (row, reason) = each(
     ("2027-02-30,claimed,/,,1,,,,,", `"date" has to be a date such as 2027-01-31`),
@@ -74,6 +81,7 @@ test "a mistake in a row is refused, with its line" {
       "a component's waiver covers all its pages, so leave the page blank",
     ),
     ("2027-01-02,claimed,/", "a row has a different number of cells than the header"),
+    ("2027-01-02,claimed,/,,1,,,,,a,b", "a row has a different number of cells than the header"),
   )
 
   expect refusal(log_of([every_event[0], row])) == "log:3: {reason}"
