@@ -92,3 +92,11 @@ test "a defect comes back as itself when its name was pasted with a soft hyphen"
 
   expect statuses(entries, 3) == ["open"]
 }
+
+test "an entry that a caller builds is refused if the site hasn't got its component" {
+  entries = [entry_on(1, :component("Header"), :found(keyboard("/"), minor()))]
+  expect statuses(entries, 1) fails Refused {
+    source: "day 1",
+    reason: `the site has no component "Header"`,
+  }
+}
