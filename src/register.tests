@@ -1,6 +1,8 @@
 import ./defect { Event }
 import ./entry { Place }
 import ./samples { day, keyboard, minor }
+import ./site { Setup, Severity }
+import ./track { Waiver }
 
 fn entry_on(n: Int, place: Place, event: Event, element: Str = "menu") -> Entry {
   Entry { date: day(n), subject: Subject.new(place, "2.1.1", element), event, source: "day {n}" }
@@ -99,4 +101,41 @@ test "an entry that a caller builds is refused if the site hasn't got its compon
     source: "day 1",
     reason: `the site has no component "Header"`,
   }
+}
+
+// Returns entries for day 2 that each have one mistake. A name may be unknown, blank or respelled.
+fn mistaken_entries() -> List<Entry> {
+  waiver = Waiver { reason: "redesign" }
+  var events: List<Event> = [
+    :waived(none, Waiver { ..waiver, until: day(1) }),
+    :waived(none, Waiver { reason: " " }),
+  ]
+
+  for check in [keyboard("/basket"), keyboard("/CART"), Check { page: "/", setup: "mouse" }] {
+    events.append([:found(check, minor()), :failed(check, none), :passed(check)])
+  }
+
+  for severity in [
+    Severity { ..minor(), name: "huge" },
+    Severity { ..minor(), days_to_repair: 9 },
+  ] {
+    events.append([:found(keyboard("/"), severity), :failed(keyboard("/"), severity)])
+  }
+
+  for setup in [Setup("mouse"), Setup("Keyboard"), Setup("")] {
+    events.append([:claimed(setup), :waived(setup, waiver)])
+  }
+
+  found = entry_on(2, :component("header"), :found(keyboard("/"), minor()))
+  events.map(event => Entry { ..found, event }) + [
+    Entry { ..found, subject: Subject.new(:component("footer"), "2.1.1", "menu") },
+    Entry { ..found, subject: Subject.new(:component("header"), " ", "menu") },
+    entry_on(2, :page("/CART"), :found(keyboard("/CART"), minor())),
+  ]
+}
+
+test "a mistake in any part of any kind of entry is refused, whatever day is asked for" {
+  first = entry_on(1, :component("header"), :found(keyboard("/"), minor()))
+  mistaken = each(mistaken_entries())
+  expect statuses([first, mistaken], each(1, 2)) fails Refused { source: "day 2", .. }
 }
