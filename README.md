@@ -70,11 +70,13 @@ import ./site { Site }
 pub fn overdue(site_json: Str, log_csv: Str, day: Date) -> List<DefectReport> {
   site = Site.from_json(site_json)
   entries = audit_log.parse(site, "log.csv", log_csv)
-  Report.new(site, Register.of(entries, day)).defects.filter(defect => defect.is_overdue)
+  register = Register.of(site, entries, day)
+  Report.new(site, register).defects.filter(defect => defect.is_overdue)
 }
 ```
 
-If your entries don't come from CSV, build them as src/entry.stet describes.
+If your entries don't come from CSV, build them as src/entry.stet describes. `Register.of` refuses one
+whose names didn't come from the site. Give `Report.new` that same site.
 
 ## What's proved, and what's tested
 

@@ -34,7 +34,6 @@ type Mistake =
   | unknown_event(Text)
   | no_place
   | until_without_waiver
-  | waiver_ends_first
   | waiver_for_one_page
 
 Mistake is Shown {
@@ -49,7 +48,6 @@ Mistake is Shown {
       :unknown_event(name) => "\"{name}\" isn't found, failed, passed, claimed or waived"
       :no_place => "the page and the component are both blank"
       :until_without_waiver => "only a waiver can have an \"until\""
-      :waiver_ends_first => "the waiver ends before its own date"
       :waiver_for_one_page => "a component's waiver covers all its pages, so leave the page blank"
     }
   }
@@ -150,9 +148,11 @@ fn Row.date(self, column: Column) -> Date {
 
 fn read_entry(site: Site, row: Row, take source: Text) -> Entry {
   date = row.date(:date)
-  event = read_event(site, row, date)
+  event = read_event(site, row)
   subject = Subject.new(read_place(site, row), row.required(:criterion), row.cell(:element) else "")
-  Entry { date, subject, event, source }
+  entry = Entry { date, subject, event, source }
+  entry.check(site)
+  entry
 }
 
 fn read_place(site: Site, row: Row) -> Place {
@@ -163,7 +163,7 @@ fn read_place(site: Site, row: Row) -> Place {
 
 fn event_named(name: Str) -> EventName? { EventName.from_name(name.lower_ascii()) }
 
-fn read_event(site: Site, row: Row, date: Date) -> Event {
+fn read_event(site: Site, row: Row) -> Event {
   written = row.required(:event)
   name = event_named(written) else fail Mistake.unknown_event(written)
   if name != :waived and row.cell(:until) is not none { fail Mistake.until_without_waiver }
@@ -175,7 +175,7 @@ fn read_event(site: Site, row: Row, date: Date) -> Event {
     :failed => :failed(read_check(site, row, setup), severity)
     :passed => :passed(read_check(site, row, setup))
     :claimed => :claimed(setup)
-    :waived => :waived(setup, read_waiver(row, date))
+    :waived => :waived(setup, read_waiver(row))
   }
 }
 
@@ -183,13 +183,12 @@ fn read_check(site: Site, row: Row, setup: Setup?) -> Check {
   Check { page: site.page(row.required(:page)), setup: setup else fail Mistake.blank(:setup) }
 }
 
-fn read_waiver(row: Row, date: Date) -> Waiver {
+fn read_waiver(row: Row) -> Waiver {
   // Its writer may mean just that page, and it would hide the defect on all the others.
   if row.cell(:component) is not none and row.cell(:page) is not none {
     fail Mistake.waiver_for_one_page
   }
 
   until: Date? = if row.cell(:until) is none { none } else { row.date(:until) }
-  if until is some(last_day) and last_day < date { fail Mistake.waiver_ends_first }
   Waiver { reason: names.tidy(row.required(:note)), until }
 }

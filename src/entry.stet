@@ -3,7 +3,7 @@
 import time { Date }
 import ./defect { Event }
 import ./names
-import ./site { Component, Page }
+import ./site { Component, Page, Site }
 
 // Where a defect has to be repaired. A component's defect belongs to none of the pages that show
 // it.
@@ -31,7 +31,8 @@ pub fn Subject.new(place: Place, criterion: Str, element: Str) -> Subject {
   }
 }
 
-// `source` says where the entry was written, for a message about it.
+// Get its pages, components, setups and severities from the site, as in `site.page("/")`. `source`
+// says where the entry was written, for a message about it.
 pub data Entry { date: Date, subject: Subject, event: Event, source: Text = "" }
   where can_be_tested_so(subject.identity.place, event)
 
@@ -41,6 +42,40 @@ fn can_be_tested_so(place: Place, event: Event) -> Bool {
   match event {
     :found(check, _) | :failed(check, _) | :passed(check) => check.page == page
     :claimed(_) | :waived(_, _) => true
+  }
+}
+
+pub type EntryError = no_criterion | no_reason | waiver_ends_first
+
+EntryError is Shown {
+  fn text(self) -> Text {
+    match self {
+      :no_criterion => "the criterion is blank"
+      :no_reason => "the waiver has no reason"
+      :waiver_ends_first => "the waiver ends before its own date"
+    }
+  }
+}
+
+// Fails if the entry has a mistake that shows without looking at the rest of the log.
+pub fn Entry.check(self, site: Site) {
+  match @subject.identity.place {
+    :page(page) => site.check_page(page)
+    :component(component) => site.check_component(component)
+  }
+
+  if @subject.identity.criterion.is_empty() { fail EntryError.no_criterion }
+
+  if @event is :found(check, _) | :failed(check, _) | :passed(check) {
+    site.check_page(check.page)
+    site.check_setup(check.setup)
+  }
+
+  if @event is :found(_, severity) | :failed(_, some(severity)) { site.check_severity(severity) }
+  if @event is :claimed(some(setup)) | :waived(some(setup), _) { site.check_setup(setup) }
+  if @event is :waived(_, waiver) {
+    if names.trim(waiver.reason).is_empty() { fail EntryError.no_reason }
+    if not waiver.holds_on(@date) { fail EntryError.waiver_ends_first }
   }
 }
 

@@ -43,7 +43,7 @@ fn make_report(options: Options) -> Text {
     entries.append(audit_log.parse(site, "{file.path()}", io.read_text(file.path())))
   }
 
-  var report = Report.new(site, Register.of(entries, options.on else today()))
+  var report = Report.new(site, Register.of(site, entries, options.on else today()))
   if not options.only.is_empty() { report.keep_only(options.only) }
   if options.page is some(name) { report.keep_page(site.page(name)) }
   render.text(report)

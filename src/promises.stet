@@ -8,18 +8,19 @@ import ./defect { Check, Defect }
 import ./entry { Entry, Identity }
 import ./history
 import ./register { Record, Register, by_date, is_in_order }
+import ./site { Site }
 
 // A finding that nobody has passed or waived is overdue once its own days are up, whatever else is
 // in the log.
-pub proof fn neglect_is_overdue(entries: [Entry], finding: Entry, today: Date) {
+pub proof fn neglect_is_overdue(site: Site, entries: [Entry], finding: Entry, today: Date) {
   require entries.has(finding), is_neglected(entries, finding, today)
 
-  claim if Register.of(entries, today) returns register {
+  claim if Register.of(site, entries, today) returns register {
     register.records.get(finding.subject.identity) is some(record)
       and record.defect.is_overdue(today)
   }
 
-  if Register.of(entries, today) returns register {
+  if Register.of(site, entries, today) returns register {
     log = by_date(entries)
     past = history.of(log, finding.subject.identity, today)
     history_is_in_order(log, finding.subject.identity, today)
@@ -49,11 +50,17 @@ pub spec fn is_neglected(entries: [Entry], finding: Entry, today: Date) -> Bool 
 
 // A later report still has the defect, under the same name and with the same first date. If the
 // defect was fixed and no longer is, it's back again.
-pub proof fn no_return_looks_new(entries: [Entry], identity: Identity, earlier: Date, later: Date) {
+pub proof fn no_return_looks_new(
+  site: Site,
+  entries: [Entry],
+  identity: Identity,
+  earlier: Date,
+  later: Date,
+) {
   require earlier <= later
 
-  claim if record_on(entries, identity, earlier) is some(before)
-      and Register.of(entries, later) returns register {
+  claim if record_on(site, entries, identity, earlier) is some(before)
+      and Register.of(site, entries, later) returns register {
     register.records.get(identity) is some(after)
       and after.subject == before.subject
       and after.defect.first_found == before.defect.first_found
@@ -66,8 +73,8 @@ pub proof fn no_return_looks_new(entries: [Entry], identity: Identity, earlier: 
   past = history.of(log, identity, later)
   history_is_in_order(log, identity, later)
   history_until(log, identity, earlier, later)
-  before = record_on(entries, identity, earlier) else return
-  if Register.of(entries, later) returns register {
+  before = record_on(site, entries, identity, earlier) else return
+  if Register.of(site, entries, later) returns register {
     after = register.records.get(identity) else return
     return_is_seen(history.of(log, identity, earlier), past, before, after, earlier, later)
   }
@@ -75,7 +82,13 @@ pub proof fn no_return_looks_new(entries: [Entry], identity: Identity, earlier: 
 
 // Unless a defect was fixed at the end of some day in between, a later report gives it no more
 // time, and doesn't say that it came back.
-pub proof fn no_time_is_bought(entries: [Entry], identity: Identity, earlier: Date, later: Date) {
+pub proof fn no_time_is_bought(
+  site: Site,
+  entries: [Entry],
+  identity: Identity,
+  earlier: Date,
+  later: Date,
+) {
   require earlier <= later
   require every day: Date {
     if earlier <= day < later {
@@ -83,8 +96,8 @@ pub proof fn no_time_is_bought(entries: [Entry], identity: Identity, earlier: Da
     }
   }
 
-  claim if record_on(entries, identity, earlier) is some(before)
-      and record_on(entries, identity, later) is some(after) {
+  claim if record_on(site, entries, identity, earlier) is some(before)
+      and record_on(site, entries, identity, later) is some(after) {
     after.defect.due <= before.defect.due and after.defect.returns == before.defect.returns
   }
 
@@ -93,13 +106,15 @@ pub proof fn no_time_is_bought(entries: [Entry], identity: Identity, earlier: Da
   history_is_in_order(log, identity, later)
   history_until(log, identity, earlier, later)
 
-  if record_on(entries, identity, earlier) is not none { terms_only_tighten(past, earlier, later) }
+  if record_on(site, entries, identity, earlier) is not none {
+    terms_only_tighten(past, earlier, later)
+  }
 }
 
 // Returns none if the log is refused, or the defect hadn't been found by that day.
-fn record_on(entries: [Entry], identity: Identity, day: Date) -> Record? {
+fn record_on(site: Site, entries: [Entry], identity: Identity, day: Date) -> Record? {
   claim if result is some(record) { record.follows(history.of(by_date(entries), identity, day)) }
 
-  register = Register.of(entries, day) catch _ { return none }
+  register = Register.of(site, entries, day) catch _ { return none }
   register.records.get(identity)
 }

@@ -6,6 +6,7 @@ import time { Date }
 import ./defect { Check, Defect, is_failing_after }
 import ./entry { Entry, Identity, Refused, Subject }
 import ./history { History }
+import ./site { Site }
 
 // `subject` is spelled as it was in the first finding.
 pub data Record { subject: Subject, defect: Defect }
@@ -80,11 +81,15 @@ pub spec fn Record.follows(self, past: [Entry]) -> Bool {
 
 // Returns the register as it stood at the end of `day`. The entries may be in any order, but those
 // of one day are taken in the order given.
-pub fn Register.of(entries: [Entry], day: Date) -> Register {
+pub fn Register.of(site: Site, entries: [Entry], day: Date) -> Register {
   claim if succeeds { result.day == day and result.has_just_those_of(entries) }
   claim if succeeds { result.closes_nothing_untested(entries) }
   claim if succeeds { result.honors_every_pass(entries) }
   claim if succeeds { result.follows(by_date(entries)) }
+
+  for entry in entries {
+    entry.check(site) catch e { fail Refused { source: entry.source, reason: "{e}" } }
+  }
 
   in_order = by_date(entries)
 

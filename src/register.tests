@@ -1,6 +1,6 @@
 import ./defect { Event }
 import ./entry { Place }
-import ./samples { day, keyboard, minor }
+import ./samples { day, keyboard, minor, shop }
 import ./site { Setup, Severity }
 import ./track { Waiver }
 
@@ -9,7 +9,7 @@ fn entry_on(n: Int, place: Place, event: Event, element: Str = "menu") -> Entry 
 }
 
 fn statuses(entries: [Entry], n: Int) -> List<Str> {
-  Register.of(entries, day(n)).records.map((_, record) => record.defect.status(day(n)).name)
+  Register.of(shop(), entries, day(n)).records.map((_, record) => record.defect.status(day(n)).name)
 }
 
 test "a component's defect counts once, and a page's own counts for each page" {
@@ -40,7 +40,7 @@ test "a defect that's found again under another spelling is the original" {
     entry_on(3, :component("header"), :found(keyboard("/help"), minor()), "COȘ LINK "),
   ]
 
-  [record] = Register.of(entries, day(3)).records.values() else panic("there should be one")
+  [record] = Register.of(shop(), entries, day(3)).records.values() else panic("there should be one")
   expect record.subject.element == "Coș link"
   expect record.defect.is_back() and record.defect.first_found == day(1)
 }
@@ -58,7 +58,7 @@ test "entries are taken by date, up to the day asked for" {
 
 test "every entry after the day is counted as left out" {
   entries = [3, 1, 2, 3].map(n => entry_on(n, :page("/"), :found(keyboard("/"), minor())))
-  expect [0, 1, 2, 3].map(n => Register.of(entries, day(n)).later_entries) == [4, 3, 2, 0]
+  expect [0, 1, 2, 3].map(n => Register.of(shop(), entries, day(n)).later_entries) == [4, 3, 2, 0]
 }
 
 test "a deadline past the end of the calendar is refused, whatever day is asked for" {

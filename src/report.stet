@@ -47,6 +47,7 @@ pub data Totals {
   back: Size,
 }
 
+// `site` has to be the one that the register was made with.
 pub fn Report.new(site: Site, register: Register) -> Report {
   claim result.day == register.day and result.later_entries == register.later_entries
 

@@ -36,5 +36,6 @@ pub fn log_of(rows: [Str]) -> Text {
 
 // Returns the shop's report on the nth day, from a log that has these rows.
 pub fn report_on(n: Int, rows: [Str]) -> Report {
-  Report.new(shop(), Register.of(audit_log.parse(shop(), "log", log_of(rows)), day(n)))
+  site = shop()
+  Report.new(site, Register.of(site, audit_log.parse(site, "log", log_of(rows)), day(n)))
 }

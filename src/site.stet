@@ -35,7 +35,7 @@ NameError is Shown {
 }
 
 // The declared names of one kind, which can be looked up however they're spelled.
-type Declared { kind: NameKind, spellings: Map<Text, Text> = Map() }
+type Declared { kind: NameKind, written: Set<Text>, spellings: Map<Text, Text> = Map() }
 
 // Each of these names is found under its own key, and nothing else is there.
 spec fn Declared.has_just(self, written: [Text]) -> Bool {
@@ -47,7 +47,7 @@ spec fn Declared.has_just(self, written: [Text]) -> Bool {
 fn Declared.of(kind: NameKind, written: [Text]) -> Declared {
   claim if succeeds { result.has_just(written) }
 
-  var declared = Declared { kind }
+  var declared = Declared { kind, written: Set.of(written) }
   for name in written {
     key = names.key(name)
     if key.is_empty() { fail NameError.blank(kind) }
@@ -79,6 +79,10 @@ fn Declared.spelling(self, name: Str) -> Text {
   @spellings.get(key) else fail NameError.unknown(@kind, name)
 }
 
+fn Declared.check(self, spelling: Str) {
+  if not @written.has(spelling) { fail NameError.unknown(@kind, spelling) }
+}
+
 pub type Site {
   pages: Declared,
   components: Declared,
@@ -89,6 +93,11 @@ pub type Site {
 }
 
 pub fn Site.new(description: Description) -> Site {
+  // `pages_using` has an answer for each component.
+  claim if succeeds {
+    every component, _ in description.components { result.users.has(Component(component)) }
+  }
+
   // A component is used by each page that the auditors listed for it, and by no other.
   claim if succeeds {
     every component, listed in description.components {
@@ -150,7 +159,18 @@ pub fn Site.severity(self, name: Str) -> Severity {
   Severity { name: spelling, days_to_repair: @days_to_repair[spelling] }
 }
 
+// Each of these fails unless the site's method above could have returned that value.
+pub fn Site.check_page(self, page: Page) { @pages.check(Text(page)) }
+pub fn Site.check_component(self, component: Component) { @components.check(Text(component)) }
+pub fn Site.check_setup(self, setup: Setup) { @setups.check(Text(setup)) }
+
+pub fn Site.check_severity(self, severity: Severity) {
+  if @days_to_repair.get(severity.name) != severity.days_to_repair {
+    fail NameError.unknown(:severity, severity.name)
+  }
+}
+
 // Returns the pages that use a component, each of them once.
 pub fn Site.pages_using(self, component: Component) -> Set<Page> {
-  @users.get(component) else Set()
+  @users.get(component) else panic("the component is one of this site's")
 }

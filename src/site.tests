@@ -1,3 +1,5 @@
+import sim
+import tasks
 import ./samples { shop, site_json }
 
 fn site_with(old_text: Str, new_text: Str) -> Site {
@@ -35,6 +37,11 @@ test "a component is traced to all the pages listed for it, however many there a
 
   expect site.pages_using(site.component("top bar")).keys() == pages.map(page => Page(page))
   expect site.pages_using(site.component("chat")).is_empty()
+}
+
+test "another site's component isn't taken to have no pages" {
+  sim.allow_panics(1)
+  expect tasks.isolated(() => shop().pages_using("footer")) fails tasks.StopReport { .. }
 }
 
 test "a site with a bad name is refused" {
