@@ -166,6 +166,12 @@ fn describe(site: Site, record: Record, day: Date) -> DefectReport {
     result.asks_to_retest(check) == record.defect.is_failing(check)
   }
 
+  // A setup that's still failing shows its own waiver, and a fixed one shows none.
+  claim every line in result.setups {
+    record.defect.tracks.get(line.setup) is some(track)
+      and line.waiver == if track.failing_pages.is_empty() { none } else { track.waiver }
+  }
+
   // It lists the pages that it belongs to and those that it's failing on, each of them once.
   claim result.pages.all_distinct(page => page)
   claim every page: Page {
@@ -224,6 +230,7 @@ fn affected_pages(site: Site, place: Place, defect: Defect) -> List<Page> {
 
 fn describe_setup(setup: Setup, track: Track, day: Date) -> SetupReport {
   claim result.setup == setup and (result.status == :fixed) == track.failing_pages.is_empty()
+  claim result.waiver == if track.failing_pages.is_empty() { none } else { track.waiver }
   claim every page: Page {
     result.pages_to_retest.has(page) == track.failing_pages.has(page)
   }
