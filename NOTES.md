@@ -8,9 +8,22 @@ SPEC.md leaves these open. Each says what the program does until the owner decid
    a page out of an audit would close it. Pages where nobody saw it fail need no retest.
 2. **What makes two findings the same defect?** The same component (or the same page, if no component
    is named), the same criterion and the same element. Nothing is guessed from similar wording, so
-   `1.4.3` and `WCAG 1.4.3` are different criteria.
+   `1.4.3` and `WCAG 1.4.3` are different criteria, and a straight and a curly apostrophe make two
+   elements. Case doesn't count, so `#Menu` and `#menu` are one, and a pass of either closes it.
 3. **Does a claimed fix stop the clock?** No. An unverified defect can be overdue.
 4. **Does a returning defect get a new deadline?** Yes, counted from the day it came back.
+5. **Is a defect back again when just one of its setups is?** No. If it's waived for screen readers,
+   passes by keyboard and fails there a year later, only the keyboard's line says "back again". The
+   totals and `--only back` leave it out, and it's overdue at once, by its first deadline. It could
+   count as back whenever a setup is, as `--only unverified` does for claimed fixes.
+6. **Should a waiver survive a worse finding?** It does. A minor defect that's waived with no end date
+   stays waived when it's found to be critical, even on another page, and is never overdue. A more
+   urgent finding could end the waiver instead.
+7. **Should an entry that changes nothing be refused?** It isn't. A pass where the defect wasn't
+   failing, or a claim or a waiver for a setup in which it has never failed, is accepted without a
+   word. So picking the wrong setup loses the entry, though the defect stays open.
+8. **Do other projects need to import the library?** They can't yet. It's used from modules beside its
+   own, and `stet add` doesn't take it. That needs the project laid out as a package.
 
 ## Rules that must always hold
 1. A defect is fixed only when it has passed a retest in every setup, and on every page, where it
@@ -53,10 +66,8 @@ SPEC.md leaves these open. Each says what the program does until the owner decid
 - A defect is back again from when it fails after having been fixed, until it's fixed once more. A
   single setup can be back again too, which only its own line shows.
 - A failure on the very day of the fix isn't a return. The defect just never closed.
-- A pass where the defect wasn't failing changes nothing. Nor does a claim or a waiver for a setup in
-  which it has never failed.
 - The report lists overdue defects first. Then it goes by status in the order above, by deadline, and
-  by which was found first. Pages are sorted by name.
+  by which was found first. Pages are sorted by name, with capitals first and accented letters last.
 
 **Deadlines**
 - A finding is due its severity's number of days after its date, and is overdue from the next day.
@@ -68,11 +79,11 @@ SPEC.md leaves these open. Each says what the program does until the owner decid
 **Claims and waivers**
 - One that names no setup covers those where the defect has failed so far, and none that fails later.
   Neither covers a return.
-- A failure in a setup cancels the claimed fix there. It doesn't cancel a waiver, even at a higher
-  severity.
+- A failure in a setup cancels the claimed fix there, but not a waiver.
 - A waiver holds through its `until` date, or with none, until the defect is fixed in that setup. A
   later waiver replaces it, so to end one, log another with that day as its `until`.
 - A waiver doesn't move the deadline, so a late defect is overdue as soon as its waiver ends.
 - A waived defect with a claimed fix shows as unverified, and isn't overdue while the waiver holds.
-- A component's waiver covers all its pages, and is refused if it names one.
+- A component's waiver covers all its pages, and is refused if it names one. Its claimed fix covers
+  them all too, even if it names one.
 - `until` is refused on anything but a waiver, and if it's before the waiver's date.

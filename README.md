@@ -119,10 +119,13 @@ whole log.
   recognizing a defect, refusing an entry about an unknown one and accepting the rest, which claim and
   waiver each setup has, when a single setup was fixed or is back, and the choice among open,
   unverified and waived.
-- By examples: reading the site, the other refusals, that no row is skipped, which spellings match, that
-  the command takes its logs in the order given and applies its options, the count of later entries,
-  the rest of the report's order, and its wording.
+- On generated layouts: that the separator, blank rows before the header and other columns change
+  nothing.
+- By examples: reading the site, the other refusals, that no row is skipped, even between two stray
+  quotes, which spellings match, that the command takes its logs in the order given and applies its
+  options, the count of later entries, the rest of the report's order, and its wording.
 - By scripts: test/large.sh runs half a million entries, which take under 2 seconds and about 450 MB.
   test/machine.sh checks the local date, and a report that can't be written.
 
-**Checked at run time:** that a page's own defect is tested on that page, whenever an entry is built.
+**Checked at run time:** that a page's own defect is tested on that page, whenever an entry is built,
+and that the site given to `Report.new` has the register's components.
