@@ -162,3 +162,86 @@ test "the README's example has a defect of each kind" with scenarios {
     ]
   })
 }
+
+// From here on, each test is an auditor's log, with all that the command prints for it.
+const client_site = """
+  \{
+    "setups": ["keyboard", "screen reader"],
+    "days_to_repair": \{"critical": 7, "serious": 30, "major": 30, "minor": 90},
+    "pages": ["/", "/cart", "/contact"],
+    "components": \{"header": ["/", "/cart", "/contact"]}
+  }
+  """
+
+fn expect_run(rows: [Str], expected: CommandResult, options: Str = "") {
+  with_files(() => {
+    write_file("site.json", client_site)
+    write_file("log.csv", log_of(rows))
+    expect run_command("site.json log.csv --on 2027-01-07 {options}") == expected
+  })
+}
+
+test "a defect that returns in one setup is back again, though it's waived in another"
+    with scenarios {
+  rows = [
+    "2026-01-05,found,/cart,,3.3.2,Coupon field,keyboard,serious,,",
+    "2026-01-05,found,/cart,,3.3.2,Coupon field,screen reader,serious,,",
+    "2026-01-12,waived,/cart,,3.3.2,Coupon field,screen reader,,,Vendor widget",
+    "2026-01-20,passed,/cart,,3.3.2,Coupon field,keyboard,,,",
+    "2027-01-04,failed,/cart,,3.3.2,Coupon field,keyboard,,,",
+  ]
+
+  stdout = """
+    1 defect on 2027-01-07: 1 open, 0 unverified, 0 waived, 0 fixed
+    Of those, 1 overdue and 1 back again
+
+    Page /cart: 3.3.2, Coupon field
+      open, 337 days overdue, back again
+      serious, first found 2026-01-05, due 2026-02-04
+      keyboard: open, back again since 2027-01-04; retest /cart
+      screen reader: waived; retest /cart; waiver has no end date (Vendor widget)
+
+    """
+  expect_run(rows, CommandResult { stdout }, "--only back")
+}
+
+test "each setup says when it last came back, and the defect counts once" with scenarios {
+  rows = [
+    "2027-01-01,found,/,,1.1.1,Logo,keyboard,minor,,",
+    "2027-01-01,found,/,,1.1.1,Logo,screen reader,minor,,",
+    "2027-01-02,passed,/,,1.1.1,Logo,keyboard,,,",
+    "2027-01-03,failed,/,,1.1.1,Logo,keyboard,,,",
+    "2027-01-04,passed,/,,1.1.1,Logo,keyboard,,,",
+    "2027-01-05,passed,/,,1.1.1,Logo,screen reader,,,",
+    "2027-01-05,failed,/,,1.1.1,Logo,screen reader,,,",
+    "2027-01-01,found,/,header,2.1.1,Menu button,keyboard,serious,,",
+    "2027-01-01,found,/,header,2.1.1,Menu button,screen reader,serious,,",
+    "2027-01-02,passed,/,header,2.1.1,Menu button,keyboard,,,",
+    "2027-01-02,passed,/,header,2.1.1,Menu button,screen reader,,,",
+    "2027-01-03,failed,/cart,header,2.1.1,Menu button,keyboard,,,",
+    "2027-01-04,failed,/,header,2.1.1,Menu button,screen reader,,,",
+    "2027-01-05,passed,/cart,header,2.1.1,Menu button,keyboard,,,",
+    "2027-01-06,failed,/contact,header,2.1.1,Menu button,keyboard,,,",
+    "2027-01-07,failed,/cart,header,2.1.1,Menu button,screen reader,,,",
+  ]
+
+  stdout = """
+    2 defects on 2027-01-07: 2 open, 0 unverified, 0 waived, 0 fixed
+    Of those, 0 overdue and 1 back again
+
+    Component header: 2.1.1, Menu button
+      open, back again
+      serious, first found 2027-01-01, came back 2027-01-03, due 2027-02-02
+      pages: /, /cart, /contact
+      keyboard: open, back again since 2027-01-06; retest /contact
+      screen reader: open, back again since 2027-01-04; retest /, /cart
+
+    Page /: 1.1.1, Logo
+      open
+      minor, first found 2027-01-01, due 2027-04-01
+      keyboard: fixed 2027-01-04
+      screen reader: open; retest /
+
+    """
+  expect_run(rows, CommandResult { stdout })
+}
