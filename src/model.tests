@@ -249,7 +249,7 @@ fn expected_defect(steps: [Step], today: Int) -> DefectReport {
     element: first.spelling.show(first.fault.element),
     status: status else :fixed,
     is_overdue: today > due and is_owed,
-    is_back: status is not none and not returns.is_empty(),
+    is_back: status is not none and not returns.is_empty() or setups.any(setup => setup.is_back),
     severity: most_urgent(steps).name,
     first_found: day(first.day()),
     returns,
@@ -306,4 +306,15 @@ test "fixes and returns are reported as the model says" (first: Step, later: Lis
   expect_agreement(steps.map(step => {
     Step { ..step.about(first), page: first.page, setup: first.setup }
   }))
+}
+
+// Here the other setup never passes, so only a single setup can come back.
+test "returns in one setup are reported as the model says" (first: Step, later: List<Step>) {
+  findings = TestedSetup.all.map(setup => Step { ..first, date: 1, kind: :found, setup })
+  expect_agreement(
+    findings + later.map(step => {
+      setup = if step.kind == :passed { first.setup } else { step.setup }
+      Step { ..step.about(first), page: first.page, setup }
+    })
+  )
 }

@@ -157,9 +157,13 @@ fn describe(site: Site, record: Record, day: Date) -> DefectReport {
   claim result.criterion == record.subject.criterion and result.element == record.subject.element
   claim (result.status == :fixed) == every check: Check { not record.defect.is_failing(check) }
   claim result.is_overdue == record.defect.is_overdue(day)
-  claim result.is_back == (result.status != :fixed and not record.defect.returns.is_empty())
   claim result.first_found == record.defect.first_found and result.returns == record.defect.returns
   claim result.due == record.defect.due and result.severity == record.defect.severity.name
+
+  // It's back again if the whole of it came back and isn't fixed, or if any one setup is back.
+  claim result.is_back
+    == (result.status != :fixed and not record.defect.returns.is_empty()
+      or any line in result.setups { line.is_back })
 
   // It asks for a retest of each failing check, and of no other.
   claim every check: Check {
