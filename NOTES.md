@@ -12,10 +12,6 @@ SPEC.md leaves these open. Each says what the program does until the owner decid
    elements. Case doesn't count, so `#Menu` and `#menu` are one, and a pass of either closes it.
 3. **Does a claimed fix stop the clock?** No. An unverified defect can be overdue.
 4. **Does a returning defect get a new deadline?** Yes, counted from the day it came back.
-5. **Is a defect back again when just one of its setups is?** No. If it's waived for screen readers,
-   passes by keyboard and fails there a year later, only the keyboard's line says "back again". The
-   totals and `--only back` leave it out, and it's overdue at once, by its first deadline. It could
-   count as back whenever a setup is, as `--only unverified` does for claimed fixes.
 6. **Should a waiver survive a worse finding?** It does. A minor defect that's waived with no end date
    stays waived when it's found to be critical, even on another page, and is never overdue. A more
    urgent finding could end the waiver instead.
@@ -30,7 +26,7 @@ SPEC.md leaves these open. Each says what the program does until the owner decid
    failed. A claimed fix or a waiver never closes it.
 2. Leaving a page out of an audit closes nothing. An entry changes only the defect that it names.
 3. A defect that comes back is the same defect, with the date it was first found, and is reported as
-   back again.
+   back again. So is one that has come back in any setup, and still fails there.
 4. A shared component's defect counts once, and is traced to every page that uses the component.
 5. An unfixed defect that's past its deadline is overdue, unless a waiver is in force for every setup
    where it fails. Finding it again never buys more time.
@@ -63,9 +59,12 @@ SPEC.md leaves these open. Each says what the program does until the owner decid
 - A defect has the status of the setup that's furthest from fixed: open, unverified, waived, fixed.
   Being overdue or back again comes on top of that.
 - `--only unverified` also shows an open defect that has a claimed fix in some setup.
-- A defect is back again from when it fails after having been fixed, until it's fixed once more. A
-  single setup can be back again too, which only its own line shows.
-- A failure on the very day of the fix isn't a return. The defect just never closed.
+- A defect is back again from when it fails after having been fixed, until it's fixed once more. It's
+  also back again while any setup that came back is still failing, even if that setup is waived or has
+  a claimed fix, and whatever the state of the others. Either way it counts once.
+- A setup that's back again shows the day on which it last came back. One that fails for the first
+  time isn't back, even if the defect is.
+- A failure on the very day of the fix isn't a return. The defect, or the setup, just never closed.
 - The report lists overdue defects first. Then it goes by status in the order above, by deadline, and
   by which was found first. Pages are sorted by name, with capitals first and accented letters last.
 

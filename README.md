@@ -23,13 +23,17 @@ Component header: 2.1.1, Menu button
   open, back again
   critical, first found 2026-10-05, came back 2027-01-04, due 2027-01-11
   pages: /, /cart, /contact
-  keyboard: open, back again; retest /contact
+  keyboard: open, back again since 2027-01-04; retest /contact
 ```
 
 - Give one log or several, such as one for each audit.
 - `--on DATE` reports as of the end of that day. The default is today, in local time.
 - `--only` takes `open`, `overdue`, `unverified`, `back`, `waived` or `fixed`, and can be repeated.
 - `--page PAGE` shows that page's own defects and those of its components.
+
+A defect is back again if it failed after being fixed, either wholly or in one setup that's still
+failing. One that was never wholly fixed keeps its deadline and its most urgent severity, and gets no
+"came back" date. So it can be overdue on the very day that a setup returns.
 
 It exits with 1 for a mistake in a file, with 2 for a wrong option or a file that can't be read, and
 with 3 if the report couldn't be written.

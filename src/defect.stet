@@ -110,7 +110,11 @@ pub fn Defect.is_overdue(self, day: Date) -> Bool {
   day > @due and @tracks.any((_, track) => track.is_owed(day))
 }
 
-pub fn Defect.is_back(self) -> Bool { not @returns.is_empty() and not @is_fixed() }
+// One setup that came back is enough, even if the defect as a whole was never fixed.
+pub fn Defect.is_back(self) -> Bool {
+  not @returns.is_empty() and not @is_fixed()
+    or @tracks.any((_, track) => track.back_since() is not none)
+}
 
 // Events have to come in the order of their days.
 pub fn Defect.apply(edit self, event: Event, day: Date) {

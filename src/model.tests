@@ -176,7 +176,7 @@ fn expected_setup(steps: [Step], setup: TestedSetup, today: Int) -> SetupReport 
   SetupReport {
     setup: Setup(setup.title),
     status,
-    is_back: opened.size > 1 and not is_fixed,
+    back_since: if opened.size > 1 and not is_fixed { day(since[0].day()) } else { none },
     pages_to_retest: failing.map(page => Page(page.path)),
     waiver,
     fixed_on: if is_fixed { day(steps[fixed_at].day()) } else { none },
@@ -249,7 +249,8 @@ fn expected_defect(steps: [Step], today: Int) -> DefectReport {
     element: first.spelling.show(first.fault.element),
     status: status else :fixed,
     is_overdue: today > due and is_owed,
-    is_back: status is not none and not returns.is_empty() or setups.any(setup => setup.is_back),
+    is_back: status is not none and not returns.is_empty()
+      or setups.any(setup => setup.back_since is not none),
     severity: most_urgent(steps).name,
     first_found: day(first.day()),
     returns,

@@ -65,7 +65,8 @@ pub proof fn no_return_looks_new(
       and after.subject == before.subject
       and after.defect.first_found == before.defect.first_found
       and if before.defect.status(earlier) == :fixed {
-        after.defect.status(later) == :fixed or after.defect.is_back()
+        after.defect.status(later) == :fixed
+          or after.defect.is_back() and not after.defect.returns.is_empty()
       }
   }
 
@@ -81,7 +82,7 @@ pub proof fn no_return_looks_new(
 }
 
 // Unless a defect was fixed at the end of some day in between, a later report gives it no more
-// time, and doesn't say that it came back.
+// time, and no new "came back" date.
 pub proof fn no_time_is_bought(
   site: Site,
   entries: [Entry],

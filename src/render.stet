@@ -59,7 +59,7 @@ fn setup_line(setup: SetupReport, day: Date) -> Text {
   if setup.fixed_on is some(date) { return "  {setup.setup}: fixed {date}" }
 
   var line = "  {setup.setup}: {setup.status.name}"
-  if setup.is_back { line += ", back again" }
+  if setup.back_since is some(date) { line += ", back again since {date}" }
   line += "; retest {list_or_none(setup.pages_to_retest)}"
   if setup.waiver is some(waiver) {
     term = match waiver.until {

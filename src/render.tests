@@ -30,7 +30,7 @@ test "a report gives each defect's state, history, pages and setups" {
       open, 1 day overdue, back again
       critical, first found 2027-01-01, came back 2027-01-10, due 2027-01-17
       pages: /, /cart, /help
-      keyboard: open, back again; retest /cart, /help; waiver ended 2027-01-12 (Holidays)
+      keyboard: open, back again since 2027-01-10; retest /cart, /help; waiver ended 2027-01-12 (Holidays)
       screen reader: fixed 2027-01-03
 
     Page /cart: 2.4.2

@@ -31,7 +31,7 @@ pub data DefectReport {
 pub data SetupReport {
   setup: Setup,
   status: Status,
-  is_back: Bool,
+  back_since: Date?,  // the day that it last came back, unless it's fixed again
   pages_to_retest: List<Page>,
   waiver: Waiver?,  // it may have run out
   fixed_on: Date?,
@@ -163,7 +163,7 @@ fn describe(site: Site, record: Record, day: Date) -> DefectReport {
   // It's back again if the whole of it came back and isn't fixed, or if any one setup is back.
   claim result.is_back
     == (result.status != :fixed and not record.defect.returns.is_empty()
-      or any line in result.setups { line.is_back })
+      or any line in result.setups { line.back_since is not none })
 
   // It asks for a retest of each failing check, and of no other.
   claim every check: Check {
@@ -243,7 +243,7 @@ fn describe_setup(setup: Setup, track: Track, day: Date) -> SetupReport {
   SetupReport {
     setup,
     status: track.status(day),
-    is_back: track.has_returned and not is_fixed,
+    back_since: track.back_since(),
     pages_to_retest: track.failing_pages.keys().sorted(),
     waiver: if is_fixed { none } else { track.waiver },
     fixed_on: if is_fixed { track.changed_on } else { none },

@@ -26,7 +26,8 @@ test "a defect can be back in one setup without ever having closed" {
 
   expect report_on(2, rows).defects[0].setups.map(setup => setup.fixed_on) == [day(2), none]
   defect = report_on(3, rows).defects[0]
-  expect not defect.is_back and defect.setups.map(setup => setup.is_back) == [true, false]
+  expect defect.is_back and defect.setups.map(setup => setup.back_since) == [day(3), none]
+  expect defect.returns.is_empty() and defect.due == day(31)
 }
 
 // Each criterion says how its defect stands on day 20.

@@ -17,7 +17,7 @@ pub type Track {
   pub readonly changed_on: Date,  // the last day that it failed, or that a failing page passed
   pub readonly is_claimed: Bool = false,
   pub readonly waiver: Waiver? = none,
-  pub readonly has_returned: Bool = false,
+  pub readonly returned_on: Date? = none,  // the last day that it came back after it was fixed
 }
 
 pub fn Track.new(page: Page, day: Date) -> Track {
@@ -31,6 +31,11 @@ pub fn Track.is_fixed(self) -> Bool { @failing_pages.is_empty() }
 // One day's audit may pass on one page and fail on the next. That isn't a fix and a return,
 // whichever was written down first, so a fix only counts here once its day is over.
 pub fn Track.was_fixed_before(self, day: Date) -> Bool { @is_fixed() and @changed_on < day }
+
+// Returns the day that it last came back, or none if it never has or is fixed again.
+pub fn Track.back_since(self) -> Date? {
+  if @is_fixed() { none } else { @returned_on }
+}
 
 pub fn Track.is_waived(self, day: Date) -> Bool { @waiver is some(waiver) and waiver.holds_on(day) }
 
@@ -54,11 +59,11 @@ pub fn Track.record_failure(edit self, page: Page, day: Date) {
   // A failure refutes a claimed fix, and a waiver doesn't cover a return.
   claim not @is_claimed
   spec is_return = (old @failing_pages).is_empty() and old @changed_on < day
-  claim @has_returned == (is_return or old @has_returned)
+  claim @returned_on == if is_return { day } else { old @returned_on }
   claim @waiver == if is_return { none } else { old @waiver }
 
   if @was_fixed_before(day) {
-    @has_returned = true
+    @returned_on = day
     @waiver = none
   }
 

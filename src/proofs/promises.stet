@@ -72,7 +72,8 @@ proof fn return_is_seen(
 
   claim after.subject == before.subject and after.defect.first_found == before.defect.first_found
   claim if before.defect.status(earlier) == :fixed {
-    after.defect.status(later) == :fixed or after.defect.is_back()
+    after.defect.status(later) == :fixed
+      or after.defect.is_back() and not after.defect.returns.is_empty()
   }
 
   if before.defect.status(earlier) == :fixed { clear_or_returned(past, earlier) }
