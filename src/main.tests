@@ -245,3 +245,76 @@ test "each setup says when it last came back, and the defect counts once" with s
     """
   expect_run(rows, CommandResult { stdout })
 }
+
+test "a more urgent finding drops the waiver of its own setup" with scenarios {
+  rows = [
+    "2026-10-05,found,/contact,header,2.1.1,Menu button,keyboard,minor,,",
+    "2026-10-05,found,/contact,header,2.1.1,Menu button,screen reader,minor,,",
+    "2026-10-12,waived,,header,2.1.1,Menu button,,,,Low impact",
+    "2026-12-01,found,/cart,header,2.1.1,Menu button,keyboard,critical,,Blocks the checkout",
+    "2026-12-01,failed,/contact,header,2.1.1,Menu button,screen reader,,,",
+  ]
+
+  stdout = """
+    1 defect on 2027-01-07: 1 open, 0 unverified, 0 waived, 0 fixed
+    Of those, 1 overdue and 0 back again
+
+    Component header: 2.1.1, Menu button
+      open, 30 days overdue
+      critical, first found 2026-10-05, due 2026-12-08
+      pages: /, /cart, /contact
+      keyboard: open; retest /cart, /contact
+      screen reader: waived; retest /contact; waiver has no end date (Low impact)
+
+    """
+  expect_run(rows, CommandResult { stdout })
+}
+
+test "each waiver covers the severity that the defect had when it was logged" with scenarios {
+  rows = [
+    "2026-10-05,found,/cart,,3.3.2,Coupon field,keyboard,minor,,",
+    "2026-10-05,found,/cart,,3.3.2,Coupon field,screen reader,minor,,",
+    "2026-10-12,waived,/cart,,3.3.2,Coupon field,,,2027-06-30,Low impact",
+    "2027-01-04,failed,/cart,,3.3.2,Coupon field,keyboard,critical,,",
+    "2027-01-04,waived,/cart,,3.3.2,Coupon field,keyboard,,2027-01-31,Waiting for the vendor",
+    "2027-01-05,failed,/cart,,3.3.2,Coupon field,screen reader,serious,,",
+    "2027-01-06,failed,/cart,,3.3.2,Coupon field,keyboard,critical,,",
+  ]
+
+  stdout = """
+    1 defect on 2027-01-07: 1 open, 0 unverified, 0 waived, 0 fixed
+    Of those, 1 overdue and 0 back again
+
+    Page /cart: 3.3.2, Coupon field
+      open, 4 days overdue
+      critical, first found 2026-10-05, due 2027-01-03
+      keyboard: waived; retest /cart; waiver ends 2027-01-31 (Waiting for the vendor)
+      screen reader: open; retest /cart
+
+    """
+  expect_run(rows, CommandResult { stdout })
+}
+
+test "a waiver outlasts findings that are no more urgent, and those after the report's day"
+    with scenarios {
+  rows = [
+    "2026-10-05,found,/,,1.4.3,Banner,keyboard,serious,,",
+    "2026-10-12,waived,/,,1.4.3,Banner,keyboard,,,Brand colours",
+    "2026-11-02,found,/,,1.4.3,Banner,keyboard,major,,",
+    "2026-12-01,failed,/,,1.4.3,Banner,keyboard,minor,,",
+    "2027-01-08,failed,/,,1.4.3,Banner,keyboard,critical,,",
+  ]
+
+  stdout = """
+    1 defect on 2027-01-07: 0 open, 0 unverified, 1 waived, 0 fixed
+    Of those, 0 overdue and 0 back again
+    Left out: 1 entry with a later date
+
+    Page /: 1.4.3, Banner
+      waived
+      serious, first found 2026-10-05, due 2026-11-04
+      keyboard: waived; retest /; waiver has no end date (Brand colours)
+
+    """
+  expect_run(rows, CommandResult { stdout })
+}
