@@ -31,6 +31,7 @@ table TestedSetup | title: Str {
 table Level | days: Int {
   critical  | 7
   blocker   | 7
+  serious   | 14
   minor     | 30
 }
 
@@ -83,7 +84,7 @@ data Step {
   waived_for: Day?,
 }
 
-// Steps are four days apart, so that a dozen days span both deadlines.
+// Steps are four days apart, so that a dozen days span every deadline.
 fn Step.day(self) -> Int { @date * 4 }
 
 fn Step.place(self) -> Place {
@@ -155,9 +156,7 @@ fn expected_setup(steps: [Step], setup: TestedSetup, today: Int) -> SetupReport 
   is_fixed = failing.is_empty()
   is_claimed =
     since.last_where(step => step.is_failure() or step.kind == :claimed)?.kind == :claimed
-  waiver = since.last_where(step => step.kind == :waived and not is_fixed).map(step => {
-    Waiver { reason: "why", until: step.last_waived_day().map(day) }
-  })
+  waiver: Waiver? = if is_fixed { none } else { expected_waiver(steps, setup) }
 
   status: Status = if is_fixed {
     :fixed
@@ -181,6 +180,18 @@ fn expected_setup(steps: [Step], setup: TestedSetup, today: Int) -> SetupReport 
     waiver,
     fixed_on: if is_fixed { day(steps[fixed_at].day()) } else { none },
   }
+}
+
+// It's the last one that was logged for the setup, unless the setup has come back since then, or
+// has been given a severity with fewer days than the defect had.
+fn expected_waiver(steps: [Step], setup: TestedSetup) -> Waiver? {
+  at = try steps.find_last_where(step => step.kind == :waived and step.covers(setup))
+  is_outgrown = steps[at..].any(step => {
+    step.is_graded() and step.setup == setup and step.level.days < most_urgent(steps[..at]).days
+  })
+
+  if is_outgrown or openings(steps, [setup]).any(opened => opened > at) { return none }
+  Waiver { reason: "why", until: steps[at].last_waived_day().map(day) }
 }
 
 fn is_in_force(waiver: Waiver?, today: Int) -> Bool {
@@ -208,7 +219,7 @@ fn latest_spell(steps: [Step]) -> List<(Int, Level)> {
 // Of two that are equally urgent, it's the one that was given first.
 fn most_urgent(steps: [Step]) -> Level {
   levels = latest_spell(steps).map(((_, level)) => level)
-  levels.first_where(level => level != :minor) else :minor
+  levels.first_where(level => levels.all(other => level.days <= other.days)) else panic("it failed")
 }
 
 fn expected_pages(first: Step, setups: [SetupReport]) -> List<Page> {
@@ -318,4 +329,13 @@ test "returns in one setup are reported as the model says" (first: Step, later: 
       Step { ..step.about(first), page: first.page, setup }
     })
   )
+}
+
+// A defect soon gets the most urgent severity, which no waiver can outgrow. So this one is minor in
+// both setups when it's first waived.
+test "waivers are kept and dropped as the model says" (first: Step, later: List<Step>) {
+  found = Step { ..first, date: 1, kind: :found, level: :minor }
+  findings = TestedSetup.all.map(setup => Step { ..found, setup })
+  waiver = Step { ..found, kind: :waived }
+  expect_agreement(findings + [waiver] + later.map(step => step.about(first)))
 }

@@ -10,7 +10,7 @@ import ./site { Page, Severity, Site }
 pub const site_json = """
   \{
     "setups": ["keyboard", "screen reader"],
-    "days_to_repair": \{"critical": 7, "blocker": 7, "minor": 30},
+    "days_to_repair": \{"critical": 7, "blocker": 7, "serious": 14, "minor": 30},
     "pages": ["/", "/cart", "/help"],
     "components": \{"header": ["/", "/cart", "/help"], "search": ["/"]}
   }
