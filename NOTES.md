@@ -12,9 +12,6 @@ SPEC.md leaves these open. Each says what the program does until the owner decid
    elements. Case doesn't count, so `#Menu` and `#menu` are one, and a pass of either closes it.
 3. **Does a claimed fix stop the clock?** No. An unverified defect can be overdue.
 4. **Does a returning defect get a new deadline?** Yes, counted from the day it came back.
-6. **Should a waiver survive a worse finding?** It does. A minor defect that's waived with no end date
-   stays waived when it's found to be critical, even on another page, and is never overdue. A more
-   urgent finding could end the waiver instead.
 7. **Should an entry that changes nothing be refused?** It isn't. A pass where the defect wasn't
    failing, or a claim or a waiver for a setup in which it has never failed, is accepted without a
    word. So picking the wrong setup loses the entry, though the defect stays open.
@@ -31,6 +28,8 @@ SPEC.md leaves these open. Each says what the program does until the owner decid
 5. An unfixed defect that's past its deadline is overdue, unless a waiver is in force for every setup
    where it fails. Finding it again never buys more time.
 6. A mistake in the log is refused, and never skipped.
+7. A waiver never hides a later failure in its setup that's logged as more urgent than what was
+   waived.
 
 ## Other rules
 **Names**
@@ -78,10 +77,18 @@ SPEC.md leaves these open. Each says what the program does until the owner decid
 **Claims and waivers**
 - One that names no setup covers those where the defect has failed so far, and none that fails later.
   Neither covers a return.
-- A failure in a setup cancels the claimed fix there, but not a waiver.
-- A waiver holds through its `until` date, or with none, until the defect is fixed in that setup. A
-  later waiver replaces it, so to end one, log another with that day as its `until`.
-- A waiver doesn't move the deadline, so a late defect is overdue as soon as its waiver ends.
+- A failure in a setup cancels the claimed fix there.
+- A waiver covers the severity that the defect had when it was logged, and those that allow as many
+  days or more. That's the defect's most urgent in any setup, whatever the waiver's own row says.
+- A later `found` or `failed` row that gives a severity with fewer days drops the waiver of that row's
+  setup, on all pages. Other setups keep theirs, and a `failed` row with no severity drops nothing in
+  this way. A new waiver may be logged afterwards, even on the same day.
+- A waiver that has run out is still shown. One that's dropped, by a return or by a more urgent row,
+  isn't, even if it had already run out.
+- Unless it's dropped, a waiver holds through its `until` date, or with none, until the defect is fixed
+  in that setup. A later waiver replaces it, so to end one, log another with that day as its `until`.
+- A waiver doesn't move the deadline, so a late defect is overdue as soon as its waiver ends or is
+  dropped.
 - A waived defect with a claimed fix shows as unverified, and isn't overdue while the waiver holds.
 - A component's waiver covers all its pages, and is refused if it names one. Its claimed fix covers
   them all too, even if it names one.

@@ -4,7 +4,7 @@ import time { Date }
 import ./entry { Entry }
 import ./history { History }
 import ./site { Page, Setup, Severity }
-import ./track { Status, Track, Waiver }
+import ./track { Cover, Status, Track, Waiver }
 
 // One page, tested in one setup.
 pub data Check { page: Page, setup: Setup }
@@ -104,7 +104,7 @@ pub fn Defect.is_overdue(self, day: Date) -> Bool {
   claim result
     == (day > @due and any _, track in @tracks {
       not track.failing_pages.is_empty()
-        and (track.waiver is none or track.waiver?.until is some(last_day) and last_day < day)
+        and (track.cover is none or track.cover?.waiver.until is some(last_day) and last_day < day)
     })
 
   day > @due and @tracks.any((_, track) => track.is_owed(day))
@@ -150,9 +150,10 @@ pub fn Defect.apply(edit self, event: Event, day: Date) {
   }
 
   claim if event is :waived(scope, waiver) {
+    granted = Cover { waiver, severity: old @severity }
     every setup, before in old @tracks {
       @tracks.get(setup) is some(after)
-        and after.waiver == if scope is none or scope == setup { waiver } else { before.waiver }
+        and after.cover == if scope is none or scope == setup { granted } else { before.cover }
     }
   }
 
@@ -170,7 +171,7 @@ pub fn Defect.apply(edit self, event: Event, day: Date) {
 
   match event {
     :found(check, severity) => @record_failure(check, severity, day)
-    :failed(check, severity) => @record_failure(check, severity else @severity, day)
+    :failed(check, severity) => @record_failure(check, severity, day)
     :passed(check) => if edit @tracks.get(check.setup) is some(track) {
       track.record_pass(check.page, day)
     }
@@ -178,14 +179,15 @@ pub fn Defect.apply(edit self, event: Event, day: Date) {
       if covers(scope, setup) { track.record_claim() }
     }
     :waived(scope, waiver) => for setup, edit track in @tracks {
-      if covers(scope, setup) { track.record_waiver(waiver) }
+      if covers(scope, setup) { track.record_waiver(waiver, @severity) }
     }
   }
 }
 
 fn covers(scope: Setup?, setup: Setup) -> Bool { scope is none or scope == setup }
 
-fn Defect.record_failure(edit self, check: Check, severity: Severity, day: Date) {
+fn Defect.record_failure(edit self, check: Check, given: Severity?, day: Date) {
+  severity = given else @severity
   due = deadline(severity, day)
   if @was_fixed_before(day) {
     @returns.push(day)
@@ -197,7 +199,7 @@ fn Defect.record_failure(edit self, check: Check, severity: Severity, day: Date)
   }
 
   if edit @tracks.get(check.setup) is some(track) {
-    track.record_failure(check.page, day)
+    track.record_failure(check.page, given, day)
   } else {
     @tracks[check.setup] = Track.new(check.page, day)
   }

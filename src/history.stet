@@ -87,7 +87,7 @@ pub spec fn leads_to(history: [Entry], defect: Defect) -> Bool {
     and terms(history) == Terms { severity: defect.severity, due: defect.due }
     and knows_when_fixed(history, defect)
     and every setup, track in defect.tracks {
-      if track.waiver is some(waiver) { has_waiver(history, setup, waiver) }
+      if track.cover is some(cover) { has_waiver(history, setup, cover.waiver) }
     }
 }
 

@@ -173,7 +173,7 @@ fn describe(site: Site, record: Record, day: Date) -> DefectReport {
   // A setup that's still failing shows its own waiver, and a fixed one shows none.
   claim every line in result.setups {
     record.defect.tracks.get(line.setup) is some(track)
-      and line.waiver == if track.failing_pages.is_empty() { none } else { track.waiver }
+      and line.waiver == if track.failing_pages.is_empty() { none } else { track.cover?.waiver }
   }
 
   // It lists the pages that it belongs to and those that it's failing on, each of them once.
@@ -234,7 +234,7 @@ fn affected_pages(site: Site, place: Place, defect: Defect) -> List<Page> {
 
 fn describe_setup(setup: Setup, track: Track, day: Date) -> SetupReport {
   claim result.setup == setup and (result.status == :fixed) == track.failing_pages.is_empty()
-  claim result.waiver == if track.failing_pages.is_empty() { none } else { track.waiver }
+  claim result.waiver == if track.failing_pages.is_empty() { none } else { track.cover?.waiver }
   claim every page: Page {
     result.pages_to_retest.has(page) == track.failing_pages.has(page)
   }
@@ -245,7 +245,7 @@ fn describe_setup(setup: Setup, track: Track, day: Date) -> SetupReport {
     status: track.status(day),
     back_since: track.back_since(),
     pages_to_retest: track.failing_pages.keys().sorted(),
-    waiver: if is_fixed { none } else { track.waiver },
+    waiver: if is_fixed { none } else { track.cover?.waiver },
     fixed_on: if is_fixed { track.changed_on } else { none },
   }
 }

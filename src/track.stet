@@ -1,7 +1,7 @@
 // The state of one defect in one testing setup.
 
 import time { Date }
-import ./site { Page }
+import ./site { Page, Severity }
 
 pub type Status = open | unverified | waived | fixed
 
@@ -12,11 +12,19 @@ pub fn Waiver.holds_on(self, day: Date) -> Bool {
   if @until is some(last_day) { day <= last_day } else { true }
 }
 
+// A waiver covers the severity that the defect had when it was logged, and any that's no more
+// urgent.
+pub data Cover { waiver: Waiver, severity: Severity }
+
+fn Cover.is_outgrown_by(self, given: Severity) -> Bool {
+  given.days_to_repair < @severity.days_to_repair
+}
+
 pub type Track {
   pub readonly failing_pages: Set<Page> = Set(),  // where it failed, and hasn't passed since
   pub readonly changed_on: Date,  // the last day that it failed, or that a failing page passed
   pub readonly is_claimed: Bool = false,
-  pub readonly waiver: Waiver? = none,
+  pub readonly cover: Cover? = none,
   pub readonly returned_on: Date? = none,  // the last day that it came back after it was fixed
 }
 
@@ -37,7 +45,9 @@ pub fn Track.back_since(self) -> Date? {
   if @is_fixed() { none } else { @returned_on }
 }
 
-pub fn Track.is_waived(self, day: Date) -> Bool { @waiver is some(waiver) and waiver.holds_on(day) }
+pub fn Track.is_waived(self, day: Date) -> Bool {
+  @cover is some(cover) and cover.waiver.holds_on(day)
+}
 
 // Returns true if the repair deadline applies to this setup. A claimed fix doesn't lift it.
 pub fn Track.is_owed(self, day: Date) -> Bool { not @is_fixed() and not @is_waived(day) }
@@ -51,20 +61,28 @@ pub fn Track.status(self, day: Date) -> Status {
   if @is_waived(day) { :waived } else { :open }
 }
 
-pub fn Track.record_failure(edit self, page: Page, day: Date) {
+// `given` is the severity that this failure was logged with, if any.
+pub fn Track.record_failure(edit self, page: Page, given: Severity?, day: Date) {
   claim every other: Page {
     @failing_pages.has(other) == (other == page or (old @failing_pages).has(other))
   }
 
-  // A failure refutes a claimed fix, and a waiver doesn't cover a return.
+  // A failure refutes a claimed fix, and a waiver covers neither a return nor a worse finding.
   claim not @is_claimed
   spec is_return = (old @failing_pages).is_empty() and old @changed_on < day
   claim @returned_on == if is_return { day } else { old @returned_on }
-  claim @waiver == if is_return { none } else { old @waiver }
+  spec is_worse = given is some(severity)
+    and old @cover is some(cover)
+    and severity.days_to_repair < cover.severity.days_to_repair
+  claim @cover == if is_return or is_worse { none } else { old @cover }
 
   if @was_fixed_before(day) {
     @returned_on = day
-    @waiver = none
+    @cover = none
+  }
+
+  if given is some(severity) and @cover is some(cover) and cover.is_outgrown_by(severity) {
+    @cover = none
   }
 
   @failing_pages.add(page)
@@ -82,4 +100,7 @@ pub fn Track.record_pass(edit self, page: Page, day: Date) {
 
 pub fn Track.record_claim(edit self) { @is_claimed = true }
 
-pub fn Track.record_waiver(edit self, take waiver: Waiver) { @waiver = waiver }
+// `severity` is the one that the defect has now.
+pub fn Track.record_waiver(edit self, take waiver: Waiver, take severity: Severity) {
+  @cover = Cover { waiver, severity }
+}
