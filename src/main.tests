@@ -318,3 +318,48 @@ test "a waiver outlasts findings that are no more urgent, and those after the re
     """
   expect_run(rows, CommandResult { stdout })
 }
+
+test "a waiver for a setup where the defect has never failed is refused" with scenarios {
+  rows = [
+    "2026-10-05,found,/cart,,3.3.2,Coupon field,keyboard,serious,,",
+    "2026-10-12,waived,/cart,,3.3.2,Coupon field,screen reader,,,Agreed with the client",
+  ]
+
+  stderr = "findings: log.csv:3: no earlier entry has this defect failing in \"screen reader\"\n"
+  expect_run(rows, CommandResult { exit_code: 1, stderr })
+}
+
+test "a claim that comes before its setup's first failure is refused, even after the day"
+    with scenarios {
+  rows = [
+    "2026-10-05,found,/,header,2.1.1,Menu button,keyboard,serious,,",
+    "2026-10-05,passed,/,header,2.1.1,Menu button,screen reader,,,",
+    "2027-02-01,claimed,,header,2.1.1,Menu button,screen reader,,,",
+    "2027-02-01,found,/,header,2.1.1,Menu button,screen reader,serious,,",
+  ]
+
+  stderr = "findings: log.csv:4: no earlier entry has this defect failing in \"screen reader\"\n"
+  expect_run(rows, CommandResult { exit_code: 1, stderr })
+}
+
+test "a needless pass is accepted, and so are a claim and a waiver after the fix" with scenarios {
+  rows = [
+    "2026-10-05,found,/cart,,3.3.2,Coupon field,keyboard,serious,,",
+    "2026-10-20,passed,/cart,,3.3.2,Coupon field,keyboard,,,",
+    "2026-10-20,passed,/cart,,3.3.2,Coupon field,screen reader,,,",
+    "2026-10-21,claimed,/cart,,3.3.2,Coupon field,keyboard,,,",
+    "2026-10-22,waived,/cart,,3.3.2,Coupon field,keyboard,,,Signed late",
+  ]
+
+  stdout = """
+    1 defect on 2027-01-07: 0 open, 0 unverified, 0 waived, 1 fixed
+    Of those, 0 overdue and 0 back again
+
+    Page /cart: 3.3.2, Coupon field
+      fixed
+      serious, first found 2026-10-05
+      keyboard: fixed 2026-10-20
+
+    """
+  expect_run(rows, CommandResult { stdout })
+}
