@@ -271,6 +271,22 @@ fn expected_defect(steps: [Step], today: Int) -> DefectReport {
   }
 }
 
+// Returns true if the step at this position is a claim or a waiver that names a setup, and no step
+// that's taken before it has that defect failing there.
+fn is_for_wrong_setup(steps: [Step], at: Int) -> Bool {
+  step = steps[at]
+  earlier = steps[..at].filter(other => other.date == step.date)
+    + steps.filter(other => other.date < step.date)
+  not step.is_test() and not step.is_brief and not earlier.any(other => {
+    other.is_failure() and other.has_defect_of(step) and other.setup == step.setup
+  })
+}
+
+fn refusal_on(today: Int, rows: [Text]) -> Text? {
+  _ = report_on(today, rows.map(row => row[..])) catch Refused(refusal) { return "{refusal}" }
+  none
+}
+
 // Checks the report on each day, from before the first step until every deadline has passed.
 fn expect_agreement(steps: [Step]) {
   histories = one_for_each_defect(steps).map(first => {
@@ -280,6 +296,22 @@ fn expect_agreement(steps: [Step]) {
   rows = steps.map(step => step.row())
   if histories.any(history => history[0].kind != :found) {
     expect report_on(1, rows.map(row => row[..])) fails Refused { .. }
+    return
+  }
+
+  positions = List.filled_by(steps.size, at => at)
+  wrong = positions.filter(at => is_for_wrong_setup(steps, at))
+  if wrong.min_by(at => (steps[at].date, at)) is some(first) {
+    for today in [1, 80] {
+      message = refusal_on(today, rows) else "it's accepted"
+      expect message.starts_with("log:{first + 2}: ") and message.contains(steps[first].setup.title)
+    }
+
+    // With those setups left blank, the log is accepted, and still has a report to check.
+    expect_agreement(positions.map(at => {
+      Step { ..steps[at], is_brief: steps[at].is_brief or wrong.has(at) }
+    }))
+
     return
   }
 

@@ -1,6 +1,6 @@
 import ./defect { Event }
 import ./entry { Place }
-import ./samples { day, keyboard, minor, shop }
+import ./samples { day, keyboard, minor, screen_reader, shop }
 import ./site { Setup, Severity }
 import ./track { Waiver }
 
@@ -138,4 +138,23 @@ test "a mistake in any part of any kind of entry is refused, whatever day is ask
   first = entry_on(1, :component("header"), :found(keyboard("/"), minor()))
   mistaken = each(mistaken_entries())
   expect statuses([first, mistaken], each(1, 2)) fails Refused { source: "day 2", .. }
+}
+
+test "a caller's claim or waiver is accepted just where the defect has failed before" {
+  setup: Setup = each("keyboard", "screen reader")
+  event: Event = each(:claimed(setup), :waived(setup, Waiver { reason: "redesign" }))
+  entries = [
+    entry_on(1, :page("/"), :found(keyboard("/"), minor())),
+    entry_on(2, :page("/"), :found(screen_reader("/"), minor()), "another element"),
+    entry_on(2, :page("/"), :passed(each(keyboard("/"), screen_reader("/")))),
+    entry_on(3, :page("/"), event),
+    entry_on(each(3, 4), :page("/"), :failed(screen_reader("/"), none)),
+  ]
+
+  today = each(2, 4)
+  if setup == "keyboard" {
+    expect statuses(entries, today).size == 2
+  } else {
+    expect statuses(entries, today) fails Refused { source: "day 3", .. }
+  }
 }
