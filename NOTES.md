@@ -12,9 +12,6 @@ SPEC.md leaves these open. Each says what the program does until the owner decid
    elements. Case doesn't count, so `#Menu` and `#menu` are one, and a pass of either closes it.
 3. **Does a claimed fix stop the clock?** No. An unverified defect can be overdue.
 4. **Does a returning defect get a new deadline?** Yes, counted from the day it came back.
-7. **Should an entry that changes nothing be refused?** It isn't. A pass where the defect wasn't
-   failing, or a claim or a waiver for a setup in which it has never failed, is accepted without a
-   word. So picking the wrong setup loses the entry, though the defect stays open.
 8. **Do other projects need to import the library?** They can't yet. It's used from modules beside its
    own, and `stet add` doesn't take it. That needs the project laid out as a package.
 
@@ -30,6 +27,7 @@ SPEC.md leaves these open. Each says what the program does until the owner decid
 6. A mistake in the log is refused, and never skipped.
 7. A waiver never hides a later failure in its setup that's logged as more urgent than what was
    waived.
+8. A claim or a waiver for a setup where the defect has never failed is refused, and never lost.
 
 ## Other rules
 **Names**
@@ -52,6 +50,7 @@ SPEC.md leaves these open. Each says what the program does until the owner decid
 - Entries are taken by date. Those of one day are taken as written, log by log, so the last result
   for a page and setup stands.
 - Only `found` can introduce a defect. Any other entry about an unknown one is refused.
+- A pass where the defect isn't failing is accepted, since auditors log every retest.
 - Entries after the report's day are left out, and the report says how many. They're still checked.
 
 **Statuses**
@@ -75,6 +74,9 @@ SPEC.md leaves these open. Each says what the program does until the owner decid
 - A deadline after the year 9999 is refused.
 
 **Claims and waivers**
+- One that names a setup is refused unless the defect has failed there in an earlier entry, in the
+  order above. The message gives the log, the line and the setup. It's accepted if that setup has since
+  passed.
 - One that names no setup covers those where the defect has failed so far, and none that fails later.
   Neither covers a return.
 - A failure in a setup cancels the claimed fix there.

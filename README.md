@@ -57,8 +57,9 @@ as 2027-01-31, and an `event`. It names its defect by the `component` (or with n
 | `claimed` | The client says it's fixed | | `setup` |
 | `waived` | It needn't be repaired for now | `note`, with the reason | `setup`, `until` |
 
-A waiver covers the severity that the defect had when it was logged. A later row that gives a more
-urgent one drops the waiver in that row's setup.
+A claim or a waiver can only name a setup in which the defect has already failed. A waiver covers the
+severity that the defect had when it was logged. A later row that gives a more urgent one drops the
+waiver in that row's setup.
 
 [NOTES.md](NOTES.md) has the finer rules, and the questions that the spec leaves open.
 

@@ -17,6 +17,18 @@ pub type Event =
   | claimed(Setup?)
   | waived(Setup?, Waiver)
 
+// Returns the setup that a claim or a waiver names, if any.
+pub fn Event.scope(self) -> Setup? {
+  if self is :claimed(scope) | :waived(scope, _) { scope } else { none }
+}
+
+// A claim or a waiver names a setup in which there's nothing to fix or to waive.
+pub data NeverFailed { setup: Setup }
+
+NeverFailed is Shown {
+  fn text(self) -> Text { "no earlier entry has this defect failing in \"{@setup}\"" }
+}
+
 // The deadline would be later than any date that can be written.
 pub data DeadlineTooFar {}
 
@@ -142,6 +154,11 @@ pub fn Defect.apply(edit self, event: Event, day: Date) {
         == ((old self).is_settled_before(day) and event is not :found(_, _) | :failed(_, _))
   }
 
+  // A claim or a waiver is refused just when it names a setup where the defect has never failed.
+  claim if event is :claimed(scope) | :waived(scope, _) {
+    fails == (scope is some(setup) and not (old @tracks).has(setup))
+  }
+
   // A claim or a waiver reaches the setups that it covers, and no others.
   claim if event is :claimed(scope) {
     every setup, before in old @tracks {
@@ -168,6 +185,8 @@ pub fn Defect.apply(edit self, event: Event, day: Date) {
     history.agree_on_return(past.entries, old self, day)
     history.stays_clear(past.entries, next)
   }
+
+  if event.scope() is some(setup) and not @tracks.has(setup) { fail NeverFailed { setup } }
 
   match event {
     :found(check, severity) => @record_failure(check, severity, day)

@@ -41,13 +41,13 @@ test "a waiver doesn't cover a setup that fails later" {
   expect defect.status(day(3)) == :open
 }
 
-test "a claim or a waiver for a setup that has never failed changes nothing" {
+test "a claim or a waiver for a setup that has never failed is refused, and changes nothing" {
   found = Defect.new(keyboard("/"), minor(), day(1))
   var defect = copy found
-  defect.apply(
+  expect defect.apply(
     each(:claimed("screen reader"), :waived("screen reader", Waiver { reason: "redesign" })),
     day(2),
-  )
+  ) fails NeverFailed { setup: "screen reader" }
   expect defect == found
 }
 

@@ -6,7 +6,7 @@ import time { Date }
 import ./defect { Check, Defect, is_failing_after }
 import ./entry { Entry, Identity, Refused, Subject }
 import ./history { History }
-import ./site { Site }
+import ./site { Setup, Site }
 
 // `subject` is spelled as it was in the first finding.
 pub data Record { subject: Subject, defect: Defect }
@@ -185,7 +185,7 @@ fn Register.record(edit self, entry: Entry) {
       known.defect.apply(entry.event, entry.date)
     } else {
       // Anything but a finding is likely to be a known defect with a slip in its name.
-      :found(check, severity) = entry.event else fail NotFound {}
+      :found(check, severity) = entry.event else fail NotFound { scope: entry.event.scope() }
       defect = Defect.new(check, severity, entry.date)
       @records[identity] = Record { subject: entry.subject, defect }
     }
@@ -194,10 +194,11 @@ fn Register.record(edit self, entry: Entry) {
   }
 }
 
-data NotFound {}
+data NotFound { scope: Setup? }
 
 NotFound is Shown {
   fn text(self) -> Text {
-    "no earlier finding has this page or component, criterion and element"
+    reason = "no earlier finding has this page or component, criterion and element"
+    if @scope is some(setup) { "{reason}, in \"{setup}\" or any other setup" } else { reason }
   }
 }

@@ -158,3 +158,11 @@ test "a caller's claim or waiver is accepted just where the defect has failed be
     expect statuses(entries, today) fails Refused { source: "day 3", .. }
   }
 }
+
+test "the refusal of a claim or a waiver gives its setup, even if the defect is unknown" {
+  event: Event = each(:claimed("keyboard"), :waived("keyboard", Waiver { reason: "redesign" }))
+  expect statuses([entry_on(1, :page("/"), event)], 1) fails Refused {
+    source: "day 1",
+    reason: `no earlier finding has this page or component, criterion and element, in "keyboard" or any other setup`,
+  }
+}
