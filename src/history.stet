@@ -22,6 +22,14 @@ pub spec fn is_failing(history: [Entry], check: Check) -> Bool {
   is_failing_after(last.event, check, is_failing(history[..history.size - 1], check))
 }
 
+pub spec fn is_failure_in(event: Event, setup: Setup) -> Bool {
+  event is :found(check, _) | :failed(check, _) and check.setup == setup
+}
+
+pub spec fn has_failed_in(history: [Entry], setup: Setup) -> Bool {
+  any entry in history { is_failure_in(entry.event, setup) }
+}
+
 // Returns true if no check is failing.
 pub spec fn is_clear(history: [Entry]) -> Bool {
   every check: Check { not is_failing(history, check) }
@@ -83,6 +91,7 @@ pub spec fn leads_to(history: [Entry], defect: Defect) -> Bool {
   history.size > 0
     and defect.first_found == history[0].date
     and (every check: Check { defect.is_failing(check) == is_failing(history, check) })
+    and (every setup: Setup { defect.tracks.has(setup) == has_failed_in(history, setup) })
     and defect.returns == returns(history)
     and terms(history) == Terms { severity: defect.severity, due: defect.due }
     and knows_when_fixed(history, defect)

@@ -79,6 +79,23 @@ pub spec fn Record.follows(self, past: [Entry]) -> Bool {
   past.size > 0 and @subject == past[0].subject and history.leads_to(past, @defect)
 }
 
+// Each claim or waiver that names a setup comes after a failure of its defect in that setup.
+pub spec fn names_only_failed_setups(in_order: [Entry]) -> Bool {
+  every at in 0..in_order.size { names_a_failed_setup(in_order, at) }
+}
+
+spec fn names_a_failed_setup(in_order: [Entry], at: Int) -> Bool {
+  entry = in_order.get(at) else return true
+  if entry.event is :claimed(some(setup)) | :waived(some(setup), _) {
+    any earlier in in_order[..at] {
+      earlier.subject.identity == entry.subject.identity
+        and history.is_failure_in(earlier.event, setup)
+    }
+  } else {
+    true
+  }
+}
+
 // Returns the register as it stood at the end of `day`. The entries may be in any order, but those
 // of one day are taken in the order given.
 pub fn Register.of(site: Site, entries: [Entry], day: Date) -> Register {
@@ -86,6 +103,7 @@ pub fn Register.of(site: Site, entries: [Entry], day: Date) -> Register {
   claim if succeeds { result.closes_nothing_untested(entries) }
   claim if succeeds { result.honors_every_pass(entries) }
   claim if succeeds { result.follows(by_date(entries)) }
+  claim if succeeds { names_only_failed_setups(by_date(entries)) }
 
   for entry in entries {
     entry.check(site) catch e { fail Refused { source: entry.source, reason: "{e}" } }
@@ -121,6 +139,9 @@ fn replay(in_order: [Entry], day: Date) -> Register {
   claim if succeeds { result.closes_nothing_untested(in_order) }
   claim if succeeds { result.honors_every_pass(in_order) }
   claim if succeeds { result.follows(in_order) }
+  claim if succeeds {
+    every at, entry in in_order { entry.date > day or names_a_failed_setup(in_order, at) }
+  }
 
   var register = Register { day, later_entries: in_order.count(entry => entry.date > day) }
   for at, entry in in_order {
@@ -129,15 +150,28 @@ fn replay(in_order: [Entry], day: Date) -> Register {
 
     // Each defect is in the state that its entries so far lead to.
     invariant register.follows(in_order[..at])
+    invariant every done in 0..at {
+      in_order[done].date > day or names_a_failed_setup(in_order, done)
+    }
 
     spec before = register
     spec past = History { entries: history.of(in_order[..at], entry.subject.identity, day) }
     prove history.is_next(past.entries, entry, entry.event, entry.date)
     if entry.date <= day { register.record(entry) }
     proof follows_next(in_order, at, before, register)
+    proof failure_came_first(in_order, at, before)
   }
 
   register
+}
+
+// If the entry is a claim or a waiver that names a setup, its defect is tracked in that setup.
+spec fn Register.has_setup_for(self, entry: Entry) -> Bool {
+  if entry.event is :claimed(some(setup)) | :waived(some(setup), _) {
+    @records.get(entry.subject.identity) is some(record) and record.defect.tracks.has(setup)
+  } else {
+    true
+  }
 }
 
 fn Register.record(edit self, entry: Entry) {
@@ -160,6 +194,8 @@ fn Register.record(edit self, entry: Entry) {
       and added.subject == entry.subject
       and added.defect.first_found == entry.date
   }
+
+  claim if succeeds { (old self).has_setup_for(entry) }
 
   // A known defect, even a fixed one, is never entered a second time.
   claim if succeeds { @records.has(named) }

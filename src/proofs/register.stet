@@ -16,3 +16,17 @@ proof fn follows_next(in_order: [Entry], at: Int, before: Register, after: Regis
 
   claim after.follows(in_order[..at + 1])
 }
+
+// A defect is only tracked in a setup once an entry has it failing there.
+proof fn failure_came_first(in_order: [Entry], at: Int, before: Register) {
+  require 0 <= at < in_order.size, before.follows(in_order[..at])
+
+  claim if before.has_setup_for(in_order[at]) { names_a_failed_setup(in_order, at) }
+
+  named = in_order[at].subject.identity
+  past = history.of(in_order[..at], named, before.day)
+  prove before.follows_for(named, past)
+  prove every entry in past {
+    in_order[..at].has(entry) and entry.subject.identity == named
+  }
+}
