@@ -55,6 +55,25 @@ pub spec fn Defect.is_settled_before(self, day: Date) -> Bool {
   every _, track in @tracks { track.failing_pages.is_empty() and track.changed_on < day }
 }
 
+pub spec fn Defect.is_settled_in(self, setup: Setup, day: Date) -> Bool {
+  @tracks.get(setup) is some(track) and track.failing_pages.is_empty() and track.changed_on < day
+}
+
+// What one event does to one setup.
+pub spec fn Defect.setup_follows(
+  self,
+  before: Defect,
+  setup: Setup,
+  event: Event,
+  day: Date,
+) -> Bool {
+  is_failure = history.is_failure_in(event, setup)
+  is_return = is_failure and before.is_settled_in(setup, day)
+  @is_settled_in(setup, day) == (before.is_settled_in(setup, day) and not is_failure)
+    and @tracks.get(setup)?.returned_on
+      == if is_return { day } else { before.tracks.get(setup)?.returned_on }
+}
+
 pub spec fn Defect.is_unchanged_after(self, day: Date) -> Bool {
   every _, track in @tracks { track.changed_on <= day }
 }
@@ -154,6 +173,10 @@ pub fn Defect.apply(edit self, event: Event, day: Date) {
         == ((old self).is_settled_before(day) and event is not :found(_, _) | :failed(_, _))
   }
 
+  claim if succeeds {
+    every setup: Setup { @setup_follows(old self, setup, event, day) }
+  }
+
   // A claim or a waiver is refused just when it names a setup where the defect has never failed.
   claim if event is :claimed(scope) | :waived(scope, _) {
     fails == (scope is some(setup) and not (old @tracks).has(setup))
@@ -184,6 +207,7 @@ pub fn Defect.apply(edit self, event: Event, day: Date) {
   } by {
     history.agree_on_return(past.entries, old self, day)
     history.stays_clear(past.entries, next)
+    history.tracks_follow(past.entries, next, old self, self)
   }
 
   if event.scope() is some(setup) and not @tracks.has(setup) { fail NeverFailed { setup } }

@@ -4,8 +4,8 @@
 import time { Date }
 import ./defect { Check, Defect, Event, is_failing_after }
 import ./entry { Entry, Identity }
-import ./site { Setup, Severity }
-import ./track { Waiver }
+import ./site { Page, Setup, Severity }
+import ./track { Track, Waiver }
 
 // This is for a claim about every history. With a plain `every past: [Entry]`, the prover is very
 // slow to apply such a claim to a filtered log.
@@ -52,6 +52,32 @@ pub spec fn returns(history: [Entry]) -> [Date] {
   if is_return(earlier, last) { returns(earlier) + [last.date] } else { returns(earlier) }
 }
 
+// Returns true if the defect has failed in this setup, and no page is failing there now.
+pub spec fn is_fixed_in(history: [Entry], setup: Setup) -> Bool {
+  has_failed_in(history, setup)
+    and every page: Page { not is_failing(history, Check { page, setup }) }
+}
+
+// Returns true if the setup was fixed on an earlier day, and hasn't failed since.
+pub spec fn was_fixed_in(history: [Entry], setup: Setup, day: Date) -> Bool {
+  last = history.last() else return false
+  is_fixed_in(history, setup)
+    and (last.date < day or was_fixed_in(history[..history.size - 1], setup, day))
+}
+
+pub spec fn is_return_in(earlier: [Entry], entry: Entry, setup: Setup) -> Bool {
+  is_failure_in(entry.event, setup) and was_fixed_in(earlier, setup, entry.date)
+}
+
+// Returns the day on which the setup last came back.
+pub spec fn last_return_in(history: [Entry], setup: Setup) -> Date? {
+  claim has_failed_in(history, setup) or result is none
+
+  last = try history.last()
+  earlier = history[..history.size - 1]
+  if is_return_in(earlier, last, setup) { last.date } else { last_return_in(earlier, setup) }
+}
+
 // How urgent a repair is, and its last day.
 pub data Terms { severity: Severity, due: Date }
 
@@ -95,9 +121,18 @@ pub spec fn leads_to(history: [Entry], defect: Defect) -> Bool {
     and defect.returns == returns(history)
     and terms(history) == Terms { severity: defect.severity, due: defect.due }
     and knows_when_fixed(history, defect)
+    and (every setup, track in defect.tracks { leads_to_track(history, setup, track) })
     and every setup, track in defect.tracks {
       if track.cover is some(cover) { has_waiver(history, setup, cover.waiver) }
     }
+}
+
+// Returns true if one setup is in the state that this history leads to.
+pub spec fn leads_to_track(history: [Entry], setup: Setup, track: Track) -> Bool {
+  last = history.last() else return false
+  track.returned_on == last_return_in(history, setup)
+    and (track.failing_pages.is_empty() and track.changed_on < last.date)
+      == was_fixed_in(history, setup, last.date)
 }
 
 // This ties the days that the tracks remember to the log.
@@ -134,5 +169,42 @@ pub proof fn stays_clear(history: [Entry], next: Entry) {
   match next.event {
     :found(check, _) | :failed(check, _) => prove is_failing(history + [next], check)
     else => {}
+  }
+}
+
+// A setup and its history agree on whether a failure on this day would be a return.
+pub proof fn agree_on_return_in(history: [Entry], defect: Defect, setup: Setup, day: Date) {
+  require leads_to(history, defect), every entry in history { entry.date <= day }
+
+  claim defect.is_settled_in(setup, day) == was_fixed_in(history, setup, day)
+
+  track = defect.tracks.get(setup) else return
+  prove every page: Page {
+    track.failing_pages.has(page) == is_failing(history, Check { page, setup })
+  }
+
+  prove track.failing_pages.is_empty()
+    or is_failing(history, Check { page: track.failing_pages.key_at(0), setup })
+}
+
+// Only its own failure disturbs a setup that was fixed on an earlier day.
+pub proof fn stays_fixed_in(history: [Entry], next: Entry, setup: Setup) {
+  claim was_fixed_in(history + [next], setup, next.date)
+    == (was_fixed_in(history, setup, next.date) and not is_failure_in(next.event, setup))
+
+  match next.event {
+    :found(check, _) | :failed(check, _) => prove is_failing(history + [next], check)
+    else => {}
+  }
+}
+
+pub proof fn tracks_follow(history: [Entry], next: Entry, before: Defect, after: Defect) {
+  require leads_to(history, before), every entry in history { entry.date <= next.date }
+  require every setup: Setup { after.setup_follows(before, setup, next.event, next.date) }
+
+  claim every setup, track in after.tracks { leads_to_track(history + [next], setup, track) } by {
+    agree_on_return_in(history, before, setup, next.date)
+    stays_fixed_in(history, next, setup)
+    prove after.setup_follows(before, setup, next.event, next.date)
   }
 }

@@ -8,7 +8,7 @@ import ./defect { Check, Defect }
 import ./entry { Entry, Identity }
 import ./history
 import ./register { Record, Register, by_date, is_in_order }
-import ./site { Site }
+import ./site { Setup, Site }
 
 // A finding that nobody has passed or waived is overdue once its own days are up, whatever else is
 // in the log.
@@ -78,6 +78,57 @@ pub proof fn no_return_looks_new(
   if Register.of(site, entries, later) returns register {
     after = register.records.get(identity) else return
     return_is_seen(history.of(log, identity, earlier), past, before, after, earlier, later)
+  }
+}
+
+// If a setup is fixed in one report and failing in a later one, it came back on a day in between,
+// and the defect is back again, whatever the state of its other setups.
+pub proof fn no_setup_returns_unseen(
+  site: Site,
+  entries: [Entry],
+  identity: Identity,
+  setup: Setup,
+  earlier: Date,
+  later: Date,
+) {
+  require earlier <= later
+
+  claim if record_on(site, entries, identity, earlier) is some(before)
+      and record_on(site, entries, identity, later) is some(after) {
+    shows_return(before.defect, after.defect, setup, earlier, later)
+  }
+
+  log = by_date(entries)
+  past = history.of(log, identity, later)
+  history_is_in_order(log, identity, later)
+  history_until(log, identity, earlier, later)
+  before = record_on(site, entries, identity, earlier) else return
+  after = record_on(site, entries, identity, later) else return
+  setup_return_is_seen(
+    history.of(log, identity, earlier),
+    past,
+    before.defect,
+    after.defect,
+    setup,
+    earlier,
+    later,
+  )
+}
+
+pub spec fn shows_return(
+  before: Defect,
+  after: Defect,
+  setup: Setup,
+  earlier: Date,
+  later: Date,
+) -> Bool {
+  if before.tracks.get(setup) is some(was)
+      and was.failing_pages.is_empty()
+      and after.tracks.get(setup) is some(now)
+      and not now.failing_pages.is_empty() {
+    after.is_back() and now.returned_on is some(day) and earlier < day <= later
+  } else {
+    true
   }
 }
 

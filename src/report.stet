@@ -176,6 +176,12 @@ fn describe(site: Site, record: Record, day: Date) -> DefectReport {
       and line.waiver == if track.failing_pages.is_empty() { none } else { track.cover?.waiver }
   }
 
+  // It also shows the day that it last came back.
+  claim every line in result.setups {
+    record.defect.tracks.get(line.setup) is some(track)
+      and line.back_since == if track.failing_pages.is_empty() { none } else { track.returned_on }
+  }
+
   // It lists the pages that it belongs to and those that it's failing on, each of them once.
   claim result.pages.all_distinct(page => page)
   claim every page: Page {
@@ -235,6 +241,7 @@ fn affected_pages(site: Site, place: Place, defect: Defect) -> List<Page> {
 fn describe_setup(setup: Setup, track: Track, day: Date) -> SetupReport {
   claim result.setup == setup and (result.status == :fixed) == track.failing_pages.is_empty()
   claim result.waiver == if track.failing_pages.is_empty() { none } else { track.cover?.waiver }
+  claim result.back_since == if track.failing_pages.is_empty() { none } else { track.returned_on }
   claim every page: Page {
     result.pages_to_retest.has(page) == track.failing_pages.has(page)
   }

@@ -92,6 +92,49 @@ proof fn clear_or_returned(past: [Entry], earlier: Date) {
   if last.date > earlier { clear_or_returned(past[..past.size - 1], earlier) }
 }
 
+proof fn setup_return_is_seen(
+  start: [Entry],
+  past: [Entry],
+  before: Defect,
+  after: Defect,
+  setup: Setup,
+  earlier: Date,
+  later: Date,
+) {
+  require is_in_order(past), identical(start, until(past, earlier))
+  require every entry in past { entry.date <= later }
+  require history.leads_to(start, before), history.leads_to(past, after)
+
+  claim shows_return(before, after, setup, earlier, later)
+
+  was = before.tracks.get(setup) else return
+  now = after.tracks.get(setup) else return
+  if was.failing_pages.is_empty() and not now.failing_pages.is_empty() {
+    prove history.is_failing(past, Check { page: now.failing_pages.key_at(0), setup })
+    prove history.is_fixed_in(start, setup)
+    fixed_or_returned(past, setup, earlier)
+  }
+}
+
+// The same goes for a single setup.
+proof fn fixed_or_returned(past: [Entry], setup: Setup, earlier: Date) {
+  require is_in_order(past), history.is_fixed_in(until(past, earlier), setup)
+
+  claim history.last_return_in(past, setup) is some(day)
+      and earlier < day <= past[past.size - 1].date
+    or history.is_fixed_in(past, setup)
+      and (past[past.size - 1].date <= earlier
+        or history.was_fixed_in(past, setup, past[past.size - 1].date))
+
+  last = past[past.size - 1]
+  rest = past[..past.size - 1]
+  until_last(past, earlier)
+  if last.date > earlier {
+    fixed_or_returned(rest, setup, earlier)
+    history.stays_fixed_in(rest, last, setup)
+  }
+}
+
 // A return needs a day that ended with the defect clear.
 proof fn no_return(past: [Entry], earlier: Date, date: Date) {
   require is_in_order(past), earlier < date
