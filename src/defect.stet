@@ -69,7 +69,19 @@ pub spec fn Defect.setup_follows(
 ) -> Bool {
   is_failure = history.is_failure_in(event, setup)
   is_return = is_failure and before.is_settled_in(setup, day)
-  @is_settled_in(setup, day) == (before.is_settled_in(setup, day) and not is_failure)
+  kept = before.tracks.get(setup)?.cover
+  cover: Cover? = if event is :waived(scope, waiver)
+      and (scope is none or scope == setup)
+      and before.tracks.has(setup) {
+    Cover { waiver, severity: before.severity }
+  } else if is_return or kept is some(held) and history.is_worse_in(event, setup, held.severity) {
+    none
+  } else {
+    kept
+  }
+
+  @tracks.get(setup)?.cover == cover
+    and @is_settled_in(setup, day) == (before.is_settled_in(setup, day) and not is_failure)
     and @tracks.get(setup)?.returned_on
       == if is_return { day } else { before.tracks.get(setup)?.returned_on }
 }

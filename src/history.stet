@@ -5,7 +5,7 @@ import time { Date }
 import ./defect { Check, Defect, Event, is_failing_after }
 import ./entry { Entry, Identity }
 import ./site { Page, Setup, Severity }
-import ./track { Track, Waiver }
+import ./track { Cover, Track, Waiver }
 
 // This is for a claim about every history. With a plain `every past: [Entry]`, the prover is very
 // slow to apply such a claim to a filtered log.
@@ -112,6 +112,31 @@ pub spec fn has_waiver(history: [Entry], setup: Setup, waiver: Waiver) -> Bool {
   }
 }
 
+// Returns true if the event is a failure in this setup, and gives a severity with fewer days.
+pub spec fn is_worse_in(event: Event, setup: Setup, severity: Severity) -> Bool {
+  event is :found(check, given) | :failed(check, some(given))
+    and check.setup == setup
+    and given.days_to_repair < severity.days_to_repair
+}
+
+// A setup has the last waiver that reached it, for the severity that the defect had then, until it
+// comes back or fails with a worse one.
+pub spec fn cover_in(history: [Entry], setup: Setup) -> Cover? {
+  claim has_failed_in(history, setup) or result is none
+
+  last = try history.last()
+  earlier = history[..history.size - 1]
+  if last.event is :waived(scope, waiver)
+      and (scope is none or scope == setup)
+      and has_failed_in(earlier, setup) {
+    return Cover { waiver, severity: (try terms(earlier)).severity }
+  }
+
+  kept = try cover_in(earlier, setup)
+  is_dropped = is_return_in(earlier, last, setup) or is_worse_in(last.event, setup, kept.severity)
+  if is_dropped { none } else { kept }
+}
+
 // Returns true if the defect is in the state that this history leads to.
 pub spec fn leads_to(history: [Entry], defect: Defect) -> Bool {
   history.size > 0
@@ -131,6 +156,7 @@ pub spec fn leads_to(history: [Entry], defect: Defect) -> Bool {
 pub spec fn leads_to_track(history: [Entry], setup: Setup, track: Track) -> Bool {
   last = history.last() else return false
   track.returned_on == last_return_in(history, setup)
+    and track.cover == cover_in(history, setup)
     and (track.failing_pages.is_empty() and track.changed_on < last.date)
       == was_fixed_in(history, setup, last.date)
 }

@@ -8,7 +8,7 @@ import ./defect { Check, Defect }
 import ./entry { Entry, Identity }
 import ./history
 import ./register { Record, Register, by_date, is_in_order }
-import ./site { Setup, Site }
+import ./site { Setup, Severity, Site }
 
 // A finding that nobody has passed or waived is overdue once its own days are up, whatever else is
 // in the log.
@@ -43,6 +43,57 @@ pub spec fn is_neglected(entries: [Entry], finding: Entry, today: Date) -> Bool 
         :waived(scope, waiver) =>
           scope is some(setup) and setup != check.setup or waiver.until is some(end) and end < today
         :found(_, _) | :failed(_, _) | :claimed(_) => true
+      }
+    }
+  }
+}
+
+// A failure that's worse than anything known when its setup was waived leaves that setup with no
+// waiver.
+pub proof fn no_waiver_hides_worse(
+  site: Site,
+  entries: [Entry],
+  failure: Entry,
+  check: Check,
+  severity: Severity,
+  today: Date,
+) {
+  require entries.has(failure), failure.date <= today
+  require failure.event == :found(check, severity) or failure.event == :failed(check, severity)
+  require was_never_waived(entries, failure, check.setup, severity, today)
+
+  claim if record_on(site, entries, failure.subject.identity, today) is some(record) {
+    record.defect.tracks.get(check.setup) is some(track) and track.cover is none
+  }
+
+  log = by_date(entries)
+  past = history.of(log, failure.subject.identity, today)
+  history_is_in_order(log, failure.subject.identity, today)
+  prove past.has(failure)
+  prove every entry in past { entries.has(entry) }
+  worse_drops_cover(past, failure, check, severity, today)
+}
+
+// Each waiver for the setup came before the failure, when the defect had only been given severities
+// that allow more days.
+pub spec fn was_never_waived(
+  entries: [Entry],
+  failure: Entry,
+  setup: Setup,
+  severity: Severity,
+  today: Date,
+) -> Bool {
+  every waiver in entries {
+    if waiver.subject.identity == failure.subject.identity
+        and waiver.date <= today
+        and waiver.event is :waived(scope, _)
+        and (scope is none or scope == setup) {
+      waiver.date < failure.date and every known in entries {
+        if known.subject.identity == failure.subject.identity
+            and known.date <= waiver.date
+            and known.event is :found(_, given) | :failed(_, some(given)) {
+          given.days_to_repair > severity.days_to_repair
+        }
       }
     }
   }

@@ -37,6 +37,40 @@ proof fn failure_stands(past: [Entry], finding: Entry, check: Check, last_day: D
   }
 }
 
+proof fn worse_drops_cover(
+  past: [Entry],
+  failure: Entry,
+  check: Check,
+  severity: Severity,
+  today: Date,
+) {
+  require is_in_order(past), was_never_waived(past, failure, check.setup, severity, today)
+  require failure.event == :found(check, severity) or failure.event == :failed(check, severity)
+  require every entry in past {
+    entry.subject.identity == failure.subject.identity and entry.date <= today
+  }
+
+  claim if history.cover_in(past, check.setup) is some(cover) {
+    cover.severity.days_to_repair > severity.days_to_repair and not past.has(failure)
+  }
+
+  if past.size > 0 {
+    rest = past[..past.size - 1]
+    severity_was_given(rest)
+    worse_drops_cover(rest, failure, check, severity, today)
+  }
+}
+
+proof fn severity_was_given(past: [Entry]) {
+  claim if history.terms(past) is some(terms) {
+    any entry in past {
+      entry.event is :found(_, given) | :failed(_, some(given)) and given == terms.severity
+    }
+  }
+
+  if past.size > 0 { severity_was_given(past[..past.size - 1]) }
+}
+
 // Returns a history as it was at the end of a day.
 spec fn until(past: [Entry], day: Date) -> [Entry] { past.filter(entry => entry.date <= day) }
 
