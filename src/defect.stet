@@ -185,6 +185,7 @@ pub fn Defect.apply(edit self, event: Event, day: Date) {
         == ((old self).is_settled_before(day) and event is not :found(_, _) | :failed(_, _))
   }
 
+  // Each setup comes back, and gains or loses a waiver, just when it should.
   claim if succeeds {
     every setup: Setup { @setup_follows(old self, setup, event, day) }
   }

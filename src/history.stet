@@ -205,10 +205,8 @@ pub proof fn agree_on_return_in(history: [Entry], defect: Defect, setup: Setup, 
   claim defect.is_settled_in(setup, day) == was_fixed_in(history, setup, day)
 
   track = defect.tracks.get(setup) else return
-  prove every page: Page {
-    track.failing_pages.has(page) == is_failing(history, Check { page, setup })
-  }
 
+  // A page that the setup still fails on is a failing check.
   prove track.failing_pages.is_empty()
     or is_failing(history, Check { page: track.failing_pages.key_at(0), setup })
 }
@@ -224,6 +222,7 @@ pub proof fn stays_fixed_in(history: [Entry], next: Entry, setup: Setup) {
   }
 }
 
+// If the next entry changes each setup as it should, each is where the longer history leads.
 pub proof fn tracks_follow(history: [Entry], next: Entry, before: Defect, after: Defect) {
   require leads_to(history, before), every entry in history { entry.date <= next.date }
   require every setup: Setup { after.setup_follows(before, setup, next.event, next.date) }

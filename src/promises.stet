@@ -1,5 +1,5 @@
 // Harms that must never happen, whatever the log holds. They're worded without history.stet's rules
-// for deadlines and returns, so they'd catch a mistake that's made both there and in the code.
+// for deadlines, returns and waivers, so they'd catch a mistake that's both there and in the code.
 
 part proofs/promises
 
@@ -60,7 +60,7 @@ pub proof fn no_waiver_hides_worse(
 ) {
   require entries.has(failure), failure.date <= today
   require failure.event == :found(check, severity) or failure.event == :failed(check, severity)
-  require was_never_waived(entries, failure, check.setup, severity, today)
+  require only_milder_was_waived(entries, failure, check.setup, severity, today)
 
   claim if record_on(site, entries, failure.subject.identity, today) is some(record) {
     record.defect.tracks.get(check.setup) is some(track) and track.cover is none
@@ -76,7 +76,7 @@ pub proof fn no_waiver_hides_worse(
 
 // Each waiver for the setup came before the failure, when the defect had only been given severities
 // that allow more days.
-pub spec fn was_never_waived(
+pub spec fn only_milder_was_waived(
   entries: [Entry],
   failure: Entry,
   setup: Setup,
@@ -166,6 +166,8 @@ pub proof fn no_setup_returns_unseen(
   )
 }
 
+// Returns false if the setup was fixed before and is failing after, and that isn't shown as a
+// return.
 pub spec fn shows_return(
   before: Defect,
   after: Defect,

@@ -150,9 +150,6 @@ fn replay(in_order: [Entry], day: Date) -> Register {
 
     // Each defect is in the state that its entries so far lead to.
     invariant register.follows(in_order[..at])
-    invariant every done in 0..at {
-      in_order[done].date > day or names_a_failed_setup(in_order, done)
-    }
 
     spec before = register
     spec past = History { entries: history.of(in_order[..at], entry.subject.identity, day) }

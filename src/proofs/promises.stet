@@ -37,6 +37,7 @@ proof fn failure_stands(past: [Entry], finding: Entry, check: Check, last_day: D
   }
 }
 
+// Any waiver that the setup gets is for a milder severity, so the failure drops it.
 proof fn worse_drops_cover(
   past: [Entry],
   failure: Entry,
@@ -44,7 +45,7 @@ proof fn worse_drops_cover(
   severity: Severity,
   today: Date,
 ) {
-  require is_in_order(past), was_never_waived(past, failure, check.setup, severity, today)
+  require is_in_order(past), only_milder_was_waived(past, failure, check.setup, severity, today)
   require failure.event == :found(check, severity) or failure.event == :failed(check, severity)
   require every entry in past {
     entry.subject.identity == failure.subject.identity and entry.date <= today
@@ -61,6 +62,7 @@ proof fn worse_drops_cover(
   }
 }
 
+// A defect's severity is always one that some entry gave it.
 proof fn severity_was_given(past: [Entry]) {
   claim if history.terms(past) is some(terms) {
     any entry in past {
@@ -150,7 +152,7 @@ proof fn setup_return_is_seen(
   }
 }
 
-// The same goes for a single setup.
+// After a day on which a setup was fixed, its first failure is a return.
 proof fn fixed_or_returned(past: [Entry], setup: Setup, earlier: Date) {
   require is_in_order(past), history.is_fixed_in(until(past, earlier), setup)
 
@@ -163,10 +165,7 @@ proof fn fixed_or_returned(past: [Entry], setup: Setup, earlier: Date) {
   last = past[past.size - 1]
   rest = past[..past.size - 1]
   until_last(past, earlier)
-  if last.date > earlier {
-    fixed_or_returned(rest, setup, earlier)
-    history.stays_fixed_in(rest, last, setup)
-  }
+  if last.date > earlier { fixed_or_returned(rest, setup, earlier) }
 }
 
 // A return needs a day that ended with the defect clear.
