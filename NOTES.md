@@ -1,19 +1,7 @@
 # Notes
 
 ## Open questions
-SPEC.md leaves these open. Each says what the program does until the owner decides.
-
-1. **Does a pass on one page close a shared component's defect on the others?** No. It has to pass on
-   each page where it was seen to fail, in each setup where it failed there, since otherwise leaving
-   a page out of an audit would close it. Pages where nobody saw it fail need no retest.
-2. **What makes two findings the same defect?** The same component (or the same page, if no component
-   is named), the same criterion and the same element. Nothing is guessed from similar wording, so
-   `1.4.3` and `WCAG 1.4.3` are different criteria, and a straight and a curly apostrophe make two
-   elements. Case doesn't count, so `#Menu` and `#menu` are one, and a pass of either closes it.
-3. **Does a claimed fix stop the clock?** No. An unverified defect can be overdue.
-4. **Does a returning defect get a new deadline?** Yes, counted from the day it came back.
-8. **Do other projects need to import the library?** They can't yet. It's used from modules beside its
-   own, and `stet add` doesn't take it. That needs the project laid out as a package.
+There are none.
 
 ## Rules that must always hold
 1. A defect is fixed only when it has passed a retest in every setup, and on every page, where it
@@ -31,8 +19,13 @@ SPEC.md leaves these open. Each says what the program does until the owner decid
 
 ## Other rules
 **Names**
+- Two findings are the same defect if they have the same component (or the same page, if no component
+  is named), the same criterion and the same element. Nothing is guessed from similar wording, so
+  `1.4.3` and `WCAG 1.4.3` are different criteria, and a straight and a curly apostrophe make two
+  elements.
 - Names match whatever their case and spacing, however an accent was typed, and with ş and ţ for ș and
-  ț. So a site can't have two pages whose names differ only in case.
+  ț. So a site can't have two pages whose names differ only in case, and `#Menu` and `#menu` are one
+  element.
 - Invisible characters, such as a soft hyphen or a zero-width space, don't count in a name. A cell
   that has nothing else is blank.
 - A page, component, setup or severity that the site doesn't list is refused.
@@ -54,6 +47,9 @@ SPEC.md leaves these open. Each says what the program does until the owner decid
 - Entries after the report's day are left out, and the report says how many. They're still checked.
 
 **Statuses**
+- A component's defect has to pass on each page where it was seen to fail, in each setup where it
+  failed there. A pass on one page doesn't close it on the others, and pages where nobody saw it fail
+  need no retest.
 - A defect has the status of the setup that's furthest from fixed: open, unverified, waived, fixed.
   Being overdue or back again comes on top of that.
 - `--only unverified` also shows an open defect that has a claimed fix in some setup.
@@ -69,8 +65,10 @@ SPEC.md leaves these open. Each says what the program does until the owner decid
 **Deadlines**
 - A finding is due its severity's number of days after its date, and is overdue from the next day.
 - Until a defect is fixed, it keeps the earliest deadline and the most urgent severity that it's been
-  given. Of two severities that allow the same number of days, the one given first stays. A return
-  starts both afresh, with the old severity if the retest gives none.
+  given. Of two severities that allow the same number of days, the one given first stays.
+- A defect that returns after it was wholly fixed starts both afresh, counting from the day it came
+  back, with the old severity if the retest gives none.
+- A claimed fix doesn't stop the clock, so an unverified defect can be overdue.
 - A deadline after the year 9999 is refused.
 
 **Claims and waivers**

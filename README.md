@@ -61,12 +61,12 @@ A claim or a waiver can only name a setup in which the defect has already failed
 severity that the defect had when it was logged. A later row that gives a more urgent one drops the
 waiver in that row's setup.
 
-[NOTES.md](NOTES.md) has the finer rules, and the questions that the spec leaves open.
+[NOTES.md](NOTES.md) has the finer rules.
 
 ## The library
 
-Everything in src/ but main.stet is the library, which reads no files and no clock. From a module
-beside those:
+Everything in src/ but main.stet is the library, which reads no files and no clock. It's used from
+modules beside its own, and isn't a package for `stet add`:
 
 ```stet
 import time { Date }
@@ -98,11 +98,19 @@ whose names didn't come from the site. Give `Report.new` that same site.
   entry. Overdue defects come first.
 - A defect's returns are exactly the days on which it failed after being fixed on an earlier day. One
   that's fixed in one report and unfixed in a later one is back again.
-- Its deadline and severity are those that NOTES.md's rules give. A later report never has a later
-  deadline, unless the defect was fixed at the end of some day in between.
+- A setup is back again exactly when it's failing and has ever failed after being fixed on an earlier
+  day, and it has the last such day. A defect is back again exactly when it's unfixed and has a return,
+  or one of its setups is back. So it's back if a setup is fixed in one report and failing in a later
+  one.
+- A defect's deadline and severity are those that NOTES.md's rules give. A later report never has a
+  later deadline, unless the defect was fixed at the end of some day in between.
 - A defect is overdue exactly when its deadline has passed and it still fails in a setup that has no
   waiver in force. A setup's waiver is always one that was logged for it. So a finding that nobody has
   passed or waived is overdue once its own days are up, whatever else is in the log.
+- A failing setup has exactly the waiver that NOTES.md's rules give. If it fails with a more urgent
+  severity than the defect had when it was waived, it has none until it's waived again.
+- Each claim or waiver that names a setup comes after a failure of that defect in that setup, even if
+  it's after the report's day. So no list that has one for the wrong setup is accepted.
 - A component's defect lists each page that the site has for that component, each page where it's still
   failing, and no others.
 
@@ -117,22 +125,21 @@ src/history.stet has the rules that the proofs compare the code with, and src/pr
 harms that they rule out.
 
 **Where the proofs stop.** They begin with a site's description and a list of entries, and end with a
-`Report`, so they cover neither the files nor the printed text. They don't say which logs or sites are
-accepted, which spellings share a key, or that a call never panics. Which setups a claim or a waiver
-reaches, and that a return ends a waiver, are proved for one entry at a time, and only tested over a
-whole log.
+`Report`, so they cover neither the files nor the printed text. They don't say that any log or site is
+accepted, which spellings share a key, or that a call never panics. Which setups a claimed fix reaches
+is proved for one entry at a time, and only tested over a whole log.
 
 **Only tested:**
 - Against a slow model, on generated logs of several defects in several spellings: reading the CSV,
-  recognizing a defect, refusing an entry about an unknown one and accepting the rest, which claim and
-  waiver each setup has, when a single setup was fixed or is back, and the choice among open,
-  unverified and waived.
+  recognizing a defect, refusing an entry about an unknown one, the line and the setup in the refusal of
+  a wrong setup, accepting the rest, which setups have a claimed fix, the day on which a single setup
+  was fixed, and the choice among open, unverified and waived.
 - On generated layouts: that the separator, blank rows before the header and other columns change
   nothing.
 - By examples: reading the site, the other refusals, that no row is skipped, even between two stray
   quotes, which spellings match, that the command takes its logs in the order given and applies its
   options, the count of later entries, the rest of the report's order, and its wording.
-- By scripts: test/large.sh runs half a million entries, which take under 2 seconds and about 450 MB.
+- By scripts: test/large.sh runs half a million entries, which take about 2 seconds and about 450 MB.
   test/machine.sh checks the local date, and a report that can't be written.
 
 **Checked at run time:** that a page's own defect is tested on that page, whenever an entry is built,
