@@ -73,8 +73,8 @@ There are none.
 
 **Claims and waivers**
 - One that names a setup is refused unless the defect has failed there in an earlier entry, in the
-  order above. The message gives the log, the line and the setup. It's accepted if that setup has since
-  passed.
+  order above. The message gives the log, the line and the setup. It's accepted if that setup has
+  since passed.
 - One that names no setup covers those where the defect has failed so far, and none that fails later.
   Neither covers a return.
 - A failure in a setup cancels the claimed fix there.
@@ -85,8 +85,9 @@ There are none.
   this way. A new waiver may be logged afterwards, even on the same day.
 - A waiver that has run out is still shown. One that's dropped, by a return or by a more urgent row,
   isn't, even if it had already run out.
-- Unless it's dropped, a waiver holds through its `until` date, or with none, until the defect is fixed
-  in that setup. A later waiver replaces it, so to end one, log another with that day as its `until`.
+- Unless it's dropped, a waiver holds through its `until` date, or with none, until the defect is
+  fixed in that setup. A later waiver replaces it, so to end one, log another with that day as its
+  `until`.
 - A waiver doesn't move the deadline, so a late defect is overdue as soon as its waiver ends or is
   dropped.
 - A waived defect with a claimed fix shows as unverified, and isn't overdue while the waiver holds.

@@ -98,10 +98,10 @@ whose names didn't come from the site. Give `Report.new` that same site.
   entry. Overdue defects come first.
 - A defect's returns are exactly the days on which it failed after being fixed on an earlier day. One
   that's fixed in one report and unfixed in a later one is back again.
-- A setup is back again exactly when it's failing and has ever failed after being fixed on an earlier
-  day, and it has the last such day. A defect is back again exactly when it's unfixed and has a return,
-  or one of its setups is back. So it's back if a setup is fixed in one report and failing in a later
-  one.
+- A setup is back again exactly when it's failing and has ever failed after being fixed on an
+  earlier day, and it has the last such day. A defect is back again exactly when it's unfixed and
+  has a return, or one of its setups is back. So it's back if a setup is fixed in one report and
+  failing in a later one.
 - A defect's deadline and severity are those that NOTES.md's rules give. A later report never has a
   later deadline, unless the defect was fixed at the end of some day in between.
 - A defect is overdue exactly when its deadline has passed and it still fails in a setup that has no
@@ -131,9 +131,9 @@ is proved for one entry at a time, and only tested over a whole log.
 
 **Only tested:**
 - Against a slow model, on generated logs of several defects in several spellings: reading the CSV,
-  recognizing a defect, refusing an entry about an unknown one, the line and the setup in the refusal of
-  a wrong setup, accepting the rest, which setups have a claimed fix, the day on which a single setup
-  was fixed, and the choice among open, unverified and waived.
+  recognizing a defect, refusing an entry about an unknown one, the line and the setup in the
+  refusal of a wrong setup, accepting the rest, which setups have a claimed fix, the day on which a
+  single setup was fixed, and the choice among open, unverified and waived.
 - On generated layouts: that the separator, blank rows before the header and other columns change
   nothing.
 - By examples: reading the site, the other refusals, that no row is skipped, even between two stray
