@@ -1,7 +1,11 @@
 # Notes
 
 ## Open questions
-There are none.
+1. Should `--excel` shield cells from the spreadsheet? Cells are written as they are, so that the
+   sheet reads back. A spreadsheet may run a name or a note that starts with `=` as a formula, or save
+   `1.4.3` as a date. A row whose names no longer match a defect is refused.
+2. Should `--only waived` alone plan the waived setup of a defect that's open in another? It doesn't,
+   since `--only` picks defects first. With `--only open` as well, it does.
 
 ## Rules that must always hold
 1. A defect is fixed only when it has passed a retest in every setup, and on every page, where it
@@ -16,6 +20,10 @@ There are none.
 7. A waiver never hides a later failure in its setup that's logged as more urgent than what was
    waived.
 8. A claim or a waiver for a setup where the defect has never failed is refused, and never lost.
+9. A sheet has each wanted retest of its pages exactly once, and nothing else. No page is taken ahead
+   of one that ranks before it.
+10. A sheet always reads back after the logs that it came from. Untouched, it changes no defect. A row
+    marked `passed` or `failed` is a result for just the defect, page and setup that it was printed for.
 
 ## Other rules
 **Names**
@@ -38,12 +46,16 @@ There are none.
   can't be there twice, but any other can. Tabs or bars may separate the cells too.
 - A cell may have several lines, unless it reads like a row: ten or more separated values, with a date
   and an event among them. That's refused, since it's how two stray quotes hide the rows between them.
+  Notes could say "planned" before that was an event. So it only counts here if it falls in the event
+  column, and the cell's lines make up rows of just the header's width.
 
 **The order of entries**
 - Entries are taken by date. Those of one day are taken as written, log by log, so the last result
   for a page and setup stands.
 - Only `found` can introduce a defect. Any other entry about an unknown one is refused.
 - A pass where the defect isn't failing is accepted, since auditors log every retest.
+- A `planned` row is checked as a `passed` one is. It changes no defect and no plan, though it counts
+  among the entries that are left out.
 - Entries after the report's day are left out, and the report says how many. They're still checked.
 
 **Statuses**
@@ -94,3 +106,20 @@ There are none.
 - A component's waiver covers all its pages, and is refused if it names one. Its claimed fix covers
   them all too, even if it names one.
 - `until` is refused on anything but a waiver, and if it's before the waiver's date.
+
+**Plans**
+- A retest is one defect, page and setup where a failure stands. It's wanted if `--only` picks its
+  defect and `--page` and `--setup` keep it. One whose setup's status is waived also needs `waived`
+  among the `--only`s. Only wanted retests count when pages are ranked, or in the totals.
+- Pages with an unverified retest come first, by the earliest deadline among those. The other pages,
+  and ties, go by the oldest `last_failed` among all their retests, and then by name.
+- Within a page, rows go by the site's order of setups, and then in the report's order.
+- `last_failed` is the date of the retest's last `found` or `failed` row. `last_note` is the last note
+  among those rows, even from before a pass. If none has one, it's the last among all the defect's
+  `found` and `failed` rows, wanted or not. Entries after the plan's day count for neither.
+
+**The sheet's file**
+- Lines end with a line feed. A cell is quoted only if it has the separator, a quote or a line break.
+- A note is put on one line, with single spaces, and its control characters are replaced as in the
+  report. A name keeps its own, since it has to read back as the same name.
+- A name that the site spells on several lines keeps them, unless it would then read like a row.
