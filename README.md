@@ -56,6 +56,7 @@ as 2027-01-31, and an `event`. It names its defect by the `component` (or with n
 | `passed` | A retest that passed | `page`, `setup` | |
 | `claimed` | The client says it's fixed | | `setup` |
 | `waived` | It needn't be repaired for now | `note`, with the reason | `setup`, `until` |
+| `planned` | A retest that's still to do, which changes nothing | `page`, `setup` | |
 
 A claim or a waiver can only name a setup in which the defect has already failed. A waiver covers the
 severity that the defect had when it was logged. A later row that gives a more urgent one drops the

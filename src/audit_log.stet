@@ -22,7 +22,7 @@ type Column =
   | until
   | note
 
-type EventName = found | failed | passed | claimed | waived
+type EventName = found | failed | passed | claimed | waived | planned
 
 type Mistake =
   | no_column(Column)
@@ -45,7 +45,7 @@ Mistake is Shown {
       :row_in_quotes => "a quote is left open, and takes in a later row"
       :blank(column) => "the {column.name} is blank"
       :bad_date(column) => "\"{column.name}\" has to be a date such as 2027-01-31"
-      :unknown_event(name) => "\"{name}\" isn't found, failed, passed, claimed or waived"
+      :unknown_event(name) => "\"{name}\" isn't found, failed, passed, claimed, waived or planned"
       :no_place => "the page and the component are both blank"
       :until_without_waiver => "only a waiver can have an \"until\""
       :waiver_for_one_page => "a component's waiver covers all its pages, so leave the page blank"
@@ -111,11 +111,12 @@ fn check_quotes(cells: [Text], separator: csv.Separator) {
   }
 }
 
+// "planned" doesn't count, since older logs may have it in a note.
 fn reads_like_a_row(text: Str, separator: csv.Separator) -> Bool {
   cells = text.lines().flat_map(line => line.split(separator).map(cell => names.trim(cell)))
   cells.size >= Column.all.size
     and cells.any(cell => Date.parse(cell) is not none)
-    and cells.any(cell => event_named(cell) is not none)
+    and cells.any(cell => event_named(cell) is some(name) and name != :planned)
 }
 
 // Where each of the log's columns is. `width` counts the other columns too.
@@ -176,6 +177,7 @@ fn read_event(site: Site, row: Row) -> Event {
     :passed => :passed(read_check(site, row, setup))
     :claimed => :claimed(setup)
     :waived => :waived(setup, read_waiver(row))
+    :planned => :planned(read_check(site, row, setup))
   }
 }
 

@@ -14,6 +14,7 @@ const every_event: [Str] = [
   "2027-01-03,failed,/,header,2.1.1,Menu,screen reader,critical,,",
   "2027-01-04,waived,,header,2.1.1,Menu,keyboard,,2027-01-09,\"Redesign,\nnext week\"",
   "2027-01-05,passed,/help,,2.4.2,,keyboard,,,",
+  "2027-01-06,planned,/cart,header,2.1.1,Menu,screen reader,,,",
 ]
 
 test "each kind of event is read, with its date, its defect and its line" {
@@ -24,9 +25,10 @@ test "each kind of event is read, with its date, its defect and its line" {
     :failed(screen_reader("/"), critical()),
     :waived("keyboard", Waiver { reason: "Redesign, next week", until: day(9) }),
     :passed(keyboard("/help")),
+    :planned(screen_reader("/cart")),
   ]
 
-  expect entries.map(entry => entry.date) == day(1).through(day(5))
+  expect entries.map(entry => entry.date) == day(1).through(day(6))
   expect entries[0].subject == Subject.new(:component("header"), "2.1.1", "Menu")
   expect entries[4].subject == Subject.new(:page("/help"), "2.4.2", "")
   expect entries[4].source == "log:7"
@@ -62,7 +64,10 @@ test "a missing column is named, on the header's own line, whatever the separato
 test "a mistake in a row is refused, with its line" {
   (row, reason) = each(
     ("2027-02-30,claimed,/,,1,,,,,", `"date" has to be a date such as 2027-01-31`),
-    ("2027-01-02,fixed,/,,1,,,,,", `"fixed" isn't found, failed, passed, claimed or waived`),
+    (
+      "2027-01-02,fixed,/,,1,,,,,",
+      `"fixed" isn't found, failed, passed, claimed, waived or planned`,
+    ),
     ("2027-01-02,claimed,,,1,,,,,", "the page and the component are both blank"),
     ("2027-01-02,claimed,/,,,,,,,", "the criterion is blank"),
     ("2027-01-02,claimed,/x,header,1,,,,,", `the site has no page "/x"`),
@@ -72,6 +77,9 @@ test "a mistake in a row is refused, with its line" {
     ("2027-01-02,found,/,,1,,keyboard,,,", "the severity is blank"),
     ("2027-01-02,passed,/,,1,,,,,", "the setup is blank"),
     ("2027-01-02,passed,,header,1,,keyboard,,,", "the page is blank"),
+    ("2027-01-02,planned,/,,1,,,,,", "the setup is blank"),
+    ("2027-01-02,planned,,header,1,,keyboard,,,", "the page is blank"),
+    ("2027-01-02,planned,/,,1,,keyboard,,2027-02-01,", `only a waiver can have an "until"`),
     ("2027-01-02,claimed,/,,1,,,,2027-02-01,", `only a waiver can have an "until"`),
     ("2027-01-02,waived,/,,1,,,,,", "the note is blank"),
     ("2027-01-02,waived,/,,1,,,,March,why", `"until" has to be a date such as 2027-01-31`),
@@ -165,6 +173,7 @@ test "a note may have several lines, and mention dates and results" {
     "History:\n2026-10-05, found\n2026-11-16, failed",
     "Seen on:\n/a, /b, /c, /d, /e, /f, /g, /h, /i, /j, /k, 2026-10-05",
     "Seen on:\n/a, /b, /c, /d, /e, /f, /g, /h, /i, /j, /k, failed",
+    "Rollout:\n2026-10-05, planned, /a, /b, /c, /d, /e, /f, /g, /h, /i, /j, /k",
     "Corrects 2026-10-05,2026-10-06,found,/,,1.1.1,Logo,keyboard,minor,,",
   )
 

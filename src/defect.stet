@@ -16,6 +16,7 @@ pub type Event =
   | passed(Check)
   | claimed(Setup?)
   | waived(Setup?, Waiver)
+  | planned(Check)  // a retest that nobody has done yet, which changes nothing
 
 // Returns the setup that a claim or a waiver names, if any.
 pub fn Event.scope(self) -> Setup? {
@@ -95,7 +96,7 @@ pub spec fn is_failing_after(event: Event, check: Check, was_failing: Bool) -> B
   match event {
     :found(tested, _) | :failed(tested, _) => was_failing or tested == check
     :passed(tested) => was_failing and tested != check
-    :claimed(_) | :waived(_, _) => was_failing
+    :claimed(_) | :waived(_, _) | :planned(_) => was_failing
   }
 }
 
@@ -237,6 +238,7 @@ pub fn Defect.apply(edit self, event: Event, day: Date) {
     :waived(scope, waiver) => for setup, edit track in @tracks {
       if covers(scope, setup) { track.record_waiver(waiver, @severity) }
     }
+    :planned(_) => {}
   }
 }
 

@@ -40,7 +40,7 @@ pub data Entry { date: Date, subject: Subject, event: Event, source: Text = "" }
 fn can_be_tested_so(place: Place, event: Event) -> Bool {
   :page(page) = place else return true
   match event {
-    :found(check, _) | :failed(check, _) | :passed(check) => check.page == page
+    :found(check, _) | :failed(check, _) | :passed(check) | :planned(check) => check.page == page
     :claimed(_) | :waived(_, _) => true
   }
 }
@@ -66,7 +66,7 @@ pub fn Entry.check(self, site: Site) {
 
   if @subject.identity.criterion.is_empty() { fail EntryError.no_criterion }
 
-  if @event is :found(check, _) | :failed(check, _) | :passed(check) {
+  if @event is :found(check, _) | :failed(check, _) | :passed(check) | :planned(check) {
     site.check_page(check.page)
     site.check_setup(check.setup)
   }

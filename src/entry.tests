@@ -34,7 +34,7 @@ fn entry_about_cart(event: Event) -> Entry {
 test "a page's own defect can't be tested on another page" {
   sim.allow_panics(1)
   check = keyboard("/")
-  event: Event = each(:found(check, minor()), :failed(check, none), :passed(check))
+  event: Event = each(:found(check, minor()), :failed(check, none), :passed(check), :planned(check))
   expect tasks.isolated(() => entry_about_cart(event)) fails tasks.StopReport { .. }
   expect entry_about_cart(:passed(keyboard("/cart"))).date == day(1)
 }

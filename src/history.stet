@@ -90,7 +90,7 @@ pub spec fn terms(history: [Entry]) -> Terms? {
   severity = match last.event {
     :found(_, given) => given
     :failed(_, given) => given else (try before).severity
-    :passed(_) | :claimed(_) | :waived(_, _) => return before
+    :passed(_) | :claimed(_) | :waived(_, _) | :planned(_) => return before
   }
 
   fresh = Terms { severity, due: try last.date.plus_days(severity.days_to_repair) }

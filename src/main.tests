@@ -72,7 +72,7 @@ test "a mistake in any of the logs is refused" with scenarios {
     logs = each("bad.csv first.csv", "first.csv bad.csv", "first.csv bad.csv retest.csv")
     expect run_command("site.json {logs}") == CommandResult {
       exit_code: 1,
-      stderr: "findings: bad.csv:2: \"past\" isn't found, failed, passed, claimed or waived\n",
+      stderr: "findings: bad.csv:2: \"past\" isn't found, failed, passed, claimed, waived or planned\n",
     }
   })
 }

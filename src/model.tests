@@ -16,6 +16,7 @@ table Kind {
   passed
   claimed
   waived
+  planned
 }
 
 table TestedPage | path: Str {
@@ -103,16 +104,19 @@ fn Step.about(self, other: Step) -> Step {
 
 fn Step.is_failure(self) -> Bool { @kind is :found | :failed }
 fn Step.is_test(self) -> Bool { @is_failure() or @kind == :passed }
+fn Step.has_check(self) -> Bool { @is_test() or @kind == :planned }
 fn Step.is_graded(self) -> Bool { @kind == :found or @kind == :failed and not @is_brief }
 
-fn Step.covers(self, setup: TestedSetup) -> Bool { @setup == setup or @is_brief and not @is_test() }
+fn Step.covers(self, setup: TestedSetup) -> Bool {
+  @setup == setup or @is_brief and not @has_check()
+}
 
 fn Step.last_waived_day(self) -> Int? { @waived_for.map(days => @day() + days - 1) }
 
 fn Step.row(self) -> Text {
-  page = if @is_test() or @component is none { @page.path } else { "" }
+  page = if @has_check() or @component is none { @page.path } else { "" }
   component = @component?.name else ""
-  setup = if @is_test() or not @is_brief { @setup.title } else { "" }
+  setup = if @has_check() or not @is_brief { @setup.title } else { "" }
   severity = if @is_graded() { @level.name } else { "" }
   until = if @kind == :waived and @last_waived_day() is some(n) { "{day(n)}" } else { "" }
   names = [page, component, @fault.criterion, @fault.element, setup, severity]
@@ -277,7 +281,7 @@ fn is_for_wrong_setup(steps: [Step], at: Int) -> Bool {
   step = steps[at]
   earlier = steps[..at].filter(other => other.date == step.date)
     + steps.filter(other => other.date < step.date)
-  not step.is_test() and not step.is_brief and not earlier.any(other => {
+  not step.has_check() and not step.is_brief and not earlier.any(other => {
     other.is_failure() and other.has_defect_of(step) and other.setup == step.setup
   })
 }

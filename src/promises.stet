@@ -42,7 +42,7 @@ pub spec fn is_neglected(entries: [Entry], finding: Entry, today: Date) -> Bool 
         :passed(tested) => tested != check or entry.date < finding.date
         :waived(scope, waiver) =>
           scope is some(setup) and setup != check.setup or waiver.until is some(end) and end < today
-        :found(_, _) | :failed(_, _) | :claimed(_) => true
+        :found(_, _) | :failed(_, _) | :claimed(_) | :planned(_) => true
       }
     }
   }

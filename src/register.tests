@@ -76,7 +76,12 @@ test "of two results on one day, the one written last stands" {
 }
 
 test "an entry about a defect that nobody has found is refused, whatever day is asked for" {
-  event: Event = each(:passed(keyboard("/")), :failed(keyboard("/"), minor()), :claimed(none))
+  event: Event = each(
+    :passed(keyboard("/")),
+    :failed(keyboard("/"), minor()),
+    :claimed(none),
+    :planned(keyboard("/")),
+  )
   entries = [
     entry_on(1, :page("/"), :found(keyboard("/"), minor())),
     entry_on(2, :page("/"), event, "mneu"),
@@ -112,7 +117,7 @@ fn mistaken_entries() -> List<Entry> {
   ]
 
   for check in [keyboard("/basket"), keyboard("/CART"), Check { page: "/", setup: "mouse" }] {
-    events.append([:found(check, minor()), :failed(check, none), :passed(check)])
+    events.append([:found(check, minor()), :failed(check, none), :passed(check), :planned(check)])
   }
 
   for severity in [
@@ -165,4 +170,15 @@ test "the refusal of a claim or a waiver gives its setup, even if the defect is 
     source: "day 1",
     reason: `no earlier finding has this page or component, criterion and element, in "keyboard" or any other setup`,
   }
+}
+
+test "a planned retest changes nothing, but is counted if it's left out" {
+  entries = [
+    entry_on(1, :page("/"), :found(keyboard("/"), minor())),
+    entry_on(2, :page("/"), each(Event.claimed(none), :passed(keyboard("/")))),
+  ]
+
+  planned = entry_on(3, :page("/"), :planned(each(keyboard("/"), screen_reader("/"))))
+  expect Register.of(shop(), entries + [planned], day(3)) == Register.of(shop(), entries, day(3))
+  expect Register.of(shop(), entries + [planned], day(2)).later_entries == 1
 }
