@@ -46,8 +46,8 @@
   can't be there twice, but any other can. Tabs or bars may separate the cells too.
 - A cell may have several lines, unless it reads like a row: ten or more separated values, with a date
   and an event among them. That's refused, since it's how two stray quotes hide the rows between them.
-  Notes could say "planned" before that was an event. So it only counts here if it falls in the event
-  column, and the cell's lines make up rows of just the header's width.
+  Notes could say "planned" before that was an event. So below the header, it only counts if it
+  falls in the event column, and the cell's lines make up rows of just the header's width.
 
 **The order of entries**
 - Entries are taken by date. Those of one day are taken as written, log by log, so the last result

@@ -24,6 +24,9 @@ type Column =
 
 type EventName = found | failed | passed | claimed | waived | planned
 
+// A note could say "planned" before that was an event, and such a log still has to be read.
+const older_events: [EventName] = [:found, :failed, :passed, :claimed, :waived]
+
 type Mistake =
   | no_column(Column)
   | repeated_column
@@ -60,13 +63,14 @@ pub fn parse(site: Site, log_name: Str, text: Str) -> List<Entry> fails Refused 
   {
     if not next_filled_row(edit rows) { fail Mistake.no_column(:date) }
     line = rows.line
-    check_quotes(rows.row, separator)
+    check_quotes(rows.row, separator, EventName.all)
     header = Header.of(rows.row)
 
     while next_filled_row(edit rows) {
       line = rows.line
-      check_quotes(rows.row, separator)
+      check_quotes(rows.row, separator, older_events)
       if rows.row.size != header.width { fail Mistake.wrong_width }
+      header.check_planned_in_quotes(rows.row, separator)
       entries.push(read_entry(site, Row { header, cells: rows.row }, "{log_name}:{line}"))
     }
   } catch e {
@@ -105,18 +109,17 @@ fn next_filled_row(edit rows: csv.Reader) -> Bool {
 
 // A quote that's left open runs on to the next stray one, such as a ditto mark or the inches of
 // 13". That's still valid CSV, but the rows between have become part of one cell.
-fn check_quotes(cells: [Text], separator: csv.Separator) {
-  if cells.any(cell => cell.has('\n') and reads_like_a_row(cell, separator)) {
+fn check_quotes(cells: [Text], separator: csv.Separator, events: [EventName]) {
+  if cells.any(cell => cell.has('\n') and reads_like_a_row(cell, separator, events)) {
     fail Mistake.row_in_quotes
   }
 }
 
-// "planned" doesn't count, since older logs may have it in a note.
-fn reads_like_a_row(text: Str, separator: csv.Separator) -> Bool {
+fn reads_like_a_row(text: Str, separator: csv.Separator, events: [EventName]) -> Bool {
   cells = text.lines().flat_map(line => line.split(separator).map(cell => names.trim(cell)))
   cells.size >= Column.all.size
     and cells.any(cell => Date.parse(cell) is not none)
-    and cells.any(cell => event_named(cell) is some(name) and name != :planned)
+    and cells.any(cell => event_named(cell) is some(name) and events.has(name))
 }
 
 // Where each of the log's columns is. `width` counts the other columns too.
@@ -131,6 +134,25 @@ fn Header.of(headings: [Text]) -> Header {
   }
 
   Header { positions, width: headings.size }
+}
+
+// Fails if a cell has taken in a planned row. Unlike a note that mentions a plan, such a cell has
+// lines that match the header's columns, with "planned" as the event.
+fn Header.check_planned_in_quotes(self, cells: [Text], separator: csv.Separator) {
+  for at, cell in cells {
+    if not cell.has('\n') or not cell.has(separator) { continue }
+
+    // Blank cells stand in for the rest of its first line and of its last.
+    gap = "{Char(separator)}"
+    text = gap.repeat(at) + cell + gap.repeat(@width - at - 1)
+    rows = text.lines()
+      .map(line => line.split(separator).map(value => names.trim(value)))
+      .filter(row => row.any(value => not value.is_empty()))
+    if rows.all(row => row.size == @width)
+        and rows.any(row => event_named(row[@positions[:event]]) == :planned) {
+      fail Mistake.row_in_quotes
+    }
+  }
 }
 
 type Row { header: read Header, cells: [Text] }

@@ -144,17 +144,17 @@ const sheet: [Str] = [
   "2027-01-04|waived|/||2.4.2||||2027-01-09|Redesign|",
 ]
 
-// Returns the sheet's cells, with that many columns moved from its start to its end.
-fn cells_of_sheet(moved: Int) -> List<List<Text>> {
-  sheet.map(row => {
+// Returns the cells of these rows, with that many columns moved from their start to their end.
+fn cells_of_sheet(moved: Int, rows: [Str] = sheet) -> List<List<Text>> {
+  rows.map(row => {
     cells: List<Text> = row.split('|').map(cell => "{cell}")
     cells[moved..] + cells[..moved]
   })
 }
 
-test "wherever two stray quotes are, each row is read or the log is refused" {
-  (separator, line_end) = each((",", "\n"), (";", "\r\n"))
-  clean = cells_of_sheet(each(0..11))
+// `rows` is a header, and then a row for each day from the first.
+fn expect_no_row_is_hidden(rows: [Str], moved: Int, separator: Str, line_end: Str) {
+  clean = cells_of_sheet(moved, rows)
   width = clean[0].size
   for opens in 0..clean.size * width {
     for closes in opens..clean.size * width {
@@ -163,9 +163,26 @@ test "wherever two stray quotes are, each row is read or the log is refused" {
       cells[closes / width][closes % width].add(`"`)
       text = cells.map(row => row.join(separator)).join(line_end)
       entries = read_log(text) catch _ { continue }
-      expect entries.map(entry => entry.date) == day(1).through(day(4))
+      expect entries.map(entry => entry.date) == day(1).through(day(rows.size - 1))
     }
   }
+}
+
+test "wherever two stray quotes are, each row is read or the log is refused" {
+  (separator, line_end) = each((",", "\n"), (";", "\r\n"))
+  expect_no_row_is_hidden(sheet, each(0..11), separator, line_end)
+}
+
+test "two stray quotes can't hide a planned row either" {
+  rows = [
+    sheet[0],
+    "2027-01-01|planned|/cart|header|2.1.1|Menu|keyboard||||",
+    "2027-01-02| Planned |/||2.4.2||keyboard||||Ana",
+    "2027-01-03|passed|/||2.4.2||screen reader||||",
+  ]
+
+  (separator, line_end) = each((",", "\n"), (";", "\r\n\r\n"))
+  expect_no_row_is_hidden(rows, each(0..11), separator, line_end)
 }
 
 test "a note may have several lines, and mention dates and results" {
