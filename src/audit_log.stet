@@ -173,7 +173,7 @@ fn read_entry(site: Site, row: Row, take source: Text) -> Entry {
   date = row.date(:date)
   event = read_event(site, row)
   subject = Subject.new(read_place(site, row), row.required(:criterion), row.cell(:element) else "")
-  entry = Entry { date, subject, event, source }
+  entry = Entry { date, subject, event, source, note: row.cell(:note) else "" }
   entry.check(site)
   entry
 }

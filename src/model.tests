@@ -1,7 +1,7 @@
 // Compares the whole library, from CSV to the report, with a slow model. The model keeps no state,
 // and answers each question by searching the log.
 
-import ./entry { Place, Refused }
+import ./entry { Place, Refused, Subject }
 import ./report { DefectReport, SetupReport }
 import ./samples { day, report_on }
 import ./site { Component, Page, Setup }
@@ -259,6 +259,7 @@ fn expected_defect(steps: [Step], today: Int) -> DefectReport {
   due = latest_spell(steps).map(((date, level)) => date + level.days).min() else panic("it failed")
   is_owed = setups.any(setup => setup.status != :fixed and not is_in_force(setup.waiver, today))
   DefectReport {
+    identity: Subject.new(first.place(), first.fault.criterion, first.fault.element).identity,
     place: first.place(),
     criterion: first.spelling.show(first.fault.criterion),
     element: first.spelling.show(first.fault.element),

@@ -2,7 +2,7 @@
 
 import time { Date }
 import ./defect { Check, Defect }
-import ./entry { Place }
+import ./entry { Identity, Place }
 import ./register { Record, Register }
 import ./site { Page, Setup, Site }
 import ./track { Status, Track, Waiver }
@@ -14,6 +14,7 @@ pub data Report {
 }
 
 pub data DefectReport {
+  identity: Identity,  // what its entries in the log have in common
   place: Place,
   criterion: Text,
   element: Text,
@@ -196,6 +197,7 @@ fn describe(site: Site, record: Record, day: Date) -> DefectReport {
 
   Record { subject, defect } = record
   DefectReport {
+    identity: subject.identity,
     place: subject.identity.place,
     criterion: subject.criterion,
     element: subject.element,
