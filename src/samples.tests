@@ -3,8 +3,10 @@
 import time { Date }
 import ./audit_log
 import ./defect { Check }
+import ./plan { PageLimit, Plan }
 import ./register { Register }
 import ./report { Report }
+import ./retest { Filter }
 import ./site { Page, Severity, Site }
 
 pub const site_json = """
@@ -38,4 +40,10 @@ pub fn log_of(rows: [Str]) -> Text {
 pub fn report_on(n: Int, rows: [Str]) -> Report {
   site = shop()
   Report.new(site, Register.of(site, audit_log.parse(site, "log", log_of(rows)), day(n)))
+}
+
+// Returns the shop's plan for the nth day, from a log that has these rows.
+pub fn plan_on(n: Int, rows: [Str], limit: PageLimit, filter: Filter = Filter {}) -> Plan {
+  site = shop()
+  Plan.new(site, report_on(n, rows), audit_log.parse(site, "log", log_of(rows)), limit, filter)
 }

@@ -174,3 +174,8 @@ pub fn Site.check_severity(self, severity: Severity) {
 pub fn Site.pages_using(self, component: Component) -> Set<Page> {
   @users.get(component) else panic("the component is one of this site's")
 }
+
+// Returns how many setups the site lists before this one.
+pub fn Site.position_of(self, setup: Setup) -> Size {
+  @setups.written.position(Text(setup)) else panic("the setup is one of this site's")
+}
