@@ -22,7 +22,7 @@ type Column =
   | until
   | note
 
-type EventName = found | failed | passed | claimed | waived | planned
+pub type EventName = found | failed | passed | claimed | waived | planned
 
 // A note could say "planned" before that was an event, and such a log still has to be read.
 const older_events: [EventName] = [:found, :failed, :passed, :claimed, :waived]
@@ -110,9 +110,16 @@ fn next_filled_row(edit rows: csv.Reader) -> Bool {
 // A quote that's left open runs on to the next stray one, such as a ditto mark or the inches of
 // 13". That's still valid CSV, but the rows between have become part of one cell.
 fn check_quotes(cells: [Text], separator: csv.Separator, events: [EventName]) {
-  if cells.any(cell => cell.has('\n') and reads_like_a_row(cell, separator, events)) {
-    fail Mistake.row_in_quotes
-  }
+  if cells.any(cell => may_hide_a_row(cell, separator, events)) { fail Mistake.row_in_quotes }
+}
+
+// A cell is never refused for its quotes unless this is true of it.
+pub fn may_hide_a_row(
+  cell: Str,
+  separator: csv.Separator,
+  events: [EventName] = EventName.all,
+) -> Bool {
+  cell.has('\n') and reads_like_a_row(cell, separator, events)
 }
 
 fn reads_like_a_row(text: Str, separator: csv.Separator, events: [EventName]) -> Bool {
@@ -140,7 +147,7 @@ fn Header.of(headings: [Text]) -> Header {
 // lines that match the header's columns, with "planned" as the event.
 fn Header.check_planned_in_quotes(self, cells: [Text], separator: csv.Separator) {
   for at, cell in cells {
-    if not cell.has('\n') or not cell.has(separator) { continue }
+    if not may_hide_a_row(cell, separator) { continue }
 
     // Blank cells stand in for the rest of its first line and of its last.
     gap = "{Char(separator)}"

@@ -1,0 +1,94 @@
+import ./entry { Entry, Subject }
+import ./defect { Check }
+import ./register { Register }
+import ./report { Report }
+import ./samples { day, minor, plan_on }
+import ./site { Description, Site }
+
+const header = "date,event,page,component,criterion,element,setup,severity,until,note,status,due,last_failed,last_note"
+
+expect text(plan_on(1, [], 1)) == "{header}\n"
+expect text(plan_on(1, [], 1), for_excel: true) == "\u{feff}{header.replace(",", ";")}\n"
+
+test "a cell is quoted only for its own separator or a quote, and a note is on one line" {
+  plan = plan_on(2, [`2027-01-01,found,/,search,"=1,2","13""",keyboard,minor,,"a;` + "\r\n b\""], 1)
+  expect text(plan).lines()[1]
+    == `2027-01-02,planned,/,search,"=1,2","13""",keyboard,,,,open,2027-01-31,2027-01-01,a; b`
+  expect text(plan, for_excel: true).lines()[1]
+    == `2027-01-02;planned;/;search;=1,2;"13""";keyboard;;;;open;2027-01-31;2027-01-01;"a; b"`
+}
+
+test "a control character is replaced in a note, but not in a name" {
+  sheet = text(plan_on(1, ["2027-01-01,found,/,,1,logo\u{1b},keyboard,minor,,see\u{1b}[2J"], 1))
+  expect sheet.contains(",logo\u{1b},") and sheet.ends_with(",see\u{fffd}[2J\n")
+}
+
+// Gives this name to a page, a component, a criterion, an element and a setup, and makes it a note.
+// Checks that the sheet's rows are about what they were printed for, and returns the sheet.
+fn round_trip(name: Text, for_excel: Bool) -> Text {
+  site = Site.new(Description {
+    setups: [name],
+    days_to_repair: Map.of_pairs([("minor", 30)]),
+    pages: [name],
+    components: Map.of_pairs([(name, [name])]),
+  })
+
+  check = Check { page: site.page(name), setup: site.setup(name) }
+  subjects = [
+    Subject.new(:page(check.page), name, name),
+    Subject.new(:component(site.component(name)), name, name),
+  ]
+
+  log: List<Entry> = subjects
+    .map(subject => {
+      Entry { date: day(1), subject, event: :found(check, minor()), note: name }
+    })
+    .list()
+
+  report = Report.new(site, Register.of(site, log, day(1)))
+  sheet = text(Plan.new(site, report, log, 1), for_excel)
+  rows = audit_log.parse(site, "sheet", sheet)
+  expect rows.map(row => row.subject.identity) == log.map(entry => entry.subject.identity)
+  expect rows.all(row => row.event == :planned(check) and row.date == day(1))
+  sheet
+}
+
+test "a site's name keeps its spelling, and is quoted for a line break" {
+  (name, cell) =
+    each(("a\nb", "\"a\nb\""), ("a\rb", "\"a\rb\""), (" a", " a"), ("\u{feff}a", "\u{feff}a"))
+  expect round_trip(name, false).contains(",planned,{cell},")
+}
+
+test "a name that looks like a row reads back" {
+  event = each("found", "planned")
+  separator = each(",", ";")
+  name = each("a,,,,,,,,,,,\n2027-01-01,{event},a", "\n,{event},").replace(",", separator)
+  _ = round_trip(name, separator == ";")
+}
+
+// What a name may be made of.
+table Piece       | text: Str {
+  letter          | "Ș"
+  accent          | "\u{326}"
+  comma           | ","
+  semicolon       | ";"
+  tab             | "\t"
+  bar             | "|"
+  quote           | "\""
+  line_feed       | "\n"
+  carriage_return | "\r"
+  space           | " "
+  no_break_space  | "\u{a0}"
+  direction_mark  | "\u{200e}"
+  byte_order_mark | "\u{feff}"
+  escape          | "\u{1b}"
+  formula         | "="
+  apostrophe      | "'"
+}
+
+test "any name reads back" (pieces: List<Piece>, other: Text, for_excel: Bool) {
+  for name in [pieces.map(piece => piece.text).join(""), other] {
+    // A site refuses a blank name.
+    if not names.key(name).is_empty() { _ = round_trip(name, for_excel) }
+  }
+}
