@@ -2,6 +2,7 @@
 
 import printf
 import time { Date }
+import ./plan { Plan }
 import ./report { DefectReport, Report, SetupReport }
 import ./site { Page }
 
@@ -18,17 +19,25 @@ pub fn text(report: Report) -> Text {
 
 fn summary_lines(report: Report) -> List<Text> {
   totals = report.totals()
-  var lines: List<Text> = [
+  lines: List<Text> = [
     "{counted(totals.defects, "defect", "defects")} on {report.day}: {totals.open} open, "
       + "{totals.unverified} unverified, {totals.waived} waived, {totals.fixed} fixed",
     "Of those, {totals.overdue} overdue and {totals.back} back again",
   ]
 
-  if report.later_entries > 0 {
-    lines.push("Left out: {counted(report.later_entries, "entry", "entries")} with a later date")
-  }
+  lines + left_out_lines(report.later_entries)
+}
 
-  lines
+// Compares a plan with all that was wanted.
+pub fn plan_summary(plan: Plan) -> Text {
+  totals = "Retests: {plan.retests.size} of {plan.wanted_retests}. "
+    + "Pages: {plan.pages.size} of {plan.wanted_pages}."
+  ([totals] + left_out_lines(plan.later_entries)).join("\n")
+}
+
+fn left_out_lines(later_entries: Size) -> List<Text> {
+  if later_entries == 0 { return [] }
+  ["Left out: {counted(later_entries, "entry", "entries")} with a later date"]
 }
 
 fn defect_lines(defect: DefectReport, day: Date) -> List<Text> {
