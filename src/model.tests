@@ -1,9 +1,13 @@
 // Compares the whole library, from CSV to the report, with a slow model. The model keeps no state,
 // and answers each question by searching the log.
 
+import csv
+import time { Date }
 import ./entry { Place, Refused, Subject }
-import ./report { DefectReport, SetupReport }
-import ./samples { day, report_on }
+import ./report { DefectReport, SetupReport, View }
+import ./retest { Filter }
+import ./samples { day, plan_on, report_on }
+import ./sheet
 import ./site { Component, Page, Setup }
 import ./track { Status, Waiver }
 
@@ -83,6 +87,7 @@ data Step {
   // it leaves out what it can: a retest's severity, or a claim's or a waiver's setup
   is_brief: Bool,
   waived_for: Day?,
+  note: u8?,  // a waiver's is always "why"
 }
 
 // Steps are four days apart, so that a dozen days span every deadline.
@@ -119,8 +124,9 @@ fn Step.row(self) -> Text {
   setup = if @has_check() or not @is_brief { @setup.title } else { "" }
   severity = if @is_graded() { @level.name } else { "" }
   until = if @kind == :waived and @last_waived_day() is some(n) { "{day(n)}" } else { "" }
+  note = if @kind == :waived { "why" } else { @note.map(n => "note {n}") else "" }
   names = [page, component, @fault.criterion, @fault.element, setup, severity]
-  "{day(@day())},{@kind.name},{names.map(name => @spelling.write(name)).join(",")},{until},why"
+  "{day(@day())},{@kind.name},{names.map(name => @spelling.write(name)).join(",")},{until},{note}"
 }
 
 // From here on, `steps` are those of one defect, in order.
@@ -276,13 +282,16 @@ fn expected_defect(steps: [Step], today: Int) -> DefectReport {
   }
 }
 
+fn taken_before(steps: [Step], at: Int) -> List<Step> {
+  steps[..at].filter(other => other.date == steps[at].date)
+    + steps.filter(other => other.date < steps[at].date)
+}
+
 // Returns true if the step at this position is a claim or a waiver that names a setup, and no step
 // that's taken before it has that defect failing there.
 fn is_for_wrong_setup(steps: [Step], at: Int) -> Bool {
   step = steps[at]
-  earlier = steps[..at].filter(other => other.date == step.date)
-    + steps.filter(other => other.date < step.date)
-  not step.has_check() and not step.is_brief and not earlier.any(other => {
+  not step.has_check() and not step.is_brief and not taken_before(steps, at).any(other => {
     other.is_failure() and other.has_defect_of(step) and other.setup == step.setup
   })
 }
@@ -375,4 +384,132 @@ test "waivers are kept and dropped as the model says" (first: Step, later: List<
   findings = TestedSetup.all.map(setup => Step { ..found, setup })
   waiver = Step { ..found, kind: :waived }
   expect_agreement(findings + [waiver] + later.map(step => step.about(first)))
+}
+
+// From here on, the model is of plans.
+data Request {
+  only: List<View>,
+  page: TestedPage?,
+  setups: List<TestedSetup>,
+  takes_both_pages: Bool,
+  for_excel: Bool,
+}
+
+fn Request.limit(self) -> Int {
+  if @takes_both_pages { 2 } else { 1 }
+}
+
+fn Request.wants(self, defect: DefectReport, line: SetupReport, page: TestedPage) -> Bool {
+  (@only.is_empty() or @only.any(view => defect.is_in(view)))
+    and (line.status != :waived or @only.has(:waived))
+    and (@page else page) == page
+    and (@setups.is_empty() or @setups.any(setup => Setup(setup.title) == line.setup))
+}
+
+// `failure` is the last step in which the retest failed.
+data Wanted { failure: Step, defect: DefectReport, status: Status, note: u8? }
+
+// Returns the retests of one page, in the sheet's order.
+fn wanted_on(page: TestedPage, steps: [Step], today: Int, request: Request) -> List<Wanted> {
+  so_far = steps.filter(step => step.day() <= today).sorted_by(step => step.date)
+  histories = one_for_each_defect(so_far)
+    .map(first => so_far.filter(step => step.has_defect_of(first)))
+    .sorted_by(history => {
+      defect = expected_defect(history, today)
+      (not defect.is_overdue, Int(defect.status), defect.due)
+    })
+
+  var wanted = List<Wanted>()
+  for setup in TestedSetup.all {
+    for history in histories {
+      if not failing_pages(history, setup).has(page) { continue }
+      defect = expected_defect(history, today)
+      line = expected_setup(history, setup, today)
+      if not request.wants(defect, line, page) { continue }
+
+      failures = history.filter(step => step.is_failure())
+      own = failures.filter(step => step.page == page and step.setup == setup)
+      note = (failures + own).filter_map(step => step.note).last()
+      wanted.push(Wanted { failure: own[own.size - 1], defect, status: line.status, note })
+    }
+  }
+
+  wanted
+}
+
+// Returns the earliest day of these, or with none, one that's later than any other.
+fn earliest(days: [Date]) -> Date { days.min() else day(999) }
+
+fn Wanted.cells(self, today: Int) -> List<Text> {
+  step = @failure
+  names = "{step.page.path},{step.component?.name else ""},{@defect.criterion},{@defect.element}"
+  standing = "{@status.name},{@defect.due},{day(step.day())},{@note.map(n => "note {n}") else ""}"
+  "{day(today)},planned,{names},{step.setup.title},,,,{standing}".split(',').map(cell => "{cell}")
+}
+
+// Makes a finding of each defect's first step, and leaves out each setup that would be refused.
+fn accepted(steps: [Step]) -> List<Step> {
+  found = List.filled_by(steps.size, at => {
+    is_known = taken_before(steps, at).any(other => other.has_defect_of(steps[at]))
+    if is_known { steps[at] } else { Step { ..steps[at], kind: :found } }
+  })
+
+  List.filled_by(found.size, at => {
+    Step { ..found[at], is_brief: found[at].is_brief or is_for_wrong_setup(found, at) }
+  })
+}
+
+// Checks the plan and its sheet, and returns the retests that the sheet has.
+fn expect_plan(steps: [Step], today: Int, request: Request) -> List<Wanted> {
+  pages = TestedPage.all
+    .map(page => wanted_on(page, steps, today, request))
+    .filter(retests => not retests.is_empty())
+    .sorted_by(
+      retests => (
+        earliest(retests.filter(it => it.status == :unverified).map(it => it.defect.due)),
+        earliest(retests.map(it => day(it.failure.day()))),
+        retests[0].failure.page.path,
+      )
+    )
+  expected = pages.first_items(request.limit()).flat_map(retests => retests)
+
+  rows = steps.map(step => step.row())
+  plan = plan_on(today, rows.map(row => row[..]), request.limit(), Filter {
+    only: request.only,
+    page: request.page.map(page => Page(page.path)),
+    setups: request.setups.map(setup => Setup(setup.title)),
+  })
+
+  printed = csv.rows(sheet.text(plan, request.for_excel), if request.for_excel { ';' } else { ',' })
+  expect printed[1..] == expected.map(wanted => wanted.cells(today))
+  expect plan.pages.size == min(pages.size, request.limit()) and plan.wanted_pages == pages.size
+  expect plan.wanted_retests == pages.sum(retests => retests.size)
+  expect plan.later_entries == steps.count(step => step.day() > today)
+  expected
+}
+
+fn expect_plans(steps: [Step], request: Request) {
+  unfiltered = Request { ..request, only: [], page: none, setups: [] }
+  for today in 4..=80 by 4 {
+    for asked in [request, unfiltered, Request { ..unfiltered, only: request.only }] {
+      _ = expect_plan(steps, today, asked)
+    }
+  }
+}
+
+test "retests are planned as the model says" (steps: List<Step>, request: Request) {
+  expect_plans(accepted(steps), request)
+}
+
+// With just the header's two defects, claims and waivers meet failures on both pages.
+test "a few defects' retests are planned as the model says" (steps: List<Step>, request: Request) {
+  few = steps.map(step => {
+    Step {
+      ..step,
+      component: :header,
+      fault: if step.fault == :cart_link { :cart_link } else { :no_element },
+    }
+  })
+
+  expect_plans(accepted(few), request)
 }
