@@ -3,10 +3,13 @@
 
 import csv
 import time { Date }
+import ./audit_log
 import ./entry { Place, Refused, Subject }
-import ./report { DefectReport, SetupReport, View }
+import ./plan { Plan }
+import ./register { Register }
+import ./report { DefectReport, Report, SetupReport, View }
 import ./retest { Filter }
-import ./samples { day, plan_on, report_on }
+import ./samples { day, log_of, plan_on, report_on, shop }
 import ./sheet
 import ./site { Component, Page, Setup }
 import ./track { Status, Waiver }
@@ -512,4 +515,38 @@ test "a few defects' retests are planned as the model says" (steps: List<Step>, 
   })
 
   expect_plans(accepted(few), request)
+}
+
+type Mark = planned | passed | failed
+
+// The marks are put on the sheet's first rows, and any rows after them stay planned.
+test "a sheet that's handed back does what the auditor marked, and nothing else" (
+  drawn: List<Step>,
+  date: Day,
+  for_excel: Bool,
+  drawn_marks: List<Mark>,
+) {
+  (steps, today, site) = (accepted(drawn), date * 4, shop())
+  request = Request { only: View.all, page: none, setups: [], takes_both_pages: true, for_excel }
+  wanted = expect_plan(steps, today, request)
+  rows = steps.map(step => step.row())
+  plan = plan_on(today, rows.map(row => row[..]), 2, Filter { only: View.all })
+
+  for marks in [[], drawn_marks] {
+    var lines = sheet.text(plan, for_excel).lines().map(line => "{line}"), typed = copy rows
+    for at, mark in marks.first_items(wanted.size) {
+      if mark == :planned { continue }
+      lines[at + 1] = lines[at + 1].replace("planned", mark.name)
+      kind: Kind = if mark == :passed { :passed } else { :failed }
+      typed.push(Step { ..wanted[at].failure, date, kind, is_brief: true, note: none }.row())
+    }
+
+    entries = audit_log.parse(site, "log", log_of(rows.map(row => row[..])))
+      + audit_log.parse(site, "sheet", lines.join("\n"))
+    for later in [today, today + 4, 80] {
+      report = Report.new(site, Register.of(site, entries, day(later)))
+      expect report == report_on(later, typed.map(row => row[..]))
+      expect Plan.new(site, report, entries, 1) == plan_on(later, typed.map(row => row[..]), 1)
+    }
+  }
 }

@@ -46,3 +46,12 @@ test "$(grep -c "^  keyboard: open; retest /$pages\$" report)" = 10
 
 # Each component's defect is traced to every page.
 test "$(awk -F ', ' -v pages="$pages" '/^  pages: / && NF == pages' report | wc -l)" -eq 10
+
+# On the first day, every page has twelve retests. A sheet of them all changes nothing as it is, and
+# fixes every defect once its rows have passed.
+"$PROGRAM" site.json log.csv --on 2027-01-01 --plan "$pages" > sheet.csv 2> summary
+test "$(head -n 1 summary)" = "Retests: $((12 * pages)) of $((12 * pages)). Pages: $pages of $pages."
+"$PROGRAM" site.json log.csv sheet.csv --on 2027-03-02 | cmp report -
+sed 's/^2027-01-01,planned,/2027-01-02,passed,/' sheet.csv > passed.csv
+"$PROGRAM" site.json log.csv passed.csv --on 2027-01-02 > report
+grep -q ": 0 open, 0 unverified, 0 waived, $((2 * pages + 10)) fixed\$" report
