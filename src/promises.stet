@@ -7,7 +7,10 @@ import time { Date }
 import ./defect { Check, Defect }
 import ./entry { Entry, Identity }
 import ./history
+import ./plan { PageLimit, Plan }
 import ./register { Record, Register, by_date, is_in_order }
+import ./report { DefectReport, Report }
+import ./retest { Filter, Retest, is_wanted, times_listed }
 import ./site { Setup, Severity, Site }
 
 // A finding that nobody has passed or waived is overdue once its own days are up, whatever else is
@@ -214,6 +217,49 @@ pub proof fn no_time_is_bought(
   if record_on(site, entries, identity, earlier) is not none {
     terms_only_tighten(past, earlier, later)
   }
+}
+
+// A plan has each wanted retest of its pages once, and nothing else. So nobody is sent to retest
+// what isn't failing, and an unfiltered plan leaves no failure on its pages untested, unless it's
+// waived.
+pub proof fn no_retest_is_missed(
+  site: Site,
+  entries: [Entry],
+  today: Date,
+  limit: PageLimit,
+  filter: Filter,
+  identity: Identity,
+  check: Check,
+) {
+  claim if Register.of(site, entries, today) returns register
+      and Report.new(site, register) returns report
+      and Plan.new(site, report, entries, limit, filter) returns plan {
+    times = times_listed(plan.retests, identity, check)
+    is_taken = plan.pages.has(check.page)
+    times == (if is_taken and is_wanted(report.defects, filter, identity, check) { 1 } else { 0 })
+      and (times == 0 or register.is_failing(identity, check))
+      and if is_taken and filter == Filter {} and is_owed_a_retest(register, identity, check) {
+        times == 1
+      }
+  }
+
+  if Register.of(site, entries, today) returns register
+      and Report.new(site, register) returns report
+      and Plan.new(site, report, entries, limit, filter) returns plan {
+    prove every named, record in register.records { record.subject.identity == named } by {
+      prove register.follows_for(named, history.of(by_date(entries), named, today))
+    }
+
+    taken_as_often(plan, retest.wanted(report, entries, filter), identity, check)
+    wanted_is_failing(register, report, filter, identity, check)
+  }
+}
+
+pub spec fn is_owed_a_retest(register: Register, identity: Identity, check: Check) -> Bool {
+  register.records.get(identity) is some(record)
+    and record.defect.tracks.get(check.setup) is some(track)
+    and track.failing_pages.has(check.page)
+    and (track.is_claimed or not track.is_waived(register.day))
 }
 
 // Returns none if the log is refused, or the defect hadn't been found by that day.

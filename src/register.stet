@@ -22,6 +22,10 @@ pub spec fn Register.is_failing(self, identity: Identity, check: Check) -> Bool 
   @records.get(identity) is some(record) and record.defect.is_failing(check)
 }
 
+pub spec fn Register.is_keyed_by_subject(self) -> Bool {
+  every identity, record in @records { record.subject.identity == identity }
+}
+
 spec fn is_failure(entry: Entry, identity: Identity, check: Check) -> Bool {
   entry.subject.identity == identity
     and entry.event is :found(tested, _) | :failed(tested, _)

@@ -48,6 +48,37 @@ pub data Totals {
   back: Size,
 }
 
+// No defect is listed twice, and nor is one of its setups, or a page to retest there.
+pub spec fn Report.has_no_repeats(self) -> Bool {
+  @defects.all_distinct(defect => defect.identity)
+    and every defect in @defects { defect.has_no_repeats() }
+}
+
+pub spec fn DefectReport.has_no_repeats(self) -> Bool {
+  @setups.all_distinct(line => line.setup)
+    and every line in @setups { line.pages_to_retest.all_distinct(page => page) }
+}
+
+// It has just the register's defects, each with its deadline, its failing checks and their
+// statuses.
+pub spec fn Report.has_retests_of(self, register: Register) -> Bool {
+  (every identity, _ in register.records {
+    any defect in @defects { defect.identity == identity }
+  })
+    and every defect in @defects {
+      register.records.get(defect.identity) is some(record)
+        and defect.has_retests_of(record.defect, register.day)
+    }
+}
+
+pub spec fn DefectReport.has_retests_of(self, defect: Defect, day: Date) -> Bool {
+  @due == defect.due
+    and (every check: Check { @asks_to_retest(check) == defect.is_failing(check) })
+    and every line in @setups {
+      defect.tracks.get(line.setup) is some(track) and line.status == track.status(day)
+    }
+}
+
 // `site` has to be the one that the register was made with.
 pub fn Report.new(site: Site, register: Register) -> Report {
   claim result.day == register.day and result.later_entries == register.later_entries
@@ -57,6 +88,9 @@ pub fn Report.new(site: Site, register: Register) -> Report {
     result.defects,
     register.records.values().map(record => describe(site, record, register.day)),
   )
+
+  claim if register.is_keyed_by_subject() { result.has_no_repeats() }
+  claim if register.is_keyed_by_subject() { result.has_retests_of(register) }
 
   // Overdue defects come first.
   claim every i in 1..result.defects.size {
@@ -85,7 +119,7 @@ pub fn DefectReport.is_in(self, view: View) -> Bool {
 
 // What a reader expects from these views. It doesn't call `is_in`, so that it can catch a slip
 // there.
-spec fn DefectReport.is_asked_for(self, views: [View]) -> Bool {
+pub spec fn DefectReport.is_asked_for(self, views: [View]) -> Bool {
   views.has(:open) and @status == :open
     or views.has(:waived) and @status == :waived
     or views.has(:fixed) and @status == :fixed
@@ -154,6 +188,7 @@ spec fn is_failing_on(defect: Defect, page: Page) -> Bool {
 }
 
 fn describe(site: Site, record: Record, day: Date) -> DefectReport {
+  claim result.identity == record.subject.identity and result.has_no_repeats()
   claim result.place == record.subject.identity.place
   claim result.criterion == record.subject.criterion and result.element == record.subject.element
   claim (result.status == :fixed) == every check: Check { not record.defect.is_failing(check) }
@@ -176,6 +211,9 @@ fn describe(site: Site, record: Record, day: Date) -> DefectReport {
     record.defect.tracks.get(line.setup) is some(track)
       and line.waiver == if track.failing_pages.is_empty() { none } else { track.cover?.waiver }
   }
+
+  // Each setup has its own status.
+  claim result.has_retests_of(record.defect, day)
 
   // It also shows the day that it last came back.
   claim every line in result.setups {
@@ -244,6 +282,8 @@ fn describe_setup(setup: Setup, track: Track, day: Date) -> SetupReport {
   claim result.setup == setup and (result.status == :fixed) == track.failing_pages.is_empty()
   claim result.waiver == if track.failing_pages.is_empty() { none } else { track.cover?.waiver }
   claim result.back_since == if track.failing_pages.is_empty() { none } else { track.returned_on }
+  claim result.status == track.status(day)
+  claim result.pages_to_retest.all_distinct(page => page)
   claim every page: Page {
     result.pages_to_retest.has(page) == track.failing_pages.has(page)
   }

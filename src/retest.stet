@@ -38,25 +38,120 @@ fn Filter.keeps_setup(self, line: SetupReport) -> Bool {
 
 fn Filter.keeps_page(self, page: Page) -> Bool { @page is none or @page == page }
 
+// The rule for what's wanted. It calls none of the three above, so that it can catch a slip there.
+spec fn Filter.wants(self, defect: DefectReport, line: SetupReport, check: Check) -> Bool {
+  line.setup == check.setup
+    and line.pages_to_retest.has(check.page)
+    and (@only.size == 0 or defect.is_asked_for(@only))
+    and (if line.status == :waived { @only.has(:waived) })
+    and (if @page is some(page) { check.page == page })
+    and (@setups.size == 0 or @setups.has(check.setup))
+}
+
+pub spec fn is_wanted(
+  defects: [DefectReport],
+  filter: Filter,
+  identity: Identity,
+  check: Check,
+) -> Bool {
+  any defect in defects {
+    defect.identity == identity and any line in defect.setups { filter.wants(defect, line, check) }
+  }
+}
+
+pub spec fn times_listed(retests: [Retest], identity: Identity, check: Check) -> Int {
+  retests.count(retest => retest.identity == identity and retest.check == check)
+}
+
 // Returns the wanted retests, in the report's order. `entries` have to be those that the report was
 // made from.
 pub fn wanted(report: Report, entries: [Entry], filter: Filter) -> List<Retest> {
+  // Each wanted retest is there exactly once, and no other is.
+  claim if report.has_no_repeats() {
+    every identity: Identity, check: Check {
+      times_listed(result, identity, check)
+        == if is_wanted(report.defects, filter, identity, check) { 1 } else { 0 }
+    }
+  }
+
   failures = LastFailures.of(by_date(entries), report.day)
   var retests = List<Retest>()
-  for defect in report.defects {
-    if not filter.picks(defect) { continue }
-    for line in defect.setups {
-      if not filter.keeps_setup(line) { continue }
-      for page in line.pages_to_retest {
-        if filter.keeps_page(page) { retests.push(describe(defect, line, page, failures)) }
+  for at, defect in report.defects {
+    invariant if report.has_no_repeats() {
+      every identity: Identity, check: Check {
+        times_listed(retests, identity, check)
+          == if is_wanted(report.defects[..at], filter, identity, check) { 1 } else { 0 }
       }
     }
+
+    retests.append(wanted_of(defect, filter, failures))
   }
 
   retests
 }
 
+fn wanted_of(defect: DefectReport, filter: Filter, failures: LastFailures) -> List<Retest> {
+  claim if defect.has_no_repeats() {
+    every identity: Identity, check: Check {
+      times_listed(result, identity, check)
+        == if identity == defect.identity
+            and any line in defect.setups { filter.wants(defect, line, check) } {
+              1
+            } else {
+              0
+            }
+    }
+  }
+
+  if not filter.picks(defect) { return [] }
+  var retests = List<Retest>()
+  for at, line in defect.setups {
+    invariant if defect.has_no_repeats() {
+      every identity: Identity, check: Check {
+        times_listed(retests, identity, check)
+          == if identity == defect.identity
+              and any done in defect.setups[..at] { filter.wants(defect, done, check) } {
+                1
+              } else {
+                0
+              }
+      }
+    }
+
+    if filter.keeps_setup(line) { retests.append(wanted_in(defect, line, filter, failures)) }
+  }
+
+  retests
+}
+
+fn wanted_in(
+  defect: DefectReport,
+  line: SetupReport,
+  filter: Filter,
+  failures: LastFailures,
+) -> List<Retest> {
+  claim if line.pages_to_retest.all_distinct(page => page) {
+    every identity: Identity, check: Check {
+      times_listed(result, identity, check)
+        == if identity == defect.identity
+            and check.setup == line.setup
+            and line.pages_to_retest.has(check.page)
+            and filter.keeps_page(check.page) {
+              1
+            } else {
+              0
+            }
+    }
+  }
+
+  line.pages_to_retest
+    .filter(page => filter.keeps_page(page))
+    .map(page => describe(defect, line, page, failures))
+}
+
 fn describe(defect: DefectReport, line: SetupReport, page: Page, failures: LastFailures) -> Retest {
+  claim result.identity == defect.identity and result.check == Check { page, setup: line.setup }
+
   check = Check { page, setup: line.setup }
   key = (defect.identity, check)
   Retest {

@@ -202,3 +202,30 @@ proof fn terms_only_tighten(past: [Entry], earlier: Date, later: Date) {
     terms_only_tighten(rest, earlier, last.date)
   }
 }
+
+proof fn taken_as_often(plan: Plan, wanted: [Retest], identity: Identity, check: Check) {
+  require plan.has_whole_pages_of(wanted)
+
+  claim times_listed(plan.retests, identity, check)
+    == if plan.pages.has(check.page) { times_listed(wanted, identity, check) } else { 0 }
+
+  prove is_permutation(plan.retests, wanted.filter(retest => plan.pages.has(retest.check.page)))
+}
+
+proof fn wanted_is_failing(
+  register: Register,
+  report: Report,
+  filter: Filter,
+  identity: Identity,
+  check: Check,
+) {
+  require report.has_retests_of(register)
+
+  claim if is_wanted(report.defects, filter, identity, check) {
+    register.is_failing(identity, check)
+  }
+
+  claim if filter == Filter {} and is_owed_a_retest(register, identity, check) {
+    is_wanted(report.defects, filter, identity, check)
+  }
+}
