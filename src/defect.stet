@@ -171,6 +171,8 @@ pub fn Defect.apply(edit self, event: Event, day: Date) {
 
   claim @first_found == old @first_found
 
+  claim if event is :planned(_) { succeeds and identical(self, old self) }
+
   // Nothing buys more time for a defect that's still there.
   claim (old self).is_fixed() or @due <= old @due
 

@@ -198,6 +198,11 @@ fn Register.record(edit self, entry: Entry) {
 
   claim if succeeds { (old self).has_setup_for(entry) }
 
+  // A planned retest changes nothing, and is refused just when its defect is unknown.
+  claim if entry.event is :planned(_) {
+    identical(self, old self) and succeeds == (old @records).has(named)
+  }
+
   // A known defect, even a fixed one, is never entered a second time.
   claim if succeeds { @records.has(named) }
   claim if (old @records).get(named) is some(before) {
