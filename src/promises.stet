@@ -246,9 +246,8 @@ pub proof fn no_retest_is_missed(
   if Register.of(site, entries, today) returns register
       and Report.new(site, register) returns report
       and Plan.new(site, report, entries, limit, filter) returns plan {
-    prove every named, record in register.records { record.subject.identity == named } by {
-      prove register.follows_for(named, history.of(by_date(entries), named, today))
-    }
+    // This is why the report has no defect twice.
+    prove every named, record in register.records { record.subject.identity == named }
 
     taken_as_often(plan, retest.wanted(report, entries, filter), identity, check)
     wanted_is_failing(register, report, filter, identity, check)

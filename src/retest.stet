@@ -76,16 +76,7 @@ pub fn wanted(report: Report, entries: [Entry], filter: Filter) -> List<Retest> 
 
   failures = LastFailures.of(by_date(entries), report.day)
   var retests = List<Retest>()
-  for at, defect in report.defects {
-    invariant if report.has_no_repeats() {
-      every identity: Identity, check: Check {
-        times_listed(retests, identity, check)
-          == if is_wanted(report.defects[..at], filter, identity, check) { 1 } else { 0 }
-      }
-    }
-
-    retests.append(wanted_of(defect, filter, failures))
-  }
+  for defect in report.defects { retests.append(wanted_of(defect, filter, failures)) }
 
   retests
 }

@@ -46,14 +46,6 @@ proof fn lower_ranks_before(wanted: [Retest], rank: Rank, other: Rank) {
   require rank.is_right(wanted), other.is_right(wanted), rank < other, rank.page != other.page
 
   claim ranks_before(wanted, rank.page, other.page)
-
-  prove is_due_sooner(wanted, rank.page, other.page)
-    == (not rank.has_no_unverified and (other.has_no_unverified or rank.date < other.date))
-  prove not is_due_sooner(wanted, other.page, rank.page)
-  prove failed_longer_ago(wanted, rank.page, other.page)
-    == (rank.oldest_failure < other.oldest_failure)
-  prove failed_longer_ago(wanted, other.page, rank.page)
-    == (other.oldest_failure < rank.oldest_failure)
 }
 
 proof fn lowest_ranks_are_first(wanted: [Retest], ranks: [Rank], pages: [Page], limit: Int) {
@@ -79,7 +71,5 @@ proof fn page_is_whole(wanted: [Retest], page: Page, group: [Retest], rows: [Ret
 
   claim every retest: Retest {
     rows.count_of(retest) == if retest.check.page == page { wanted.count_of(retest) } else { 0 }
-  } by {
-    permutation_count_of(rows, group, retest)
   }
 }

@@ -203,6 +203,7 @@ proof fn terms_only_tighten(past: [Entry], earlier: Date, later: Date) {
   }
 }
 
+// Taking whole pages neither loses nor repeats a retest.
 proof fn taken_as_often(plan: Plan, wanted: [Retest], identity: Identity, check: Check) {
   require plan.has_whole_pages_of(wanted)
 
