@@ -3,6 +3,7 @@
 A library that folds successive partial audits of a site into one list of defects, and a command that
 prints which are open, overdue, unverified or back again. Each defect is tracked separately for each
 testing setup. One in a shared component counts once, and is traced to every page that uses it.
+It also plans the next retest, as a sheet to fill in.
 
 ## Running it
 
@@ -36,7 +37,46 @@ failing. One that was never wholly fixed keeps its deadline and its most urgent 
 "came back" date. So it can be overdue on the very day that a setup returns.
 
 It exits with 1 for a mistake in a file, with 2 for a wrong option or a file that can't be read, and
-with 3 if the report couldn't be written.
+with 3 if the report or the sheet couldn't be written.
+
+## Planning a retest
+
+**1. Print a sheet** for at most N pages with `--plan N`.
+
+    tmp/main example/site.json example/log.csv --on 2027-01-07 --plan 2 > sheet.csv
+
+```csv
+date,event,page,component,criterion,element,setup,severity,until,note,status,due,last_failed,last_note
+2027-01-07,planned,/cart,,3.3.2,Coupon field,screen reader,,,,unverified,2026-11-04,2026-10-05,No label
+2027-01-07,planned,/contact,header,2.1.1,Menu button,keyboard,,,,open,2027-01-11,2027-01-04,After the redesign
+```
+
+Each row is a retest: one defect, page and setup where a failure stands. Pages with an unverified
+retest come first, by its deadline, and then those whose last failure is oldest. A page is taken with
+all its retests. Standard error compares the sheet with all that's wanted, here as
+`Retests: 2 of 2. Pages: 2 of 2.`
+
+- `--only` picks defects as it does for the report. A waived setup is only planned with
+  `--only waived`.
+- `--page PAGE` keeps just that page's retests, and `--setup NAME`, which can be repeated, just those
+  setups. Pages are chosen from what's left.
+- `--excel` separates cells with semicolons, and starts with a byte-order mark. Import the columns as
+  text, or a spreadsheet may turn `1.4.3` into a date, or run a cell that starts with `=`.
+
+**2. Fill it in.** Change `planned` to `passed` or `failed`, correct the date if needed, and write any
+remark under `note`. Rows that you didn't reach stay `planned`, and change nothing.
+
+```csv
+date,event,page,component,criterion,element,setup,severity,until,note,status,due,last_failed,last_note
+2027-01-08,passed,/cart,,3.3.2,Coupon field,screen reader,,,Has a label now,unverified,2026-11-04,2026-10-05,No label
+2027-01-07,planned,/contact,header,2.1.1,Menu button,keyboard,,,,open,2027-01-11,2027-01-04,After the redesign
+```
+
+**3. Hand it back** as one more log, after those that it came from. The report now has the coupon field
+as fixed, and the next sheet, which needs a file of its own, has just the menu button.
+
+    tmp/main example/site.json example/log.csv sheet.csv --on 2027-01-14
+    tmp/main example/site.json example/log.csv sheet.csv --on 2027-01-14 --plan 2 > next.csv
 
 ## What you supply
 
@@ -87,6 +127,21 @@ pub fn overdue(site_json: Str, log_csv: Str, day: Date) -> List<DefectReport> {
 If your entries don't come from CSV, build them as src/entry.stet describes. `Register.of` refuses one
 whose names didn't come from the site. Give `Report.new` that same site.
 
+A plan is made from a report, with the site and the entries that the report came from:
+
+```stet
+import ./entry { Entry }
+import ./plan { Plan }
+import ./report { Report }
+import ./retest { Filter }
+import ./sheet
+import ./site { Site }
+
+pub fn keyboard_sheet(site: Site, report: Report, entries: [Entry]) -> Text {
+  sheet.text(Plan.new(site, report, entries, 3, Filter { setups: [site.setup("keyboard")] }))
+}
+```
+
 ## What's proved, and what's tested
 
 **Proved of the report, for every list of entries that's accepted:**
@@ -115,6 +170,15 @@ whose names didn't come from the site. Give `Report.new` that same site.
 - A component's defect lists each page that the site has for that component, each page where it's still
   failing, and no others.
 
+**Proved of a plan that's made from that report:**
+- It has each wanted retest of its pages exactly once, and nothing else. So each is a failure that
+  stands, and with no filter, only a waived one is left off a page that's taken.
+- Its pages are the first N by NOTES.md's rule, in order, or all that have a wanted retest if there
+  are fewer. That goes by each retest's `status`, `due` and `last_failed`. Filling those in is only
+  tested.
+- A `planned` entry changes no defect when it's applied, and is accepted there just if its defect is
+  known. That's proved for one entry at a time, and only tested over a whole log.
+
 **Proved of the other calls:**
 - A site that's accepted has exactly the pages that its description lists for each component, and the
   days that it gives each severity.
@@ -126,22 +190,30 @@ src/history.stet has the rules that the proofs compare the code with, and src/pr
 harms that they rule out.
 
 **Where the proofs stop.** They begin with a site's description and a list of entries, and end with a
-`Report`, so they cover neither the files nor the printed text. They don't say that any log or site is
-accepted, which spellings share a key, or that a call never panics. Which setups a claimed fix reaches
-is proved for one entry at a time, and only tested over a whole log.
+`Report` or a `Plan`, so they cover neither the files, the printed text nor the sheet. They don't say
+that any log or site is accepted, which spellings share a key, or that a call never panics. Which
+setups a claimed fix reaches is proved for one entry at a time, and only tested over a whole log.
 
 **Only tested:**
 - Against a slow model, on generated logs of several defects in several spellings: reading the CSV,
   recognizing a defect, refusing an entry about an unknown one, the line and the setup in the
   refusal of a wrong setup, accepting the rest, which setups have a claimed fix, the day on which a
   single setup was fixed, and the choice among open, unverified and waived.
+- Against that model too: every cell of a sheet, the order of its rows and the plan's totals. A sheet
+  reads back after its log, changes no report or plan if it's untouched, and otherwise does just what
+  its marked rows would do if they were typed into the log.
+- On generated names, with quotes, line breaks and invisible characters: that a sheet's rows read back
+  as the same defect, page and setup.
 - On generated layouts: that the separator, blank rows before the header and other columns change
   nothing.
 - By examples: reading the site, the other refusals, that no row is skipped, even between two stray
   quotes, which spellings match, that the command takes its logs in the order given and applies its
-  options, the count of later entries, the rest of the report's order, and its wording.
-- By scripts: test/large.sh runs half a million entries, which take about 2 seconds and about 450 MB.
+  options, the count of later entries, the rest of the report's order, its wording, and how a sheet's
+  cells are quoted.
+- By scripts: test/large.sh runs half a million entries, which take about 2 seconds and about 500 MB.
+  It also plans 240,000 retests, which takes about 3 seconds and 600 MB, and hands that sheet back.
   test/machine.sh checks the local date, and a report that can't be written.
 
 **Checked at run time:** that a page's own defect is tested on that page, whenever an entry is built,
-and that the site given to `Report.new` has the register's components.
+that the site given to `Report.new` has the register's components, and that the entries given to
+`Plan.new` have a failure for each wanted retest.

@@ -152,6 +152,23 @@ test "the README's example prints what the README shows" with scenarios {
   })
 }
 
+test "the README's round of planning goes as the README says" with scenarios {
+  [printed, filled] = readme.split_text("```csv\n").list()[1..].map(rest => rest.cut_text("```").0)
+    else panic("it has two sheets")
+  with_files(() => {
+    write_file("site.json", example_site)
+    write_file("log.csv", example_log)
+    expect run_command("site.json log.csv --on 2027-01-07 --plan 2")
+      == CommandResult { stdout: printed, stderr: "Retests: 2 of 2. Pages: 2 of 2.\n" }
+
+    write_file("sheet.csv", filled)
+    command = "site.json log.csv sheet.csv --on 2027-01-14"
+    expect run_command(command).stdout.contains("Coupon field\n  fixed\n")
+    expect run_command("{command} --plan 2").stdout.lines()[1..]
+      == [printed.lines()[2].replace("2027-01-07", "2027-01-14")]
+  })
+}
+
 test "the README's example has a defect of each kind" with scenarios {
   with_files(() => {
     write_file("site.json", example_site)
