@@ -1,11 +1,9 @@
 # Notes
 
 ## Open questions
-1. Should `--excel` shield cells from the spreadsheet? Cells are written as they are, so that the
-   sheet reads back. A spreadsheet may run a name or a note that starts with `=` as a formula, or save
-   `1.4.3` as a date. A row whose names no longer match a defect is refused.
-2. Should `--only waived` alone plan the waived setup of a defect that's open in another? It doesn't,
-   since `--only` picks defects first. With `--only open` as well, it does.
+1. Is a zero-width space the right mark for a name that has a twin? If there's both a `+ button` and a
+   `'+ button`, the ticket's apostrophe would turn a result for the first into one for the second.
+   Rule 10 outranks it, so there, and only there, the mark is a zero-width space.
 
 ## Rules that must always hold
 1. A defect is fixed only when it has passed a retest in every setup, and on every page, where it
@@ -24,6 +22,8 @@
    of one that ranks before it.
 10. A sheet always reads back after the logs that it came from. Untouched, it changes no defect. A row
     marked `passed` or `failed` is a result for just the defect, page and setup that it was printed for.
+11. No cell of an `--excel` sheet starts with `=`, `+`, `-` or `@`.
+12. Nothing is marked in a sheet without `--excel`, or in the report.
 
 ## Other rules
 **Names**
@@ -111,6 +111,8 @@
 - A retest is one defect, page and setup where a failure stands. It's wanted if `--only` picks its
   defect and `--page` and `--setup` keep it. One whose setup's status is waived also needs `waived`
   among the `--only`s. Only wanted retests count when pages are ranked, or in the totals.
+- `--only` picks defects first. So `--only waived` alone doesn't plan the waived setup of a defect
+  that's open in another. With `--only open` as well, it does.
 - Pages with an unverified retest come first, by the earliest deadline among those. The other pages,
   and ties, go by the oldest `last_failed` among all their retests, and then by name.
 - Within a page, rows go by the site's order of setups, and then in the report's order.
@@ -123,3 +125,15 @@
 - A note is put on one line, with single spaces, and its control characters are replaced as in the
   report. A name keeps its own, since it has to read back as the same name.
 - A name that the site spells on several lines keeps them, unless it would then read like a row.
+
+**Marks**
+- With `--excel`, a cell whose first character is `=`, `+`, `-` or `@` is marked with an apostrophe,
+  whether it's a note or a name. That goes by the cell once it's been put on one line, and the mark
+  goes inside any quotes. Other dashes don't count, and nor does a later character.
+- A name has a twin if, once marked, it would read as another page, component or setup of the site,
+  or as another defect in the logs. Its mark is then a zero-width space, which doesn't count in a name.
+- Marks are only taken off in a sheet's rows, which are those with something under `last_failed`. In
+  any other row, an apostrophe is part of the name.
+- In a sheet's row too, a name that really starts with an apostrophe comes first: a name that the site
+  lists, or a defect that had been found by the row's `last_failed`. The row's own date is used if
+  that's no longer a date, or if the row has been changed to `found`.
