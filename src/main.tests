@@ -605,3 +605,139 @@ test "a wrong option for a plan exits with 2" with scenarios {
     expect outcome.exit_code == 2 and outcome.stdout == "" and outcome.stderr.contains(reason)
   })
 }
+
+// From here on, the logs have cells that a spreadsheet would run.
+const zoom_site = """
+  \{
+    "setups": ["screen reader", "zoom", "keyboard"],
+    "days_to_repair": \{"critical": 7, "serious": 30},
+    "pages": ["/", "/cart"],
+    "components": \{"header": ["/", "/cart"]}
+  }
+  """
+
+fn excel_sheet_of(rows: [Str]) -> Text {
+  "\u{feff}" + sheet_of([]).replace(",", ";") + rows.map(row => "{row}\n").join("")
+}
+
+fn expect_output(rows: [Str], options: Str, stdout: Str, stderr: Str = "") {
+  with_files(() => {
+    write_file("site.json", zoom_site)
+    write_file("log.csv", log_of(rows))
+    expect run_command("site.json log.csv --on 2027-01-07 {options}")
+      == CommandResult { stdout, stderr }
+  })
+}
+
+test "a note that starts like a formula is marked, but only with --excel" with scenarios {
+  rows = [
+    "2027-01-04,found,/cart,,3.3.2,Coupon field,keyboard,serious,,- no label",
+    "2027-01-04,found,/cart,,3.3.2,Coupon field,screen reader,serious,,=1+1 is read as its name",
+    "2027-01-04,found,/cart,,1.4.4,Phone number,zoom,serious,,+40 is cut off",
+    "2027-01-04,found,/,,2.4.4,Profile link,screen reader,critical,,@ is all that's read",
+  ]
+
+  marked = excel_sheet_of([
+    "2027-01-07;planned;/;;2.4.4;Profile link;screen reader;;;;open;2027-01-11;2027-01-04;'@ is all that's read",
+    "2027-01-07;planned;/cart;;3.3.2;Coupon field;screen reader;;;;open;2027-02-03;2027-01-04;'=1+1 is read as its name",
+    "2027-01-07;planned;/cart;;1.4.4;Phone number;zoom;;;;open;2027-02-03;2027-01-04;'+40 is cut off",
+    "2027-01-07;planned;/cart;;3.3.2;Coupon field;keyboard;;;;open;2027-02-03;2027-01-04;'- no label",
+  ])
+
+  plain = sheet_of([
+    "2027-01-07,planned,/,,2.4.4,Profile link,screen reader,,,,open,2027-01-11,2027-01-04,@ is all that's read",
+    "2027-01-07,planned,/cart,,3.3.2,Coupon field,screen reader,,,,open,2027-02-03,2027-01-04,=1+1 is read as its name",
+    "2027-01-07,planned,/cart,,1.4.4,Phone number,zoom,,,,open,2027-02-03,2027-01-04,+40 is cut off",
+    "2027-01-07,planned,/cart,,3.3.2,Coupon field,keyboard,,,,open,2027-02-03,2027-01-04,- no label",
+  ])
+
+  (options, stdout) = each(("--plan 2 --excel", marked), ("--plan 2", plain))
+  expect_output(rows, options, stdout, "Retests: 4 of 4. Pages: 2 of 2.\n")
+}
+
+test "a mark needs no quotes, and goes inside any that the cell needs" with scenarios {
+  rows = [
+    `2027-01-04,found,/,,1.1.1,Logo,screen reader,serious,,"=IF(A1=""x"";1;2)"`,
+    `2027-01-04,found,/,,1.4.4,Title,zoom,serious,,"- cut off, and overlaps"`,
+    "2027-01-04,found,/,,2.4.7,Search,keyboard,serious,,- no outline; no underline",
+  ]
+
+  stdout = excel_sheet_of([
+    `2027-01-07;planned;/;;1.1.1;Logo;screen reader;;;;open;2027-02-03;2027-01-04;"'=IF(A1=""x"";1;2)"`,
+    "2027-01-07;planned;/;;1.4.4;Title;zoom;;;;open;2027-02-03;2027-01-04;'- cut off, and overlaps",
+    `2027-01-07;planned;/;;2.4.7;Search;keyboard;;;;open;2027-02-03;2027-01-04;"'- no outline; no underline"`,
+  ])
+
+  expect_output(rows, "--plan 1 --excel", stdout, "Retests: 3 of 3. Pages: 1 of 1.\n")
+}
+
+test "a note is put on one line before it's marked" with scenarios {
+  rows = [
+    `2027-01-04,found,/cart,header,4.1.2,Menu button,screen reader,serious,,"`,
+    "  - no name",
+    `  - no role"`,
+    "2027-01-05,found,/,header,4.1.2,Menu button,screen reader,serious,,",
+    "2027-01-05,found,/,,2.4.2,,screen reader,serious,,-",
+  ]
+
+  stdout = excel_sheet_of([
+    "2027-01-07;planned;/cart;header;4.1.2;Menu button;screen reader;;;;open;2027-02-03;2027-01-04;'- no name - no role",
+    "2027-01-07;planned;/;header;4.1.2;Menu button;screen reader;;;;open;2027-02-03;2027-01-05;'- no name - no role",
+    "2027-01-07;planned;/;;2.4.2;;screen reader;;;;open;2027-02-04;2027-01-05;'-",
+  ])
+
+  expect_output(rows, "--plan 2 --excel", stdout, "Retests: 3 of 3. Pages: 2 of 2.\n")
+}
+
+test "later characters, other dashes and apostrophes aren't marked" with scenarios {
+  rows = [
+    "2027-01-04,found,/cart,,3.3.2,E-mail field,screen reader,serious,,tabindex=-1 and no @ hint",
+    "2027-01-04,found,/cart,,1.4.3,Total,zoom,serious,,– too pale",
+    "2027-01-04,found,/cart,,2.1.1,Buy button,keyboard,serious,,'Buy' can't be reached",
+  ]
+
+  stdout = excel_sheet_of([
+    "2027-01-07;planned;/cart;;3.3.2;E-mail field;screen reader;;;;open;2027-02-03;2027-01-04;tabindex=-1 and no @ hint",
+    "2027-01-07;planned;/cart;;1.4.3;Total;zoom;;;;open;2027-02-03;2027-01-04;– too pale",
+    "2027-01-07;planned;/cart;;2.1.1;Buy button;keyboard;;;;open;2027-02-03;2027-01-04;'Buy' can't be reached",
+  ])
+
+  expect_output(rows, "--plan 1 --excel", stdout, "Retests: 3 of 3. Pages: 1 of 1.\n")
+}
+
+const waived_with_dashes: [Str] = [
+  "2027-01-04,found,/cart,,3.3.2,Coupon field,keyboard,serious,,- no label",
+  "2027-01-04,found,/cart,,3.3.2,Coupon field,screen reader,serious,,- not read",
+  "2027-01-04,found,/cart,,1.4.4,Total,zoom,serious,,-20% is cut off",
+  "2027-01-05,waived,/cart,,3.3.2,Coupon field,keyboard,,,- until the redesign",
+  "2027-01-05,waived,/cart,,1.4.4,Total,,,2027-03-31,=same as the old cart",
+]
+
+test "nothing is marked in the report" with scenarios {
+  stdout = """
+    2 defects on 2027-01-07: 1 open, 0 unverified, 1 waived, 0 fixed
+    Of those, 0 overdue and 0 back again
+
+    Page /cart: 3.3.2, Coupon field
+      open
+      serious, first found 2027-01-04, due 2027-02-03
+      keyboard: waived; retest /cart; waiver has no end date (- until the redesign)
+      screen reader: open; retest /cart
+
+    Page /cart: 1.4.4, Total
+      waived
+      serious, first found 2027-01-04, due 2027-02-03
+      zoom: waived; retest /cart; waiver ends 2027-03-31 (=same as the old cart)
+
+    """
+  expect_output(waived_with_dashes, "", stdout)
+}
+
+test "--only waived alone leaves out a defect that's open in another setup" with scenarios {
+  stdout = excel_sheet_of([
+    "2027-01-07;planned;/cart;;1.4.4;Total;zoom;;;;waived;2027-02-03;2027-01-04;'-20% is cut off",
+  ])
+
+  stderr = "Retests: 1 of 1. Pages: 1 of 1.\n"
+  expect_output(waived_with_dashes, "--plan 1 --only waived --excel", stdout, stderr)
+}

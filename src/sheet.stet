@@ -4,6 +4,7 @@ import csv
 import printf
 import time { Date }
 import ./audit_log
+import ./marks
 import ./names
 import ./plan { Plan }
 import ./retest { Retest }
@@ -17,12 +18,13 @@ pub fn text(plan: Plan, for_excel: Bool = false) -> Text {
   separator: csv.Separator = if for_excel { ';' } else { ',' }
   var sheet: Text = if for_excel { "\u{feff}" } else { "" }
   sheet += line(headings, separator)
-  for retest in plan.retests { sheet += line(cells(retest, plan.day), separator) }
+  for retest in plan.retests { sheet += line(cells(retest, plan.day, for_excel), separator) }
   sheet
 }
 
 // Names are written unchanged, even with a control character, or they'd read back as other names.
-fn cells(retest: Retest, day: Date) -> List<Text> {
+fn cells(retest: Retest, day: Date, for_excel: Bool) -> List<Text> {
+  note = printf.replace_control_chars(names.tidy(retest.last_note))
   [
     "{day}",
     "planned",
@@ -37,7 +39,7 @@ fn cells(retest: Retest, day: Date) -> List<Text> {
     retest.status.name,
     "{retest.due}",
     "{retest.last_failed}",
-    printf.replace_control_chars(names.tidy(retest.last_note)),
+    if for_excel { marks.add(note) } else { note },
   ]
 }
 
