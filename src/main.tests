@@ -741,3 +741,45 @@ test "--only waived alone leaves out a defect that's open in another setup" with
   stderr = "Retests: 1 of 1. Pages: 1 of 1.\n"
   expect_output(waived_with_dashes, "--plan 1 --only waived --excel", stdout, stderr)
 }
+
+// `cells` are the criterion and the element of each row that --excel prints for these defects. Each
+// row is handed back in turn as passed, and has to fix just its own defect.
+fn expect_round(defects: [(Str, Str)], cells: [Str]) {
+  rows = defects.map(((criterion, element)) => {
+    "2027-01-04,found,/,,{criterion},{element},zoom,serious,,"
+  })
+
+  printed = cells.map(names => "2027-01-07;planned;/;;{names};zoom;;;;open;2027-02-03;2027-01-04;")
+  stdout = excel_sheet_of(printed.map(row => row[..]))
+  with_files(() => {
+    write_file("site.json", zoom_site)
+    write_file("log.csv", log_of(rows.map(row => row[..])))
+    expect run_command("site.json log.csv --on 2027-01-07 --plan 1 --excel").stdout == stdout
+
+    for at, (criterion, element) in defects {
+      filled = stdout.replace(printed[at], printed[at].replace("planned", "passed"))
+
+      // A spreadsheet may save it with commas.
+      for saved in [filled, filled.replace(";", ",")] {
+        write_file("sheet.csv", saved)
+        fixed = run_command("site.json log.csv sheet.csv --on 2027-01-07 --only fixed").stdout
+        expect fixed.starts_with("1 defect ")
+          and fixed.lines()[3] == "Page /: {criterion}, {element}"
+      }
+    }
+  })
+}
+
+test "a marked name is handed back as the defect that it was printed for" with scenarios {
+  expect_round(
+    [("1.1.1", "+ button"), ("1.1.1", "'-' button"), ("-", "@home"), ("4.1.2", "'+ button")],
+    ["1.1.1;'+ button", "1.1.1;'-' button", "'-;'@home", "4.1.2;'+ button"],
+  )
+}
+
+test "a name that an apostrophe would turn into another has a zero-width space" with scenarios {
+  expect_round(
+    [("1.1.1", "+ button"), ("1.1.1", "'+ button"), ("-", "'=1"), ("'-", "=1")],
+    ["1.1.1;\u{200b}+ button", "1.1.1;'+ button", "\u{200b}-;'=1", "'-;\u{200b}=1"],
+  )
+}

@@ -3,14 +3,18 @@
 // a name can also have an apostrophe of its own, as "'+' button" does.
 
 import ./entry { Entry, Identity, Subject }
+import ./names
+import ./retest { Retest }
 import ./site { NameKind, Site }
 
-pub const apostrophe = "'"
+const apostrophe = "'"
+const zero_width_space = "\u{200b}"  // This doesn't count in a name, so it needn't come off.
 
 fn is_formula(cell: Str) -> Bool { cell.get(0) is some('=' | '+' | '-' | '@') }
 
-// Returns the cell with the mark in front, if it needs one.
-pub fn add(cell: Str, mark: Str = apostrophe) -> Text {
+// Returns the cell with a mark in front, if it needs one.
+pub fn add(cell: Str, has_twin: Bool = false) -> Text {
+  mark = if has_twin { zero_width_space } else { apostrophe }
   if is_formula(cell) { mark + cell } else { cell }
 }
 
@@ -56,7 +60,7 @@ pub fn take_off(edit entries: List<Entry>) {
   for at in positions {
     edit entry = entries[at]
     if entry.last_failed is not none and meanings.get(entry.subject.identity) is some(meant) {
-      entry.subject = meant
+      if meant.identity != entry.subject.identity { entry.subject = meant }
     }
 
     // A defect's own name outranks another's that's marked.
@@ -65,4 +69,37 @@ pub fn take_off(edit entries: List<Entry>) {
       _ = meanings.get_or_insert(as_marked(entry.subject), entry.subject)
     }
   }
+}
+
+// The names that have a twin, which they'd read back as if they were marked with an apostrophe.
+pub data Twins { site_names: Set<(NameKind, Text)> = Set(), defects: Set<Identity> = Set() }
+
+pub fn Twins.of(site: Site, entries: [Entry], retests: [Retest]) -> Twins {
+  var twins = Twins {}
+  for retest in retests {
+    twins.look_up(site, :page, Text(retest.check.page))
+    twins.look_up(site, :setup, Text(retest.check.setup))
+    if retest.identity.place is :component(name) { twins.look_up(site, :component, Text(name)) }
+  }
+
+  var meanings = Map<Identity, Set<Identity>>()
+  for entry in entries {
+    if entry.event is :found(_, _) and may_be_confused(entry.subject) {
+      for written in [entry.subject.identity, as_marked(entry.subject)] {
+        _ = meanings.get_or_insert(written, Set()).add(entry.subject.identity)
+      }
+    }
+  }
+
+  for _, defects in meanings {
+    if defects.size > 1 { twins.defects.add_all(defects) }
+  }
+
+  twins
+}
+
+fn Twins.look_up(edit self, site: Site, kind: NameKind, name: Str) {
+  // A sheet may put the name on one line before it's marked.
+  trimmed = names.trim(name)
+  if is_formula(trimmed) and site.has(kind, add(trimmed)) { _ = @site_names.add((kind, name)) }
 }

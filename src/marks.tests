@@ -38,6 +38,10 @@ test "a sheet's row loses its mark, whatever it's changed to" {
   expect elements([found(1, "+ Add")], [sheet_row(5, event, "'+ Add", last_failed)]) == ["+ Add"]
 }
 
+test "a row that has no mark keeps its spelling" {
+  expect elements([found(1, "@Home")], [sheet_row(5, "passed", "@home", "2027-01-01")]) == ["@home"]
+}
+
 test "a name keeps an apostrophe of its own" {
   log = [found(1, "'+' button"), found(1, "+' button"), found(1, "'-' button")]
   for at in 0..log.size {

@@ -4,10 +4,11 @@ import csv
 import printf
 import time { Date }
 import ./audit_log
-import ./marks
+import ./marks { Twins }
 import ./names
 import ./plan { Plan }
 import ./retest { Retest }
+import ./site { NameKind }
 
 const headings: [Text] = [
   "date", "event", "page", "component", "criterion", "element", "setup", "severity", "until",
@@ -15,42 +16,58 @@ const headings: [Text] = [
 ]
 
 pub fn text(plan: Plan, for_excel: Bool = false) -> Text {
-  separator: csv.Separator = if for_excel { ';' } else { ',' }
   var sheet: Text = if for_excel { "\u{feff}" } else { "" }
-  sheet += line(headings, separator)
-  for retest in plan.retests { sheet += line(cells(retest, plan.day, for_excel), separator) }
+  sheet += line(headings.map(heading => Cell { text: heading }), for_excel)
+  for retest in plan.retests {
+    sheet += line(cells(retest, plan.day, plan.twins), for_excel)
+  }
+
   sheet
 }
 
-// Names are written unchanged, even with a control character, or they'd read back as other names.
-fn cells(retest: Retest, day: Date, for_excel: Bool) -> List<Text> {
-  note = printf.replace_control_chars(names.tidy(retest.last_note))
+data Cell { text: Text = "", has_twin: Bool = false }
+
+// Names keep even their control characters, or they'd read back as other names.
+fn cells(retest: Retest, day: Date, twins: Twins) -> List<Cell> {
+  has_twin = twins.defects.has(retest.identity)
+  component: Text = if retest.identity.place is :component(name) { Text(name) } else { "" }
   [
-    "{day}",
-    "planned",
-    Text(retest.check.page),
-    if retest.identity.place is :component(component) { Text(component) } else { "" },
-    retest.criterion,
-    retest.element,
-    Text(retest.check.setup),
-    "",  // severity
-    "",  // until
-    "",  // note
-    retest.status.name,
-    "{retest.due}",
-    "{retest.last_failed}",
-    if for_excel { marks.add(note) } else { note },
+    Cell { text: "{day}" },
+    Cell { text: "planned" },
+    site_name(:page, Text(retest.check.page), twins),
+    site_name(:component, component, twins),
+    Cell { text: retest.criterion, has_twin },
+    Cell { text: retest.element, has_twin },
+    site_name(:setup, Text(retest.check.setup), twins),
+    Cell {},  // severity
+    Cell {},  // until
+    Cell {},  // note
+    Cell { text: retest.status.name },
+    Cell { text: "{retest.due}" },
+    Cell { text: "{retest.last_failed}" },
+    Cell { text: printf.replace_control_chars(names.tidy(retest.last_note)) },
   ]
 }
 
-fn line(row: [Text], separator: csv.Separator) -> Text {
-  row.map(cell => written(cell, separator)).join("{Char(separator)}") + "\n"
+fn site_name(kind: NameKind, name: Str, twins: Twins) -> Cell {
+  Cell { text: name, has_twin: twins.site_names.has((kind, name)) }
 }
 
-// csv's writers quote more cells than a sheet may, and the one for spreadsheets also alters some.
-fn written(cell: Str, separator: csv.Separator) -> Text {
+fn line(row: [Cell], for_excel: Bool) -> Text {
+  separator: csv.Separator = if for_excel { ';' } else { ',' }
+  row.map(cell => written(cell, separator, for_excel)).join("{Char(separator)}") + "\n"
+}
+
+// csv's writers quote more cells than a sheet may, and the one for spreadsheets has its own marks.
+fn written(cell: Cell, separator: csv.Separator, for_excel: Bool) -> Text {
   // A site can spell a name on several lines, and it's the same name on one.
-  kept: Text = if audit_log.may_hide_a_row(cell, separator) { names.tidy(cell) } else { cell }
+  var kept: Text = if audit_log.may_hide_a_row(cell.text, separator) {
+    names.tidy(cell.text)
+  } else {
+    cell.text
+  }
+
+  if for_excel { kept = marks.add(kept, cell.has_twin) }
   needs_quotes = kept.bytes.any(byte => byte == separator or byte is '"' | '\n' | '\r')
   if needs_quotes { `"` + kept.replace(`"`, `""`) + `"` } else { kept }
 }

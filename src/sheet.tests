@@ -1,5 +1,5 @@
-import ./entry { Entry, Subject }
-import ./defect { Check }
+import ./entry { Entry, Place, Subject }
+import ./defect { Check, Event }
 import ./register { Register }
 import ./report { Report }
 import ./samples { day, minor, plan_on }
@@ -15,12 +15,32 @@ test "a cell is quoted only for its own separator or a quote, and a note is on o
   expect text(plan).lines()[1]
     == `2027-01-02,planned,/,search,"=1,2","13""",keyboard,,,,open,2027-01-31,2027-01-01,a; b`
   expect text(plan, for_excel: true).lines()[1]
-    == `2027-01-02;planned;/;search;=1,2;"13""";keyboard;;;;open;2027-01-31;2027-01-01;"a; b"`
+    == `2027-01-02;planned;/;search;'=1,2;"13""";keyboard;;;;open;2027-01-31;2027-01-01;"a; b"`
 }
 
 test "a control character is replaced in a note, but not in a name" {
   sheet = text(plan_on(1, ["2027-01-01,found,/,,1,logo\u{1b},keyboard,minor,,see\u{1b}[2J"], 1))
   expect sheet.contains(",logo\u{1b},") and sheet.ends_with(",see\u{fffd}[2J\n")
+}
+
+// Returns the sheet's entries, as they're read after the log. Checks that a spreadsheet would run
+// none of its cells, if it's for one.
+fn read_back(site: Site, log: [Entry], sheet: Str, for_excel: Bool) -> List<Entry> {
+  rows = audit_log.parse(site, "sheet", sheet)
+  if not for_excel { expect with_marks_off(log, rows) == rows }
+  if for_excel {
+    for cell in csv.rows(sheet, ';').flat_map(row => row) {
+      expect ["=", "+", "-", "@"].all(start => not cell.starts_with(start))
+    }
+  }
+
+  with_marks_off(log, rows)
+}
+
+fn with_marks_off(log: [Entry], rows: [Entry]) -> List<Entry> {
+  var entries = log + rows
+  marks.take_off(edit entries)
+  entries.split_off(log.size)
 }
 
 // Gives this name to a page, a component, a criterion, an element and a setup, and makes it a note.
@@ -47,7 +67,7 @@ fn round_trip(name: Text, for_excel: Bool) -> Text {
 
   report = Report.new(site, Register.of(site, log, day(1)))
   sheet = text(Plan.new(site, report, log, 1), for_excel)
-  rows = audit_log.parse(site, "sheet", sheet)
+  rows = read_back(site, log, sheet, for_excel)
   expect rows.map(row => row.subject.identity) == log.map(entry => entry.subject.identity)
   expect rows.all(row => row.event == :planned(check) and row.date == day(1))
   sheet
@@ -83,6 +103,10 @@ table Piece       | text: Str {
   byte_order_mark | "\u{feff}"
   escape          | "\u{1b}"
   formula         | "="
+  plus            | "+"
+  minus           | "-"
+  at_sign         | "@"
+  stroke          | "\u{338}"  // With =, this makes ≠.
   apostrophe      | "'"
 }
 
@@ -91,4 +115,65 @@ test "any name reads back" (pieces: List<Piece>, other: Text, for_excel: Bool) {
     // A site refuses a blank name.
     if not names.key(name).is_empty() { _ = round_trip(name, for_excel) }
   }
+}
+
+test "a name is marked in every column, and reads back" {
+  name = each("=a", "+ Add", "-20%", "@home", "=\u{338}")
+  expect round_trip(name, true).contains(";planned;{"'{name};".repeat(5)};")
+  expect round_trip(name, false).contains(",planned,{"{name},".repeat(5)},")
+}
+
+test "a name that's put on one line is marked after that" {
+  expect round_trip("\n=a;;;;;;;;;;;\n2027-01-01;found;a", true).contains(`;planned;"'=a;`)
+}
+
+// These are as easy to mix up as names can be.
+table Alike    | text: Str {
+  bare         | "+a"
+  marked       | "'+A"
+  marked_twice | "''+a"
+  word         | "a"
+  quoted_word  | "'a"
+  stroked      | "=\u{338}"
+  quoted_sign  | "'≠"
+}
+
+data Finding { page: Alike, component: Alike?, criterion: Alike, element: Alike, setup: Alike }
+
+// Checks that each row is about what it was printed for, on a site that has just the findings'
+// names.
+fn expect_no_mix_up(findings: [Finding], for_excel: Bool) {
+  site = Site.new(Description {
+    setups: Set.of(findings.map(finding => Text(finding.setup.text))).keys(),
+    days_to_repair: Map.of_pairs([("minor", 30)]),
+    pages: Set.of(findings.map(finding => Text(finding.page.text))).keys(),
+    components: Map.of(
+      findings.filter_map(it => it.component),
+      name => (Text(name.text), List<Text>()),
+    ),
+  })
+
+  log = findings.map(finding => {
+    check = Check { page: site.page(finding.page.text), setup: site.setup(finding.setup.text) }
+    place: Place = if finding.component is some(name) {
+      :component(site.component(name.text))
+    } else {
+      :page(check.page)
+    }
+
+    subject = Subject.new(place, finding.criterion.text, finding.element.text)
+    Entry { date: day(1), subject, event: :found(check, minor()) }
+  })
+
+  plan = Plan.new(site, Report.new(site, Register.of(site, log, day(1))), log, Alike.all.size)
+  rows = read_back(site, log, text(plan, for_excel), for_excel)
+  expect rows.map(row => row.subject.identity) == plan.retests.map(retest => retest.identity)
+  expect rows.map(row => row.event) == plan.retests.map(retest => Event.planned(retest.check))
+}
+
+test "no row reads back as a twin's" (findings: List<Finding>, for_excel: Bool) {
+  expect_no_mix_up(findings, for_excel)
+
+  // In one place, the defects are likelier to be twins.
+  expect_no_mix_up(findings.map(finding => Finding { ..finding, component: :word }), for_excel)
 }
