@@ -5,6 +5,7 @@ import csv
 import time { Date }
 import ./audit_log
 import ./entry { Place, Refused, Subject }
+import ./marks
 import ./plan { Plan }
 import ./register { Register }
 import ./report { DefectReport, Report, SetupReport, View }
@@ -49,11 +50,12 @@ table TestedComponent {
   search
 }
 
-// The second and the third each differ from the first in just one name.
+// The others each differ from the first in just one name. A spreadsheet would run the last.
 table Fault       | criterion: Str | element: Str {
   cart_link       | "WCAG 2.1.1"   | "Link to coș"
   other_criterion | "WCAG 2.1.10"  | "Link to coș"
   no_element      | "WCAG 2.1.1"   | ""
+  plus_button     | "WCAG 2.1.1"   | "+ în coș"
 }
 
 // How an auditor types each name in a row.
@@ -121,13 +123,19 @@ fn Step.covers(self, setup: TestedSetup) -> Bool {
 
 fn Step.last_waived_day(self) -> Int? { @waived_for.map(days => @day() + days - 1) }
 
+fn note_text(note: u8?) -> Text {
+  n = note else return ""
+  starts: [Str] = ["", "=", "+", "- ", "@", "– ", "'"]
+  "{starts[Int(n) % starts.size]}note {n}"
+}
+
 fn Step.row(self) -> Text {
   page = if @has_check() or @component is none { @page.path } else { "" }
   component = @component?.name else ""
   setup = if @has_check() or not @is_brief { @setup.title } else { "" }
   severity = if @is_graded() { @level.name } else { "" }
   until = if @kind == :waived and @last_waived_day() is some(n) { "{day(n)}" } else { "" }
-  note = if @kind == :waived { "why" } else { @note.map(n => "note {n}") else "" }
+  note = if @kind == :waived { "why" } else { note_text(@note) }
   names = [page, component, @fault.criterion, @fault.element, setup, severity]
   "{day(@day())},{@kind.name},{names.map(name => @spelling.write(name)).join(",")},{until},{note}"
 }
@@ -443,11 +451,14 @@ fn wanted_on(page: TestedPage, steps: [Step], today: Int, request: Request) -> L
 // Returns the earliest day of these, or with none, one that's later than any other.
 fn earliest(days: [Date]) -> Date { days.min() else day(999) }
 
-fn Wanted.cells(self, today: Int) -> List<Text> {
+fn Wanted.cells(self, today: Int, for_excel: Bool) -> List<Text> {
   step = @failure
   names = "{step.page.path},{step.component?.name else ""},{@defect.criterion},{@defect.element}"
-  standing = "{@status.name},{@defect.due},{day(step.day())},{@note.map(n => "note {n}") else ""}"
-  "{day(today)},planned,{names},{step.setup.title},,,,{standing}".split(',').map(cell => "{cell}")
+  standing = "{@status.name},{@defect.due},{day(step.day())},{note_text(@note)}"
+  "{day(today)},planned,{names},{step.setup.title},,,,{standing}".split(',').map(cell => {
+    is_marked = for_excel and ["=", "+", "-", "@"].any(start => cell.starts_with(start))
+    if is_marked { "'{cell}" } else { "{cell}" }
+  })
 }
 
 // Makes a finding of each defect's first step, and leaves out each setup that would be refused.
@@ -484,7 +495,7 @@ fn expect_plan(steps: [Step], today: Int, request: Request) -> List<Wanted> {
   })
 
   printed = csv.rows(sheet.text(plan, request.for_excel), if request.for_excel { ';' } else { ',' })
-  expect printed[1..] == expected.map(wanted => wanted.cells(today))
+  expect printed[1..] == expected.map(wanted => wanted.cells(today, request.for_excel))
   expect plan.pages.size == min(pages.size, request.limit()) and plan.wanted_pages == pages.size
   expect plan.wanted_retests == pages.sum(retests => retests.size)
   expect plan.later_entries == steps.count(step => step.day() > today)
@@ -532,17 +543,18 @@ test "a sheet that's handed back does what the auditor marked, and nothing else"
   rows = steps.map(step => step.row())
   plan = plan_on(today, rows.map(row => row[..]), 2, Filter { only: View.all })
 
-  for marks in [[], drawn_marks] {
+  for results in [[], drawn_marks] {
     var lines = sheet.text(plan, for_excel).lines().map(line => "{line}"), typed = copy rows
-    for at, mark in marks.first_items(wanted.size) {
+    for at, mark in results.first_items(wanted.size) {
       if mark == :planned { continue }
       lines[at + 1] = lines[at + 1].replace("planned", mark.name)
       kind: Kind = if mark == :passed { :passed } else { :failed }
       typed.push(Step { ..wanted[at].failure, date, kind, is_brief: true, note: none }.row())
     }
 
-    entries = audit_log.parse(site, "log", log_of(rows.map(row => row[..])))
+    var entries = audit_log.parse(site, "log", log_of(rows.map(row => row[..])))
       + audit_log.parse(site, "sheet", lines.join("\n"))
+    marks.take_off(edit entries)
     for later in [today, today + 4, 80] {
       report = Report.new(site, Register.of(site, entries, day(later)))
       expect report == report_on(later, typed.map(row => row[..]))

@@ -55,3 +55,11 @@ test "$(head -n 1 summary)" = "Retests: $((12 * pages)) of $((12 * pages)). Page
 sed 's/^2027-01-01,planned,/2027-01-02,passed,/' sheet.csv > passed.csv
 "$PROGRAM" site.json log.csv passed.csv --on 2027-01-02 > report
 grep -q ": 0 open, 0 unverified, 0 waived, $((2 * pages + 10)) fixed\$" report
+
+# The same goes for a spreadsheet's sheet in which every element and every note is marked.
+sed 's/,menu,/,+menu,/; s/,heading /,@heading /; s/,serious,,$/,serious,,- no label/' log.csv > signs.csv
+"$PROGRAM" site.json signs.csv --on 2027-01-01 --plan "$pages" --excel > sheet.csv 2> summary
+test "$(grep -c ";'[+@].*;'- no label\$" sheet.csv)" = $((12 * pages))
+sed 's/^2027-01-01;planned;/2027-01-02;passed;/' sheet.csv > passed.csv
+"$PROGRAM" site.json signs.csv passed.csv --on 2027-01-02 > report
+grep -q ": 0 open, 0 unverified, 0 waived, $((2 * pages + 10)) fixed\$" report
