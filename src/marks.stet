@@ -40,6 +40,8 @@ fn may_be_confused(subject: Subject) -> Bool {
 // Gives each row of a sheet the defect that it was printed for, if its criterion or its element was
 // marked. `entries` are those of all the logs, since only they say which defects there are.
 pub fn take_off(edit entries: List<Entry>) {
+  if entries.all(entry => entry.last_failed is none) { return }
+
   var positions = List<Size>()
   for at, entry in entries {
     if may_be_confused(entry.subject) { positions.push(at) }
