@@ -12,8 +12,17 @@ const zero_width_space = "\u{200b}"  // This doesn't count in a name, so it need
 
 fn is_formula(cell: Str) -> Bool { cell.get(0) is some('=' | '+' | '-' | '@') }
 
+// The harm that marks rule out. It doesn't use `is_formula`, so that it can catch a slip there.
+pub spec fn would_run(cell: Str) -> Bool {
+  cell.size > 0 and (cell[0] == '=' or cell[0] == '+' or cell[0] == '-' or cell[0] == '@')
+}
+
 // Returns the cell with a mark in front, if it needs one.
 pub fn add(cell: Str, has_twin: Bool = false) -> Text {
+  claim not would_run(result)
+  claim if not would_run(cell) { result == cell }
+  claim if would_run(cell) and not has_twin { result == "'" + cell }
+
   mark = if has_twin { zero_width_space } else { apostrophe }
   if is_formula(cell) { mark + cell } else { cell }
 }
@@ -40,6 +49,13 @@ fn may_be_confused(subject: Subject) -> Bool {
 // Gives each row of a sheet the defect that it was printed for, if its criterion or its element was
 // marked. `entries` are those of all the logs, since only they say which defects there are.
 pub fn take_off(edit entries: List<Entry>) {
+  // Only a sheet's row can change, and only in the defect that it names.
+  claim entries.size == (old entries).size
+  claim every at, before in old entries {
+    entries[at] == Entry { ..before, subject: entries[at].subject }
+      and (before.last_failed is not none or entries[at].subject == before.subject)
+  }
+
   if entries.all(entry => entry.last_failed is none) { return }
 
   var positions = List<Size>()

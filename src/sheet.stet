@@ -55,19 +55,23 @@ fn site_name(kind: NameKind, name: Str, twins: Twins) -> Cell {
 
 fn line(row: [Cell], for_excel: Bool) -> Text {
   separator: csv.Separator = if for_excel { ';' } else { ',' }
-  row.map(cell => written(cell, separator, for_excel)).join("{Char(separator)}") + "\n"
+  row.map(cell => written(value(cell, separator, for_excel), separator)).join("{Char(separator)}")
+    + "\n"
+}
+
+// Returns what the cell holds, before any quotes are put around it.
+fn value(cell: Cell, separator: csv.Separator, for_excel: Bool) -> Text {
+  claim if for_excel { not marks.would_run(result) }
+  claim for_excel or result == cell.text or result == names.tidy(cell.text)
+
+  // A site can spell a name on several lines, and it's the same name on one.
+  is_like_a_row = audit_log.may_hide_a_row(cell.text, separator)
+  kept: Text = if is_like_a_row { names.tidy(cell.text) } else { cell.text }
+  if for_excel { marks.add(kept, cell.has_twin) } else { kept }
 }
 
 // csv's writers quote more cells than a sheet may, and the one for spreadsheets has its own marks.
-fn written(cell: Cell, separator: csv.Separator, for_excel: Bool) -> Text {
-  // A site can spell a name on several lines, and it's the same name on one.
-  var kept: Text = if audit_log.may_hide_a_row(cell.text, separator) {
-    names.tidy(cell.text)
-  } else {
-    cell.text
-  }
-
-  if for_excel { kept = marks.add(kept, cell.has_twin) }
-  needs_quotes = kept.bytes.any(byte => byte == separator or byte is '"' | '\n' | '\r')
-  if needs_quotes { `"` + kept.replace(`"`, `""`) + `"` } else { kept }
+fn written(cell: Str, separator: csv.Separator) -> Text {
+  needs_quotes = cell.bytes.any(byte => byte == separator or byte is '"' | '\n' | '\r')
+  if needs_quotes { `"` + cell.replace(`"`, `""`) + `"` } else { cell }
 }
