@@ -60,11 +60,16 @@ all its retests. Standard error compares the sheet with all that's wanted, here 
   `--only waived`.
 - `--page PAGE` keeps just that page's retests, and `--setup NAME`, which can be repeated, just those
   setups. Pages are chosen from what's left.
-- `--excel` separates cells with semicolons, and starts with a byte-order mark. Import the columns as
-  text, or a spreadsheet may turn `1.4.3` into a date, or run a cell that starts with `=`.
+- `--excel` separates cells with semicolons, and starts with a byte-order mark. It puts an apostrophe
+  in front of any cell that starts with `=`, `+`, `-` or `@`, as in `'- no label`, so that a
+  spreadsheet won't run it. Still import the columns as text, or it may turn `1.4.3` into a date.
 
 **2. Fill it in.** Change `planned` to `passed` or `failed`, correct the date if needed, and write any
 remark under `note`. Rows that you didn't reach stay `planned`, and change nothing.
+
+A name can get the apostrophe too, as in `'+ button`. Leave it there, and keep the `last_failed` column,
+and the row is read as `+ button`. Take it off if you copy the name into another log. If there's also
+something that's really called `'+ button`, the sheet has a zero-width space in place of the apostrophe.
 
 ```csv
 date,event,page,component,criterion,element,setup,severity,until,note,status,due,last_failed,last_note
@@ -85,9 +90,10 @@ as fixed, and the next sheet, which needs a file of its own, has just the menu b
 it. Keep a retired page or component listed for as long as the log mentions it.
 
 **The log** is UTF-8 CSV, with commas or semicolons, like [example/log.csv](example/log.csv). It needs
-all ten of the example's columns, in any order, and others are ignored. Every row has a `date`, such
-as 2027-01-31, and an `event`. It names its defect by the `component` (or with none, the `page`), the
-`criterion` and the `element`, which may be blank.
+all ten of the example's columns, in any order. Others are ignored, except that `last_failed` tells a
+sheet's rows from the rest. Every row has a `date`, such as 2027-01-31, and an `event`. It names its
+defect by the `component` (or with none, the `page`), the `criterion` and the `element`, which may be
+blank.
 
 | Event | Means | Needs | May have |
 |-|-|-|-|
@@ -112,17 +118,22 @@ modules beside its own, and isn't a package for `stet add`:
 ```stet
 import time { Date }
 import ./audit_log
+import ./marks
 import ./register { Register }
 import ./report { DefectReport, Report }
 import ./site { Site }
 
 pub fn overdue(site_json: Str, log_csv: Str, day: Date) -> List<DefectReport> {
   site = Site.from_json(site_json)
-  entries = audit_log.parse(site, "log.csv", log_csv)
+  var entries = audit_log.parse(site, "log.csv", log_csv)
+  marks.take_off(edit entries)
   register = Register.of(site, entries, day)
   Report.new(site, register).defects.filter(defect => defect.is_overdue)
 }
 ```
+
+With several logs, call `marks.take_off` once, on all their entries. It takes the apostrophes off the
+criteria and elements of a sheet that came from `sheet.text(plan, for_excel: true)`.
 
 If your entries don't come from CSV, build them as src/entry.stet describes. `Register.of` refuses one
 whose names didn't come from the site. Give `Report.new` that same site.
@@ -185,14 +196,19 @@ pub fn keyboard_sheet(site: Site, report: Report, entries: [Entry]) -> Text {
 - `Subject.new` tells defects apart by just their place and the keys of their criterion and element.
 - `keep_only` and `keep_page` keep exactly the defects that were asked for, in order. The totals count
   those that are left.
+- A cell's value in an `--excel` sheet never starts with `=`, `+`, `-` or `@`. In another sheet it gets
+  no mark. Quoting the values and joining them into rows is only tested.
+- `marks.take_off` changes only a sheet's rows, and only in the defect that they name. That it picks
+  the right defect is only tested.
 
 src/history.stet has the rules that the proofs compare the code with, and src/promises.stet has the
 harms that they rule out.
 
 **Where the proofs stop.** They begin with a site's description and a list of entries, and end with a
-`Report` or a `Plan`, so they cover neither the files, the printed text nor the sheet. They don't say
-that any log or site is accepted, which spellings share a key, or that a call never panics. Which
-setups a claimed fix reaches is proved for one entry at a time, and only tested over a whole log.
+`Report` or a `Plan`, so apart from the marks, they cover neither the files, the printed text nor the
+sheet. They don't say that any log or site is accepted, which spellings share a key, or that a call
+never panics. Which setups a claimed fix reaches is proved for one entry at a time, and only tested
+over a whole log.
 
 **Only tested:**
 - Against a slow model, on generated logs of several defects in several spellings: reading the CSV,
@@ -202,8 +218,9 @@ setups a claimed fix reaches is proved for one entry at a time, and only tested 
 - Against that model too: every cell of a sheet, the order of its rows and the plan's totals. A sheet
   reads back after its log, changes no report or plan if it's untouched, and otherwise does just what
   its marked rows would do if they were typed into the log.
-- On generated names, with quotes, line breaks and invisible characters: that a sheet's rows read back
-  as the same defect, page and setup.
+- On generated names, with quotes, line breaks, invisible characters and signs, or that differ only by
+  an apostrophe: that a sheet's rows read back as the same defect, page and setup, and that no cell of
+  an `--excel` sheet starts like a formula.
 - On generated layouts: that the separator, blank rows before the header and other columns change
   nothing.
 - By examples: reading the site, the other refusals, that no row is skipped, even between two stray
@@ -211,8 +228,9 @@ setups a claimed fix reaches is proved for one entry at a time, and only tested 
   options, the count of later entries, the rest of the report's order, its wording, and how a sheet's
   cells are quoted.
 - By scripts: test/large.sh runs half a million entries, which take about 2 seconds and about 500 MB.
-  It also plans 240,000 retests, which takes about 3 seconds and 600 MB, and hands that sheet back.
-  test/machine.sh checks the local date, and a report that can't be written.
+  It also plans 240,000 retests, which takes about 3 seconds and 600 MB, and hands that sheet back,
+  with marks and without. test/machine.sh checks the local date, and a report that can't be
+  written.
 
 **Checked at run time:** that a page's own defect is tested on that page, whenever an entry is built,
 that the site given to `Report.new` has the register's components, and that the entries given to

@@ -20,14 +20,14 @@ import ./site { Site }
 
 // Reports which of a site's accessibility defects are open, overdue, unverified or back again.
 data Options {
-  site: cli.File,      // the site's pages, components, setups and deadlines, as JSON
-  logs: Logs,          // findings, claimed fixes, retests and waivers, as CSV
-  on: Date?,           // report as of the end of this day (default: today)
-  only: List<View>,    // show only these defects
-  page: Text?,         // show only the defects that affect this page
-  plan: PlanSize?,     // in place of the report, print a sheet of retests for at most N pages
+  site: cli.File,  // the site's pages, components, setups and deadlines, as JSON
+  logs: Logs,  // findings, claimed fixes, retests and waivers, as CSV
+  on: Date?,  // report as of the end of this day (default: today)
+  only: List<View>,  // show only these defects
+  page: Text?,  // show only the defects that affect this page
+  plan: PlanSize?,  // in place of the report, print a sheet of retests for at most N pages
   setups: List<Text>,  // plan only the retests in this setup
-  excel: Bool,         // write the sheet with semicolons and a byte-order mark
+  excel: Bool,  // use semicolons and a byte-order mark, and keep cells from running as formulas
 }
   where plan is not none or setups.is_empty(), "--setup needs --plan",
     plan is not none or not excel, "--excel needs --plan"
