@@ -156,59 +156,67 @@ pub fn keyboard_sheet(site: Site, report: Report, entries: [Entry]) -> Text {
 ## What's proved, and what's tested
 
 **Proved of the report, for every list of entries that's accepted:**
-- A failure stands until that defect passes on the same page and in the same setup. The last such
-  result stands, going by date and then by the list's order. A defect is reported as fixed exactly when
+- A failure stands until that defect passes on the same page and in the same setup. The last result
+  there counts, going by date and then by the list's order. A defect is reported as fixed exactly when
   none of its failures stands, so claims, waivers and audits of other pages close nothing. The pages to
   retest are exactly those where one stands.
 - An entry changes no defect but the one that it names.
 - The report has each defect in the log so far exactly once, with the name and the date of its first
   entry. Overdue defects come first.
-- A defect's returns are exactly the days on which it failed after being fixed on an earlier day. One
-  that's fixed in one report and unfixed in a later one is back again.
-- A setup is back again exactly when it's failing and has ever failed after being fixed on an
-  earlier day, and it has the last such day. A defect is back again exactly when it's unfixed and
-  has a return, or one of its setups is back. So it's back if a setup is fixed in one report and
-  failing in a later one.
-- A defect's deadline and severity are those that NOTES.md's rules give. A later report never has a
-  later deadline, unless the defect was fixed at the end of some day in between.
+- A defect's "came back" dates are exactly the days on which it failed after being fixed on an earlier
+  day. The same goes for one setup, which shows the last such day for as long as it's failing.
+- A defect is back again exactly when it has come back and isn't fixed, or when one of its setups has
+  come back and is failing. So if a defect or a setup is fixed on one day and failing on a later one,
+  the defect is back again.
+- A defect's deadline and severity are those that NOTES.md's rules give. A deadline never moves later,
+  unless the defect has been fixed at the end of some day since it was set.
 - A defect is overdue exactly when its deadline has passed and it still fails in a setup that has no
-  waiver in force. A setup's waiver is always one that was logged for it. So a finding that nobody has
-  passed or waived is overdue once its own days are up, whatever else is in the log.
-- A failing setup has exactly the waiver that NOTES.md's rules give. If it fails with a more urgent
-  severity than the defect had when it was waived, it has none until it's waived again.
-- Each claim or waiver that names a setup comes after a failure of that defect in that setup, even if
-  it's after the report's day. So no list that has one for the wrong setup is accepted.
+  waiver in force. So a finding that nobody has passed or waived is overdue once its own days are up,
+  whatever else is in the log.
+- A failing setup has exactly the waiver that NOTES.md's rules give, and never one that wasn't logged
+  for it. If it fails with a more urgent severity than the defect had when it was waived, it has none
+  until it's waived again.
+- A claim or a waiver is never accepted for a setup in which the defect hasn't yet failed, even if
+  it's dated after the report's day.
 - A component's defect lists each page that the site has for that component, each page where it's still
   failing, and no others.
 
 **Proved of a plan that's made from that report:**
-- It has each wanted retest of its pages exactly once, and nothing else. So each is a failure that
-  stands, and with no filter, only a waived one is left off a page that's taken.
-- Its pages are the first N by NOTES.md's rule, in order, or all that have a wanted retest if there
-  are fewer. That goes by each retest's `status`, `due` and `last_failed`. Filling those in is only
+- For the pages that it takes, it has each retest that the options ask for exactly once, and nothing
+  else. Each is a failure that stands. With no filter, only waived ones are left off those pages.
+- Its pages are the first N by NOTES.md's rule, in order, or all that have such a retest if there are
+  fewer. That goes by each retest's `status`, `due` and `last_failed`. Filling those in is only tested.
+- A single `planned` entry changes no defect. That a whole sheet of them changes nothing is only
   tested.
-- A `planned` entry changes no defect when it's applied, and is accepted there just if its defect is
-  known. That's proved for one entry at a time, and only tested over a whole log.
 
 **Proved of the other calls:**
 - A site that's accepted has exactly the pages that its description lists for each component, and the
   days that it gives each severity.
-- `Subject.new` tells defects apart by just their place and the keys of their criterion and element.
+- `Subject.new` tells defects apart by just their page or component, their criterion and their element.
+  Which spellings count as the same is only tested.
 - `keep_only` and `keep_page` keep exactly the defects that were asked for, in order. The totals count
   those that are left.
-- A cell's value in an `--excel` sheet never starts with `=`, `+`, `-` or `@`. In another sheet it gets
-  no mark. Quoting the values and joining them into rows is only tested.
-- `marks.take_off` changes only a sheet's rows, and only in the defect that they name. That it picks
-  the right defect is only tested.
+- The step that marks a cell for `--excel` never leaves it starting with `=`, `+`, `-` or `@`, and adds
+  no mark without `--excel`. That every cell of a sheet goes through that step, keeps its text and is
+  quoted properly is only tested.
+- `marks.take_off` changes only a sheet's rows, and only which defect they name. That a row comes back
+  as the defect, page and setup that it was printed for is only tested. [REVIEWS.md](REVIEWS.md) has a
+  case where it doesn't.
 
 src/history.stet has the rules that the proofs compare the code with, and src/promises.stet has the
 harms that they rule out.
 
-**Where the proofs stop.** They begin with a site's description and a list of entries, and end with a
-`Report` or a `Plan`, so apart from the marks, they cover neither the files, the printed text nor the
-sheet. They don't say that any log or site is accepted, which spellings share a key, or that a call
-never panics. Which setups a claimed fix reaches is proved for one entry at a time, and only tested
-over a whole log.
+**Where the proofs stop:**
+- They begin with a site's description and a list of entries, and end with a `Report` or a `Plan`.
+  Reading the files, printing the report and writing the sheet are only tested, but for the two steps
+  on marks above.
+- Whether an unfixed defect or setup is open, unverified or waived is only tested over a whole log.
+  `--only`, the totals and plans go by those statuses, so what's proved of them takes the statuses as
+  given.
+- Where two days are compared, both reports come from the same entries. An entry that's handed in late
+  can change the past. A defect that last week's report showed as fixed may then never have been, and
+  be open without being back again.
+- They don't say that a correct log or site is accepted, or that a call never panics.
 
 **Only tested:**
 - Against a slow model, on generated logs of several defects in several spellings: reading the CSV,
