@@ -64,3 +64,72 @@ Each of these was seen, and follows the rules as they're written, but could hurt
    spreadsheet was at hand to try it.
 6. **A second `--page` silently replaces the first,** though `--only` and `--setup` add up. So
    `--page / --page /cart` leaves out the defects that are only on `/`.
+
+## 2027-01-07, at 55a1edc
+
+A second look, where the first didn't. One minor bug, and the one above is still open. The inputs use
+example/site.json and `--on 2027-01-07`, and each log has the usual header.
+
+### What was tried
+- Every letter, mark, digit and sign below U+30000 in Unicode 14, in upper and lower case, composed and
+  not. Only `ı` split a defect.
+- 12,000 logs and sheets with two stray quotes, in shuffled columns and with each separator. All were
+  refused, and all were accepted without those quotes. The example log, cut at every byte, was refused
+  or lost only its later rows or the end of a note.
+- 2,000 sheets from entries that a library caller built, with odd names. Each row came back as its own
+  defect, and a second `marks.take_off` changed nothing.
+- Wrong and repeated options, time zones, odd file names, closed and full outputs, and line numbers in
+  messages. Also rows of one day in another order, and a site that's edited between audits.
+- 10,000 logs, 16,384 columns, a million blank rows, 5,000 setups, 100,000 components, 200,000 pages,
+  and 15,000 returns of each of ten defects. None took much over 2 seconds.
+
+### Bug: a Turkish name in capitals is another defect
+    2026-10-01,found,/,,2.1.1,Çıkış,keyboard,critical,,
+    2026-10-05,passed,/,,2.1.1,Çıkış,keyboard,,,
+    2027-01-04,found,/,,2.1.1,ÇIKIŞ,keyboard,critical,,
+
+**Right answer:** one defect, first found 2026-10-01 and back again, as it is when the last row has
+`çıkış`. NOTES.md says that names match whatever their case, and rule 3 that a defect that comes back is
+the same defect.
+
+**What it did:** it exits with 0, and shows two defects, one fixed and one new, with `0 back again`.
+`İletişim` and `iletişim` split too. It takes a name with `ı` or `İ`, so Romanian and Hungarian are safe.
+
+### For the owner to decide
+Each of these was seen, and follows the rules as they're written, but could hurt a user.
+
+1. **The order of one day's rows can move a deadline by 83 days.** As written, this defect is `critical`
+   and 30 days overdue. Swap the last two rows, and it's `minor` and not due until 2027-03-01, though
+   the same keyboard blocker is back. The order of two auditors' logs would do the same.
+
+       2026-10-01,found,/cart,,2.1.1,Pay,keyboard,critical,,
+       2026-10-05,passed,/cart,,2.1.1,Pay,keyboard,,,
+       2026-12-01,failed,/cart,,2.1.1,Pay,keyboard,,,
+       2026-12-01,found,/cart,,2.1.1,Pay,screen reader,minor,,
+
+2. **A waiver whose row says `minor` can hide a critical failure,** since that cell is accepted and
+   ignored. Here the defect ends up `waived` with no end date, and isn't overdue, because it had been
+   critical in a setup that was already fixed. The same happens if a critical failure is handed in
+   late, and is dated the day before the waiver.
+
+       2026-10-01,found,/cart,,2.1.1,Pay,keyboard,critical,,
+       2026-10-01,found,/cart,,2.1.1,Pay,screen reader,minor,,
+       2026-10-05,passed,/cart,,2.1.1,Pay,keyboard,,,
+       2026-10-06,waived,/cart,,2.1.1,Pay,screen reader,minor,,Only minor
+       2026-12-01,failed,/cart,,2.1.1,Pay,screen reader,critical,,
+
+3. **A result that's typed under a sheet's `status` is lost without a word.** That column says `open`,
+   so it's an easy place to write `passed` or `failed`. The row stays `planned`, and the report doesn't
+   change.
+4. **New repair times change old deadlines.** Raise `serious` from 30 to 120 days in the site, and the
+   example's coupon field is no longer overdue. README.md doesn't warn of it.
+5. **A name that's copied from the report can split its defect.** A direction mark (U+200E) inside a name
+   doesn't count, but the report prints it as `�`, which does. A `found` row with that copy makes a
+   second defect that looks the same, and the return is missed.
+6. **A retired page can head every plan.** A component's failure there stands even once the site no
+   longer lists the component on it, and is the oldest. It can't be waived for that page alone, so the
+   way out is to log a pass that nobody saw.
+7. **An ordinary note can be refused as "a quote is left open".** One that did has a date on its first
+   line, and then five lines such as `NVDA, failed` and `VoiceOver, passed`.
+8. **A sheet that's printed to a terminal can drive it.** An escape sequence in an element goes out as
+   it is with `--plan`, though the report replaces it.
