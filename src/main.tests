@@ -336,6 +336,59 @@ test "a waiver outlasts findings that are no more urgent, and those after the re
   expect_run(rows, CommandResult { stdout })
 }
 
+test "a waiver covers its own setup's severity, though another setup's is more urgent"
+    with scenarios {
+  rows = [
+    "2026-10-01,found,/cart,,2.1.1,Pay,keyboard,critical,,",
+    "2026-10-01,found,/cart,,2.1.1,Pay,screen reader,minor,,",
+    "2026-10-05,passed,/cart,,2.1.1,Pay,keyboard,,,",
+    "2026-10-05,failed,/cart,,2.1.1,Pay,screen reader,,,",
+    "2026-10-06,waived,/cart,,2.1.1,Pay,screen reader,minor,,Only minor",
+    "2026-12-01,failed,/cart,,2.1.1,Pay,screen reader,critical,,",
+    "2026-11-02,found,/,,4.1.2,Search,keyboard,critical,,",
+    "2026-11-02,found,/,,4.1.2,Search,screen reader,minor,,",
+    "2026-11-03,waived,/,,4.1.2,Search,,,,Being replaced",
+    "2026-12-01,failed,/,,4.1.2,Search,keyboard,critical,,",
+    "2026-12-01,failed,/,,4.1.2,Search,screen reader,serious,,",
+  ]
+
+  stdout = """
+    2 defects on 2027-01-07: 2 open, 0 unverified, 0 waived, 0 fixed
+    Of those, 2 overdue and 0 back again
+
+    Page /cart: 2.1.1, Pay
+      open, 91 days overdue
+      critical, first found 2026-10-01, due 2026-10-08
+      keyboard: fixed 2026-10-05
+      screen reader: open; retest /cart
+
+    Page /: 4.1.2, Search
+      open, 59 days overdue
+      critical, first found 2026-11-02, due 2026-11-09
+      keyboard: waived; retest /; waiver has no end date (Being replaced)
+      screen reader: open; retest /
+
+    """
+  expect_run(rows, CommandResult { stdout })
+}
+
+test "a minor waiver is refused once a critical failure before it is handed in" with scenarios {
+  rows = [
+    "2026-10-01,found,/cart,,2.1.1,Pay,screen reader,minor,,",
+    "2026-10-06,waived,/cart,,2.1.1,Pay,screen reader,minor,,Only minor",
+  ]
+
+  stderr = "findings: log.csv:3: the waiver says \"minor\", but the defect is \"critical\" in "
+    + "\"screen reader\"\n"
+  with_files(() => {
+    write_file("site.json", client_site)
+    write_file("log.csv", log_of(rows))
+    write_file("late.csv", log_of(["2026-10-05,failed,/cart,,2.1.1,Pay,screen reader,critical,,"]))
+    expect run_command("site.json log.csv late.csv --on 2027-01-07")
+      == CommandResult { exit_code: 1, stderr }
+  })
+}
+
 test "a waiver for a setup where the defect has never failed is refused" with scenarios {
   rows = [
     "2026-10-05,found,/cart,,3.3.2,Coupon field,keyboard,serious,,",
