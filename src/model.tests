@@ -91,6 +91,7 @@ data Step {
   level: Level,
   // it leaves out what it can: a retest's severity, or a claim's or a waiver's setup
   is_brief: Bool,
+  is_stated: Bool,  // as a waiver, it fills in the severity
   waived_for: Day?,
   note: u8?,  // a waiver's is always "why"
 }
@@ -133,7 +134,7 @@ fn Step.row(self) -> Text {
   page = if @has_check() or @component is none { @page.path } else { "" }
   component = @component?.name else ""
   setup = if @has_check() or not @is_brief { @setup.title } else { "" }
-  severity = if @is_graded() { @level.name } else { "" }
+  severity = if @is_graded() or @kind == :waived and @is_stated { @level.name } else { "" }
   until = if @kind == :waived and @last_waived_day() is some(n) { "{day(n)}" } else { "" }
   note = if @kind == :waived { "why" } else { note_text(@note) }
   names = [page, component, @fault.criterion, @fault.element, setup, severity]
@@ -204,11 +205,11 @@ fn expected_setup(steps: [Step], setup: TestedSetup, today: Int) -> SetupReport 
 }
 
 // It's the last one that was logged for the setup, unless the setup has come back since then, or
-// has been given a severity with fewer days than the defect had.
+// has been given a severity with fewer days than it had.
 fn expected_waiver(steps: [Step], setup: TestedSetup) -> Waiver? {
   at = try steps.find_last_where(step => step.kind == :waived and step.covers(setup))
   is_outgrown = steps[at..].any(step => {
-    step.is_graded() and step.setup == setup and step.level.days < most_urgent(steps[..at]).days
+    step.is_graded() and step.setup == setup and step.level.days < level_in(steps[..at], setup).days
   })
 
   if is_outgrown or openings(steps, [setup]).any(opened => opened > at) { return none }
@@ -241,6 +242,33 @@ fn latest_spell(steps: [Step]) -> List<(Int, Level)> {
 fn most_urgent(steps: [Step]) -> Level {
   levels = latest_spell(steps).map(((_, level)) => level)
   levels.first_where(level => levels.all(other => level.days <= other.days)) else panic("it failed")
+}
+
+fn before_day_of(steps: [Step], at: Int) -> List<Step> {
+  steps.filter(step => step.date < steps[at].date)
+}
+
+// It's the most urgent that the setup's rows have given since it last came back. A row that gives
+// none repeats the day before's, which is only news on the day of a return.
+fn own_level(steps: [Step], setup: TestedSetup) -> Level? {
+  start = try openings(steps, [setup]).last()
+  repeated = own_level(before_day_of(steps, start), setup)
+  failures = steps[start..].filter(step => step.is_failure() and step.setup == setup)
+  levels = failures.filter_map(step => {
+    if step.is_graded() {
+      step.level
+    } else if step.date == steps[start].date {
+      repeated
+    } else {
+      none
+    }
+  })
+
+  levels.min_by(level => level.days)
+}
+
+fn level_in(steps: [Step], setup: TestedSetup) -> Level {
+  own_level(steps, setup) else most_urgent(steps)
 }
 
 fn expected_pages(first: Step, setups: [SetupReport]) -> List<Page> {
@@ -307,6 +335,30 @@ fn is_for_wrong_setup(steps: [Step], at: Int) -> Bool {
   })
 }
 
+// Returns true if the step at this position is a waiver whose severity allows more days than that
+// of a failing setup that it covers.
+fn is_too_mild(steps: [Step], at: Int) -> Bool {
+  step = steps[at]
+  if step.kind != :waived or not step.is_stated { return false }
+  past = taken_before(steps, at).filter(it => it.has_defect_of(step)).sorted_by(it => it.date)
+  TestedSetup.all.any(setup => {
+    step.covers(setup)
+      and not is_clear(past, [setup])
+      and step.level.days > level_in(past, setup).days
+  })
+}
+
+// Leaves blank each claim's or waiver's setup, and then each waiver's severity, that's refused.
+fn mended(steps: [Step]) -> List<Step> {
+  scoped = List.filled_by(steps.size, at => {
+    Step { ..steps[at], is_brief: steps[at].is_brief or is_for_wrong_setup(steps, at) }
+  })
+
+  List.filled_by(scoped.size, at => {
+    Step { ..scoped[at], is_stated: scoped[at].is_stated and not is_too_mild(scoped, at) }
+  })
+}
+
 fn refusal_on(today: Int, rows: [Text]) -> Text? {
   _ = report_on(today, rows.map(row => row[..])) catch Refused(refusal) { return "{refusal}" }
   none
@@ -325,18 +377,17 @@ fn expect_agreement(steps: [Step]) {
   }
 
   positions = List.filled_by(steps.size, at => at)
-  wrong = positions.filter(at => is_for_wrong_setup(steps, at))
+  wrong = positions.filter(at => is_for_wrong_setup(steps, at) or is_too_mild(steps, at))
   if wrong.min_by(at => (steps[at].date, at)) is some(first) {
+    step = steps[first]
+    named = if is_for_wrong_setup(steps, first) { step.setup.title } else { step.level.name }
     for today in [1, 80] {
       message = refusal_on(today, rows) else "it's accepted"
-      expect message.starts_with("log:{first + 2}: ") and message.contains(steps[first].setup.title)
+      expect message.starts_with("log:{first + 2}: ") and message.contains(named)
     }
 
-    // With those setups left blank, the log is accepted, and still has a report to check.
-    expect_agreement(positions.map(at => {
-      Step { ..steps[at], is_brief: steps[at].is_brief or wrong.has(at) }
-    }))
-
+    // With those cells left blank, the log is accepted, and still has a report to check.
+    expect_agreement(mended(steps))
     return
   }
 
@@ -395,6 +446,14 @@ test "waivers are kept and dropped as the model says" (first: Step, later: List<
   findings = TestedSetup.all.map(setup => Step { ..found, setup })
   waiver = Step { ..found, kind: :waived }
   expect_agreement(findings + [waiver] + later.map(step => step.about(first)))
+}
+
+// Here the defect is critical when it's waived, but one of its setups is only minor.
+test "each setup's own severity is waived as the model says" (first: Step, later: List<Step>) {
+  found = Step { ..first, date: 1, kind: :found, setup: :screen_reader, level: :minor }
+  blocked = Step { ..found, setup: :keyboard, level: :critical }
+  waiver = Step { ..found, kind: :waived, is_stated: false }
+  expect_agreement([blocked, found, waiver] + later.map(step => step.about(first)))
 }
 
 // From here on, the model is of plans.
@@ -461,16 +520,14 @@ fn Wanted.cells(self, today: Int, for_excel: Bool) -> List<Text> {
   })
 }
 
-// Makes a finding of each defect's first step, and leaves out each setup that would be refused.
+// Makes a finding of each defect's first step, and leaves out each cell that would be refused.
 fn accepted(steps: [Step]) -> List<Step> {
   found = List.filled_by(steps.size, at => {
     is_known = taken_before(steps, at).any(other => other.has_defect_of(steps[at]))
     if is_known { steps[at] } else { Step { ..steps[at], kind: :found } }
   })
 
-  List.filled_by(found.size, at => {
-    Step { ..found[at], is_brief: found[at].is_brief or is_for_wrong_setup(found, at) }
-  })
+  mended(found)
 }
 
 // Checks the plan and its sheet, and returns the retests that the sheet has.
