@@ -15,8 +15,7 @@
 5. An unfixed defect that's past its deadline is overdue, unless a waiver is in force for every setup
    where it fails. Finding it again never buys more time.
 6. A mistake in the log is refused, and never skipped.
-7. A waiver never hides a later failure in its setup that's logged as more urgent than what was
-   waived.
+7. A waiver never hides a later failure that's logged as more urgent than its setup was when waived.
 8. A claim or a waiver for a setup where the defect has never failed is refused, and never lost.
 9. A sheet has each wanted retest of its pages exactly once, and nothing else. No page is taken ahead
    of one that ranks before it.
@@ -90,8 +89,15 @@
 - One that names no setup covers those where the defect has failed so far, and none that fails later.
   Neither covers a return.
 - A failure in a setup cancels the claimed fix there.
-- A waiver covers the severity that the defect had when it was logged, and those that allow as many
-  days or more. That's the defect's most urgent in any setup, whatever the waiver's own row says.
+- Each setup has its own severity: the most urgent that its `found` and `failed` rows have given since
+  it last came back, or ever if it hasn't. A row with none repeats the setup's from the day before.
+- A setup that has never been given a severity uses the defect's, but doesn't keep it. The first that
+  it's given stands, even if that's milder.
+- In each setup, a waiver covers the severity that the setup had when it was logged, and those that
+  allow as many days or more.
+- A waiver is refused if its own row gives a severity that allows more days than that of a failing
+  setup that it covers. The message gives the log, the line and the setup. Otherwise that cell changes
+  nothing.
 - A later `found` or `failed` row that gives a severity with fewer days drops the waiver of that row's
   setup, on all pages. Other setups keep theirs, and a `failed` row with no severity drops nothing in
   this way. A new waiver may be logged afterwards, even on the same day.

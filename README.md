@@ -101,12 +101,13 @@ blank.
 | `failed` | A retest that failed | `page`, `setup` | `severity` |
 | `passed` | A retest that passed | `page`, `setup` | |
 | `claimed` | The client says it's fixed | | `setup` |
-| `waived` | It needn't be repaired for now | `note`, with the reason | `setup`, `until` |
+| `waived` | It needn't be repaired for now | `note`, with the reason | `setup`, `until`, `severity` |
 | `planned` | A retest that's still to do, which changes nothing | `page`, `setup` | |
 
-A claim or a waiver can only name a setup in which the defect has already failed. A waiver covers the
-severity that the defect had when it was logged. A later row that gives a more urgent one drops the
-waiver in that row's setup.
+A claim or a waiver can only name a setup in which the defect has already failed. Each setup has its
+own severity, and a waiver covers the one that the setup had when it was logged. A later row that gives
+a more urgent one drops the waiver in that row's setup. A waiver's own `severity` is just a check: it's
+refused if that allows more days than the severity of a failing setup that it covers.
 
 [NOTES.md](NOTES.md) has the finer rules.
 

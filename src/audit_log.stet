@@ -224,7 +224,7 @@ fn read_event(site: Site, row: Row) -> Event {
     :failed => :failed(read_check(site, row, setup), severity)
     :passed => :passed(read_check(site, row, setup))
     :claimed => :claimed(setup)
-    :waived => :waived(setup, read_waiver(row))
+    :waived => :waived(setup, read_waiver(row, severity))
     :planned => :planned(read_check(site, row, setup))
   }
 }
@@ -234,12 +234,12 @@ fn read_check(site: Site, row: Row, setup: Setup?) -> Check {
   Check { page, setup: setup else fail Mistake.blank(:setup) }
 }
 
-fn read_waiver(row: Row) -> Waiver {
+fn read_waiver(row: Row, stated_severity: Severity?) -> Waiver {
   // Its writer may mean just that page, and it would hide the defect on all the others.
   if row.cell(:component) is not none and row.cell(:page) is not none {
     fail Mistake.waiver_for_one_page
   }
 
   until: Date? = if row.cell(:until) is none { none } else { row.date(:until) }
-  Waiver { reason: names.tidy(row.required(:note)), until }
+  Waiver { reason: names.tidy(row.required(:note)), until, stated_severity }
 }

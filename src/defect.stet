@@ -30,6 +30,15 @@ NeverFailed is Shown {
   fn text(self) -> Text { "no earlier entry has this defect failing in \"{@setup}\"" }
 }
 
+// A waiver's own severity allows more days than that of a failing setup that it covers.
+pub data TooMild { stated: Severity, setup: Setup, actual: Severity }
+
+TooMild is Shown {
+  fn text(self) -> Text {
+    "the waiver says \"{@stated.name}\", but the defect is \"{@actual.name}\" in \"{@setup}\""
+  }
+}
+
 // The deadline would be later than any date that can be written.
 pub data DeadlineTooFar {}
 
@@ -74,7 +83,7 @@ pub spec fn Defect.setup_follows(
   cover: Cover? = if event is :waived(scope, waiver)
       and (scope is none or scope == setup)
       and before.tracks.has(setup) {
-    Cover { waiver, severity: before.severity }
+    Cover { waiver, severity: before.tracks.get(setup)?.severity else before.severity }
   } else if is_return or kept is some(held) and history.is_worse_in(event, setup, held.severity) {
     none
   } else {
@@ -85,6 +94,17 @@ pub spec fn Defect.setup_follows(
     and @is_settled_in(setup, day) == (before.is_settled_in(setup, day) and not is_failure)
     and @tracks.get(setup)?.returned_on
       == if is_return { day } else { before.tracks.get(setup)?.returned_on }
+}
+
+// Returns true if the event is a waiver that says it's for less than a failing setup that it
+// covers.
+pub spec fn Defect.is_understated(self, event: Event) -> Bool {
+  :waived(scope, waiver) = event else return false
+  waiver.stated_severity is some(stated) and any setup, track in @tracks {
+    (scope is none or scope == setup)
+      and not track.failing_pages.is_empty()
+      and stated.days_to_repair > (track.severity else @severity).days_to_repair
+  }
 }
 
 pub spec fn Defect.is_unchanged_after(self, day: Date) -> Bool {
@@ -119,7 +139,7 @@ pub fn Defect.new(check: Check, severity: Severity, day: Date) -> Defect {
     }
   }
 
-  tracks = Map.of_pairs([(check.setup, Track.new(check.page, day))])
+  tracks = Map.of_pairs([(check.setup, Track.new(check.page, severity, day))])
   Defect { first_found: day, severity, due: deadline(severity, day), tracks }
 }
 
@@ -193,9 +213,11 @@ pub fn Defect.apply(edit self, event: Event, day: Date) {
     every setup: Setup { @setup_follows(old self, setup, event, day) }
   }
 
-  // A claim or a waiver is refused just when it names a setup where the defect has never failed.
+  // A claim or a waiver is refused just when it names a setup where the defect has never failed,
+  // or the waiver is too mild.
   claim if event is :claimed(scope) | :waived(scope, _) {
-    fails == (scope is some(setup) and not (old @tracks).has(setup))
+    fails
+      == (scope is some(setup) and not (old @tracks).has(setup) or (old self).is_understated(event))
   }
 
   // A claim or a waiver reaches the setups that it covers, and no others.
@@ -205,9 +227,9 @@ pub fn Defect.apply(edit self, event: Event, day: Date) {
     }
   }
 
-  claim if event is :waived(scope, waiver) {
-    granted = Cover { waiver, severity: old @severity }
+  claim if succeeds and event is :waived(scope, waiver) {
     every setup, before in old @tracks {
+      granted = Cover { waiver, severity: before.severity else old @severity }
       @tracks.get(setup) is some(after)
         and after.cover == if scope is none or scope == setup { granted } else { before.cover }
     }
@@ -227,6 +249,9 @@ pub fn Defect.apply(edit self, event: Event, day: Date) {
   }
 
   if event.scope() is some(setup) and not @tracks.has(setup) { fail NeverFailed { setup } }
+  if event is :waived(scope, waiver) and waiver.stated_severity is some(stated) {
+    @check_stated_severity(scope, stated)
+  }
 
   match event {
     :found(check, severity) => @record_failure(check, severity, day)
@@ -246,6 +271,14 @@ pub fn Defect.apply(edit self, event: Event, day: Date) {
 
 fn covers(scope: Setup?, setup: Setup) -> Bool { scope is none or scope == setup }
 
+fn Defect.check_stated_severity(self, scope: Setup?, stated: Severity) {
+  for setup, track in @tracks {
+    if not covers(scope, setup) or track.is_fixed() { continue }
+    actual = track.severity_or(@severity)
+    if stated.days_to_repair > actual.days_to_repair { fail TooMild { stated, setup, actual } }
+  }
+}
+
 fn Defect.record_failure(edit self, check: Check, given: Severity?, day: Date) {
   severity = given else @severity
   due = deadline(severity, day)
@@ -261,6 +294,6 @@ fn Defect.record_failure(edit self, check: Check, given: Severity?, day: Date) {
   if edit @tracks.get(check.setup) is some(track) {
     track.record_failure(check.page, given, day)
   } else {
-    @tracks[check.setup] = Track.new(check.page, day)
+    @tracks[check.setup] = Track.new(check.page, given, day)
   }
 }

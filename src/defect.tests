@@ -94,3 +94,39 @@ test "a deadline past the end of the calendar is refused" {
     day: 2,
   }) fails DeadlineTooFar {}
 }
+
+test "a waiver is refused, and changes nothing, if it's too mild for a failing setup that it covers" {
+  var defect = failing_both()
+  defect.apply(:failed(screen_reader("/"), critical()), day(2))
+  before = copy defect
+  waiver = Waiver { reason: "low impact", stated_severity: minor() }
+  expect defect.apply(:waived(each(none, "screen reader"), waiver), day(3)) fails TooMild {
+    stated: minor(),
+    setup: "screen reader",
+    actual: critical(),
+  }
+
+  expect defect == before
+  defect.apply(:waived("keyboard", waiver), day(3))
+  defect.apply(:passed(screen_reader("/")), day(4))
+  defect.apply(:waived(none, waiver), day(5))
+  expect defect.status(day(5)) == :waived
+}
+
+test "a waiver that says it's for more than its setup has covers no more" {
+  var defect = Defect.new(keyboard("/"), minor(), day(1))
+  defect.apply(:waived(none, Waiver { reason: "redesign", stated_severity: critical() }), day(2))
+  defect.apply(:failed(keyboard("/"), critical()), day(3))
+  expect defect.status(day(3)) == :open
+}
+
+test "a setup uses the defect's severity only until it's given one" {
+  var defect = Defect.new(keyboard("/"), critical(), day(1))
+  defect.apply(:failed(screen_reader("/"), none), day(2))
+  defect.apply(:failed(screen_reader("/"), none), day(3))
+  waiver = Event.waived("screen reader", Waiver { reason: "low impact", stated_severity: minor() })
+  expect defect.apply(waiver, day(4)) fails TooMild { .. }
+  defect.apply(:failed(screen_reader("/"), minor()), day(5))
+  defect.apply(waiver, day(6))
+  expect defect.tracks["screen reader"].cover?.severity == minor()
+}

@@ -83,6 +83,7 @@ pub fn Entry.check(self, site: Site) {
   if @event is :waived(_, waiver) {
     if names.trim(waiver.reason).is_empty() { fail EntryError.no_reason }
     if not waiver.holds_on(@date) { fail EntryError.waiver_ends_first }
+    if waiver.stated_severity is some(severity) { site.check_severity(severity) }
   }
 }
 

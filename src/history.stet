@@ -78,6 +78,39 @@ pub spec fn last_return_in(history: [Entry], setup: Setup) -> Date? {
   if is_return_in(earlier, last, setup) { last.date } else { last_return_in(earlier, setup) }
 }
 
+// Returns the history as it was at the end of the day before.
+pub spec fn eve_of(history: [Entry], day: Date) -> [Entry] {
+  claim result.size <= history.size
+
+  last = history.last() else return history
+  if last.date < day { history } else { eve_of(history[..history.size - 1], day) }
+}
+
+// Returns the severity that a failure was logged with, if any.
+pub spec fn given_by(event: Event) -> Severity? {
+  if event is :found(_, given) | :failed(_, some(given)) { given } else { none }
+}
+
+// Of two that allow the same number of days, it's the first.
+pub spec fn most_urgent(first: Severity?, second: Severity?) -> Severity? {
+  if first is some(a) and second is some(b) {
+    if a.days_to_repair <= b.days_to_repair { a } else { b }
+  } else {
+    first else second
+  }
+}
+
+// A setup has the most urgent severity that its failures have given since it last came back. One
+// that gives none repeats the day before's. Returns none if it has never been given one.
+pub spec fn severity_in(history: [Entry], setup: Setup) -> Severity? {
+  last = try history.last()
+  earlier = history[..history.size - 1]
+  kept = severity_in(earlier, setup)
+  if not is_failure_in(last.event, setup) { return kept }
+  counted = given_by(last.event) else severity_in(eve_of(earlier, last.date), setup)
+  if is_return_in(earlier, last, setup) { counted } else { most_urgent(kept, counted) }
+}
+
 // How urgent a repair is, and its last day.
 pub data Terms { severity: Severity, due: Date }
 
@@ -119,7 +152,7 @@ pub spec fn is_worse_in(event: Event, setup: Setup, severity: Severity) -> Bool 
     and given.days_to_repair < severity.days_to_repair
 }
 
-// A setup has the last waiver that reached it, for the severity that the defect had then, until it
+// A setup has the last waiver that reached it, for the severity that the setup had then, until it
 // comes back or fails with a worse one.
 pub spec fn cover_in(history: [Entry], setup: Setup) -> Cover? {
   claim has_failed_in(history, setup) or result is none
@@ -129,7 +162,10 @@ pub spec fn cover_in(history: [Entry], setup: Setup) -> Cover? {
   if last.event is :waived(scope, waiver)
       and (scope is none or scope == setup)
       and has_failed_in(earlier, setup) {
-    return Cover { waiver, severity: (try terms(earlier)).severity }
+    return Cover {
+      waiver,
+      severity: severity_in(earlier, setup) else (try terms(earlier)).severity,
+    }
   }
 
   kept = try cover_in(earlier, setup)

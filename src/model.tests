@@ -12,7 +12,7 @@ import ./report { DefectReport, Report, SetupReport, View }
 import ./retest { Filter }
 import ./samples { day, log_of, plan_on, report_on, shop }
 import ./sheet
-import ./site { Component, Page, Setup }
+import ./site { Component, Page, Setup, Severity }
 import ./track { Status, Waiver }
 
 // There are few of each, so that steps often meet.
@@ -43,6 +43,8 @@ table Level | days: Int {
   serious   | 14
   minor     | 30
 }
+
+fn Level.severity(self) -> Severity { Severity { name: @name, days_to_repair: @days } }
 
 // The site has the header on every page, and the search box only on the home page.
 table TestedComponent {
@@ -208,12 +210,16 @@ fn expected_setup(steps: [Step], setup: TestedSetup, today: Int) -> SetupReport 
 // has been given a severity with fewer days than it had.
 fn expected_waiver(steps: [Step], setup: TestedSetup) -> Waiver? {
   at = try steps.find_last_where(step => step.kind == :waived and step.covers(setup))
-  is_outgrown = steps[at..].any(step => {
-    step.is_graded() and step.setup == setup and step.level.days < level_in(steps[..at], setup).days
+  is_outgrown = steps[at..].any(later => {
+    later.is_graded()
+      and later.setup == setup
+      and later.level.days < level_in(steps[..at], setup).days
   })
 
   if is_outgrown or openings(steps, [setup]).any(opened => opened > at) { return none }
-  Waiver { reason: "why", until: steps[at].last_waived_day().map(day) }
+  step = steps[at]
+  stated_severity: Severity? = if step.is_stated { step.level.severity() } else { none }
+  Waiver { reason: "why", until: step.last_waived_day().map(day), stated_severity }
 }
 
 fn is_in_force(waiver: Waiver?, today: Int) -> Bool {

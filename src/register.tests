@@ -125,6 +125,7 @@ fn mistaken_entries() -> List<Entry> {
     Severity { ..minor(), days_to_repair: 9 },
   ] {
     events.append([:found(keyboard("/"), severity), :failed(keyboard("/"), severity)])
+    events.push(:waived(none, Waiver { ..waiver, stated_severity: severity }))
   }
 
   for setup in [Setup("mouse"), Setup("Keyboard"), Setup("")] {

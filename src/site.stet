@@ -11,6 +11,12 @@ pub type Setup = distinct Text
 
 pub data Severity { name: Text, days_to_repair: Size }
 
+// Returns the one that allows fewer days. The first wins a tie.
+pub fn more_urgent(first: Severity?, second: Severity?) -> Severity? {
+  some(kept) = first else return second
+  if second is some(other) and other.days_to_repair < kept.days_to_repair { other } else { kept }
+}
+
 // A site as it's written in JSON.
 pub data Description {
   setups: List<Text>,

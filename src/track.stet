@@ -1,18 +1,21 @@
 // The state of one defect in one testing setup.
 
 import time { Date }
-import ./site { Page, Severity }
+import ./site { Page, Severity, more_urgent }
 
 pub type Status = open | unverified | waived | fixed
 
-// `until` is the waiver's last day. Without one, it lasts until the defect is fixed.
-pub data Waiver { reason: Text, until: Date? = none }
+pub data Waiver {
+  reason: Text,
+  until: Date? = none,  // its last day. Without one, it lasts until the defect is fixed.
+  stated_severity: Severity? = none,  // this can get it refused, but doesn't say what it covers
+}
 
 pub fn Waiver.holds_on(self, day: Date) -> Bool {
   if @until is some(last_day) { day <= last_day } else { true }
 }
 
-// A waiver covers the severity that the defect had when it was logged, and any that's no more
+// A waiver covers the severity that its setup had when it was logged, and any that's no more
 // urgent.
 pub data Cover { waiver: Waiver, severity: Severity }
 
@@ -26,12 +29,16 @@ pub type Track {
   pub readonly is_claimed: Bool = false,
   pub readonly cover: Cover? = none,
   pub readonly returned_on: Date? = none,  // the last day that it came back after it was fixed
+  pub readonly severity: Severity?,  // the most urgent that it's been given since then, or ever
+  pub readonly failed_on: Date,  // the last day that it failed
+  earlier_severity: Severity? = none,  // the one that it had the day before that
 }
 
-pub fn Track.new(page: Page, day: Date) -> Track {
+// `given` is the severity that its first failure was logged with, if any.
+pub fn Track.new(page: Page, given: Severity?, day: Date) -> Track {
   claim every other: Page { result.failing_pages.has(other) == (other == page) }
 
-  Track { failing_pages: Set.of([page]), changed_on: day }
+  Track { failing_pages: Set.of([page]), changed_on: day, severity: given, failed_on: day }
 }
 
 pub fn Track.is_fixed(self) -> Bool { @failing_pages.is_empty() }
@@ -43,6 +50,11 @@ pub fn Track.was_fixed_before(self, day: Date) -> Bool { @is_fixed() and @change
 // Returns the day that it last came back, or none if it never has or is fixed again.
 pub fn Track.back_since(self) -> Date? {
   if @is_fixed() { none } else { @returned_on }
+}
+
+// Returns the severity that it had the day before. `day` can't be earlier than its last failure.
+pub fn Track.severity_before(self, day: Date) -> Severity? {
+  if @failed_on < day { @severity } else { @earlier_severity }
 }
 
 pub fn Track.is_waived(self, day: Date) -> Bool {
@@ -76,10 +88,15 @@ pub fn Track.record_failure(edit self, page: Page, given: Severity?, day: Date) 
     and severity.days_to_repair < cover.severity.days_to_repair
   claim @cover == if is_return or is_worse { none } else { old @cover }
 
+  @earlier_severity = @severity_before(day)
+  @failed_on = day
   if @was_fixed_before(day) {
     @returned_on = day
     @cover = none
+    @severity = none
   }
+
+  @severity = more_urgent(@severity, given else @earlier_severity)
 
   if given is some(severity) and @cover is some(cover) and cover.is_outgrown_by(severity) {
     @cover = none
@@ -100,7 +117,11 @@ pub fn Track.record_pass(edit self, page: Page, day: Date) {
 
 pub fn Track.record_claim(edit self) { @is_claimed = true }
 
-// `severity` is the one that the defect has now.
-pub fn Track.record_waiver(edit self, take waiver: Waiver, take severity: Severity) {
-  @cover = Cover { waiver, severity }
+// A setup that has never been given a severity uses its defect's.
+pub fn Track.severity_or(self, defect_severity: Severity) -> Severity {
+  @severity else defect_severity
+}
+
+pub fn Track.record_waiver(edit self, take waiver: Waiver, defect_severity: Severity) {
+  @cover = Cover { waiver, severity: @severity_or(defect_severity) }
 }
