@@ -263,6 +263,47 @@ test "each setup says when it last came back, and the defect counts once" with s
   expect_run(rows, CommandResult { stdout })
 }
 
+test "a blocker that fails again with no severity is still critical" with scenarios {
+  rows = [
+    "2026-10-01,found,/cart,,2.1.1,Pay,keyboard,critical,,",
+    "2026-10-05,passed,/cart,,2.1.1,Pay,keyboard,,,",
+    "2026-12-01,found,/cart,,2.1.1,Pay,screen reader,minor,,",
+    "2026-12-01,failed,/cart,,2.1.1,Pay,keyboard,,,",
+    "2026-10-01,found,/,,4.1.2,Search,keyboard,critical,,",
+    "2026-10-05,passed,/,,4.1.2,Search,keyboard,,,",
+    "2026-12-01,found,/,,4.1.2,Search,screen reader,minor,,",
+    "2026-12-02,failed,/,,4.1.2,Search,keyboard,,,",
+    "2026-10-01,found,/,,2.4.7,Logo,keyboard,critical,,",
+    "2026-10-05,passed,/,,2.4.7,Logo,keyboard,,,",
+    "2026-12-01,found,/,,2.4.7,Logo,keyboard,minor,,",
+    "2026-12-02,failed,/,,2.4.7,Logo,keyboard,,,",
+  ]
+
+  stdout = """
+    3 defects on 2027-01-07: 3 open, 0 unverified, 0 waived, 0 fixed
+    Of those, 2 overdue and 3 back again
+
+    Page /cart: 2.1.1, Pay
+      open, 30 days overdue, back again
+      critical, first found 2026-10-01, came back 2026-12-01, due 2026-12-08
+      keyboard: open, back again since 2026-12-01; retest /cart
+      screen reader: open; retest /cart
+
+    Page /: 4.1.2, Search
+      open, 29 days overdue, back again
+      critical, first found 2026-10-01, came back 2026-12-01, due 2026-12-09
+      keyboard: open, back again since 2026-12-02; retest /
+      screen reader: open; retest /
+
+    Page /: 2.4.7, Logo
+      open, back again
+      minor, first found 2026-10-01, came back 2026-12-01, due 2027-03-01
+      keyboard: open, back again since 2026-12-01; retest /
+
+    """
+  expect_run(rows, CommandResult { stdout })
+}
+
 test "a more urgent finding drops the waiver of its own setup" with scenarios {
   rows = [
     "2026-10-05,found,/contact,header,2.1.1,Menu button,keyboard,minor,,",
