@@ -130,3 +130,32 @@ test "a setup uses the defect's severity only until it's given one" {
   defect.apply(waiver, day(6))
   expect defect.tracks["screen reader"].cover?.severity == minor()
 }
+
+// This tries every three failures after every such start, so swapping neighbors reaches each order.
+test "the order of a day's failures never changes the deadline" {
+  checks = [keyboard("/"), screen_reader("/")]
+  severities: List<Severity?> = [none, critical(), minor()]
+  failures = checks.flat_map(check => severities.map(given => Event.failed(check, given)))
+
+  var start = Defect.new(checks[0], each(critical(), minor()), day(1))
+  start.apply(each(failures), day(1))
+  for check in checks[..each(0..=2)] { start.apply(:passed(check), day(1)) }
+  if each(false, true) { start.apply(:found(checks[1], minor()), day(40)) }
+
+  today = day(each(40, 41))
+  for a in failures {
+    for b in failures {
+      for c in failures {
+        due = due_after(start, [a, b, c], today)
+        expect due_after(start, [b, a, c], today) == due
+          and due_after(start, [a, c, b], today) == due
+      }
+    }
+  }
+}
+
+fn due_after(take start: Defect, events: [Event], today: Date) -> Date {
+  var defect = start
+  for event in events { defect.apply(event, today) }
+  defect.due
+}

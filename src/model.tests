@@ -226,18 +226,25 @@ fn is_in_force(waiver: Waiver?, today: Int) -> Bool {
   waiver is some(given) and (given.until else day(today)) >= day(today)
 }
 
-// A retest that gives no severity has the most urgent one of the latest spell before it.
-fn level_at(steps: [Step], at: Int) -> Level {
-  if steps[at].is_graded() { steps[at].level } else { most_urgent(steps[..at]) }
-}
-
-// Returns the day and the severity of each failure since the defect was found or last came back.
+// Returns the day and the severity of each failure since the defect was found or last came back. A
+// retest that gives none has the more urgent of the defect's and its setup's from the day before.
+// The defect's is only news on the day of a return.
 fn latest_spell(steps: [Step]) -> List<(Int, Level)> {
   start = openings(steps, TestedSetup.all).last() else panic("a defect starts with a finding")
+  old_level: Level? = if start == 0 { none } else { most_urgent(before_day_of(steps, start)) }
   var failures = List<(Int, Level)>()
   for at in start..steps.size {
-    if at == start or steps[at].is_graded() {
-      failures.push((steps[at].day(), level_at(steps, at)))
+    step = steps[at]
+    if step.is_graded() {
+      failures.push((step.day(), step.level))
+    } else if step.is_failure() {
+      if step.date == steps[start].date and old_level is some(level) {
+        failures.push((step.day(), level))
+      }
+
+      if own_level(before_day_of(steps, at), step.setup) is some(level) {
+        failures.push((step.day(), level))
+      }
     }
   }
 
@@ -460,6 +467,33 @@ test "each setup's own severity is waived as the model says" (first: Step, later
   blocked = Step { ..found, setup: :keyboard, level: :critical }
   waiver = Step { ..found, kind: :waived, is_stated: false }
   expect_agreement([blocked, found, waiver] + later.map(step => step.about(first)))
+}
+
+// One day's audit of a page's own defect. Its failures come first, and then the setups that passed.
+data Audit { failures: List<(TestedSetup, Level?)>, keyboard_passes: Bool, reader_passes: Bool }
+
+// Unlike random steps, these often fix the whole defect, and often fail it twice in a day.
+fn steps_of(first: Step, audits: [Audit]) -> List<Step> {
+  found = Step { ..first, date: 1, kind: :found }
+  var steps: List<Step> = [found]
+  for at, audit in audits {
+    step = Step { ..found, date: at % 12 + 1, kind: :failed }
+    for (setup, level) in audit.failures {
+      steps.push(Step { ..step, setup, level: level else step.level, is_brief: level is none })
+    }
+
+    if audit.keyboard_passes { steps.push(Step { ..step, kind: :passed, setup: :keyboard }) }
+    if audit.reader_passes {
+      steps.push(Step { ..step, kind: :passed, setup: :screen_reader })
+    }
+  }
+
+  steps
+}
+
+test "a returning defect's severity is as the model says" (first: Step, audits: List<Audit>) {
+  fixed = Audit { failures: [(:keyboard, :critical)], keyboard_passes: true, reader_passes: true }
+  expect_agreement(steps_of(first, [fixed] + audits))
 }
 
 // From here on, the model is of plans.
