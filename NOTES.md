@@ -23,6 +23,7 @@
     marked `passed` or `failed` is a result for just the defect, page and setup that it was printed for.
 11. No cell of an `--excel` sheet starts with `=`, `+`, `-` or `@`.
 12. Nothing is marked in a sheet without `--excel`, or in the report.
+13. Which of one day's failures is written first never changes the deadline that they give.
 
 ## Other rules
 **Names**
@@ -78,7 +79,9 @@
 - Until a defect is fixed, it keeps the earliest deadline and the most urgent severity that it's been
   given. Of two severities that allow the same number of days, the one given first stays.
 - A defect that returns after it was wholly fixed starts both afresh, counting from the day it came
-  back, with the old severity if the retest gives none.
+  back.
+- For both, a `failed` row with no severity counts as the more urgent of those that the defect and the
+  row's setup had the day before, if any. The defect's wins a tie.
 - A claimed fix doesn't stop the clock, so an unverified defect can be overdue.
 - A deadline after the year 9999 is refused.
 

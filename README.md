@@ -104,6 +104,9 @@ blank.
 | `waived` | It needn't be repaired for now | `note`, with the reason | `setup`, `until`, `severity` |
 | `planned` | A retest that's still to do, which changes nothing | `page`, `setup` | |
 
+A `failed` row with no severity counts as the more urgent of those that the defect and the row's setup
+had the day before.
+
 A claim or a waiver can only name a setup in which the defect has already failed. Each setup has its
 own severity, and a waiver covers the one that the setup had when it was logged. A later row that gives
 a more urgent one drops the waiver in that row's setup. A waiver's own `severity` is just a check: it's

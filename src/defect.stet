@@ -3,7 +3,7 @@
 import time { Date }
 import ./entry { Entry }
 import ./history { History }
-import ./site { Page, Setup, Severity }
+import ./site { Page, Setup, Severity, more_urgent }
 import ./track { Cover, Status, Track, Waiver }
 
 // One page, tested in one setup.
@@ -12,7 +12,7 @@ pub data Check { page: Page, setup: Setup }
 // A claim or a waiver that names no setup covers each one that the defect has failed in so far.
 pub type Event =
   | found(Check, Severity)
-  | failed(Check, Severity?)  // a retest, which keeps the severity unless it gives one
+  | failed(Check, Severity?)  // a retest, which goes by the day before if it gives no severity
   | passed(Check)
   | claimed(Setup?)
   | waived(Setup?, Waiver)
@@ -52,6 +52,8 @@ pub type Defect {
   pub readonly severity: Severity,        // the most urgent since it was found, or last came back
   pub readonly due: Date,                 // the last day to repair it
   pub readonly tracks: Map<Setup, Track>,
+  pub readonly failed_on: Date,        // the last day that it failed
+  earlier_severity: Severity? = none,  // the one that it had the day before that
 }
 
 // Returns true if the defect has failed this check, and hasn't passed it since.
@@ -140,13 +142,18 @@ pub fn Defect.new(check: Check, severity: Severity, day: Date) -> Defect {
   }
 
   tracks = Map.of_pairs([(check.setup, Track.new(check.page, severity, day))])
-  Defect { first_found: day, severity, due: deadline(severity, day), tracks }
+  Defect { first_found: day, severity, due: deadline(severity, day), tracks, failed_on: day }
 }
 
 pub fn Defect.is_fixed(self) -> Bool { @tracks.all((_, track) => track.is_fixed()) }
 
 pub fn Defect.was_fixed_before(self, day: Date) -> Bool {
   @tracks.all((_, track) => track.was_fixed_before(day))
+}
+
+// Returns the severity that it had the day before. `day` can't be earlier than its last failure.
+pub fn Defect.severity_before(self, day: Date) -> Severity? {
+  if @failed_on < day { @severity } else { @earlier_severity }
 }
 
 // A defect has the status of whichever setup is furthest from being fixed.
@@ -280,8 +287,14 @@ fn Defect.check_stated_severity(self, scope: Setup?, stated: Severity) {
 }
 
 fn Defect.record_failure(edit self, check: Check, given: Severity?, day: Date) {
-  severity = given else @severity
+  // A retest with no severity goes by the day before, so that the order of a day's failures doesn't
+  // matter. On the defect's first day there's nothing to go by, and it changes nothing.
+  earlier = @severity_before(day)
+  severity =
+    given else more_urgent(earlier, @tracks.get(check.setup)?.severity_before(day)) else @severity
   due = deadline(severity, day)
+  @earlier_severity = earlier
+  @failed_on = day
   if @was_fixed_before(day) {
     @returns.push(day)
     @severity = severity

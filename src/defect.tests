@@ -159,3 +159,21 @@ fn due_after(take start: Defect, events: [Event], today: Date) -> Date {
   for event in events { defect.apply(event, today) }
   defect.due
 }
+
+test "a retest with no severity takes the defect's if its setup's is no more urgent" {
+  blocker = Severity { name: "blocker", days_to_repair: 7 }
+  var defect = Defect.new(keyboard("/"), critical(), day(1))
+  defect.apply(:failed(screen_reader("/"), each(none, minor(), blocker)), day(1))
+  for check in [keyboard("/"), screen_reader("/")] { defect.apply(:passed(check), day(2)) }
+  defect.apply(:failed(screen_reader("/"), none), day(40))
+  expect defect.severity == critical() and defect.due == day(47)
+}
+
+test "a retest with no severity drops no waiver unless it's the return" {
+  var defect = Defect.new(keyboard("/"), critical(), day(1))
+  defect.apply(:passed(keyboard("/")), day(2))
+  defect.apply(:found(keyboard("/"), minor()), day(40))
+  defect.apply(:waived(none, Waiver { reason: "redesign" }), day(40))
+  defect.apply(:failed(keyboard("/"), none), day(40))
+  expect defect.severity == critical() and defect.status(day(40)) == :waived
+}

@@ -115,6 +115,7 @@ pub spec fn severity_in(history: [Entry], setup: Setup) -> Severity? {
 pub data Terms { severity: Severity, due: Date }
 
 // The first finding sets the terms, and so does a return. Any other failure can only tighten them.
+// One with no severity has the more urgent of the defect's and its setup's from the day before.
 // Returns none for a history that has to be refused.
 pub spec fn terms(history: [Entry]) -> Terms? {
   last = try history.last()
@@ -122,7 +123,12 @@ pub spec fn terms(history: [Entry]) -> Terms? {
   before = terms(earlier)
   severity = match last.event {
     :found(_, given) => given
-    :failed(_, given) => given else (try before).severity
+    :failed(check, given) => {
+      eve = eve_of(earlier, last.date)
+      given
+        else most_urgent(terms(eve)?.severity, severity_in(eve, check.setup))
+        else (try before).severity
+    }
     :passed(_) | :claimed(_) | :waived(_, _) | :planned(_) => return before
   }
 
