@@ -475,6 +475,25 @@ test "a needless pass is accepted, and so are a claim and a waiver after the fix
   expect_run(rows, CommandResult { stdout })
 }
 
+test "ditto marks can't hide a finding whose date is mistyped" with scenarios {
+  rows = [
+    `2027-01-05,found,/,,1.1.1,Logo,keyboard,minor,,"`,
+    `05.01.2027,found,/cart,,3.3.2,Coupon,keyboard,critical,,"`,
+  ]
+
+  stderr = "findings: log.csv:2: a quote is left open, and takes in a later row\n"
+  expect_run(rows, CommandResult { exit_code: 1, stderr })
+}
+
+test "a quote that's open in the header can't hide a finding" with scenarios {
+  log = log_of([`2027-01-01,found,/cart,,1.1.1,Screen 13",keyboard,serious,,,`])
+  stderr = "findings: log.csv:1: a quote is left open, and takes in a later row\n"
+  with_files(() => {
+    write_file("log.csv", log.replace("note", `note,"extra`))
+    expect run_command("site.json log.csv") == CommandResult { exit_code: 1, stderr }
+  })
+}
+
 // From here on, the tests plan retests, on a site with more pages.
 const larger_site = """
   \{
