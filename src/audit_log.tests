@@ -152,20 +152,25 @@ fn cells_of_sheet(moved: Int, rows: [Str] = sheet) -> List<List<Text>> {
   })
 }
 
-// `rows` is a header, and then a row for each day from the first.
-fn expect_no_row_is_hidden(rows: [Str], moved: Int, separator: Str, line_end: Str) {
-  clean = cells_of_sheet(moved, rows)
+// Passes on the text of these rows with each pair of quotes that could start a cell and end one.
+fn with_stray_quotes(clean: [List<Text>], separator: Str, line_end: Str, check: fn(Str)) {
   width = clean[0].size
   for opens in 0..clean.size * width {
     for closes in opens..clean.size * width {
       var cells = copy clean
       cells[opens / width][opens % width].insert(0, `"`)
       cells[closes / width][closes % width].add(`"`)
-      text = cells.map(row => row.join(separator)).join(line_end)
-      entries = read_log(text) catch _ { continue }
-      expect entries.map(entry => entry.date) == day(1).through(day(rows.size - 1))
+      check(cells.map(row => row.join(separator)).join(line_end))
     }
   }
+}
+
+// `rows` is a header, and then a row for each day from the first.
+fn expect_no_row_is_hidden(rows: [Str], moved: Int, separator: Str, line_end: Str) {
+  with_stray_quotes(cells_of_sheet(moved, rows), separator, line_end, text => {
+    entries = read_log(text) catch _ { return }
+    expect entries.map(entry => entry.date) == day(1).through(day(rows.size - 1))
+  })
 }
 
 test "wherever two stray quotes are, each row is read or the log is refused" {
@@ -183,6 +188,24 @@ test "two stray quotes can't hide a planned row either" {
 
   (separator, line_end) = each((",", "\n"), (";", "\r\n\r\n"))
   expect_no_row_is_hidden(rows, each(0..11), separator, line_end)
+}
+
+test "wherever two stray quotes are, a row that makes no sense is still refused" {
+  nonsense = "?|?|?|?|?|?|?|?|?|?|?"
+  rows: List<Str> = each([sheet[0], sheet[1], nonsense], [sheet[0], nonsense, nonsense, sheet[2]])
+  (separator, line_end) = each((",", "\n"), (";", "\r\n\r\n"))
+  with_stray_quotes(cells_of_sheet(each(0..11), rows), separator, line_end, text => {
+    expect read_log(text) fails Refused { .. }
+  })
+}
+
+test "wherever two stray quotes are, a log's only row isn't lost" {
+  with_stray_quotes(cells_of_sheet(each(0..11), sheet[..2]), ",", "\n", text => {
+    entries = read_log(text) catch _ { return }
+
+    // README.md tells of this one, which looks like a heading on two lines.
+    expect entries.size == 1 or text.contains("\"auditor\n2027-01-01\"")
+  })
 }
 
 test "a note may have several lines, and mention dates and results" {
