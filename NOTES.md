@@ -4,6 +4,9 @@
 1. Is a zero-width space the right mark for a name that has a twin? If there's both a `+ button` and a
    `'+ button`, the ticket's apostrophe would turn a result for the first into one for the second.
    Rule 10 outranks it, so there, and only there, the mark is a zero-width space.
+2. Is a cell refused if two of its lines would be rows of the header's width, but a third wouldn't?
+   The ticket can be read either way. It's refused, since otherwise one missing comma would hide all
+   the rows around it. The cost is that a long note can be refused for one line with nine commas.
 
 ## Rules that must always hold
 1. A defect is fixed only when it has passed a retest in every setup, and on every page, where it
@@ -48,6 +51,8 @@
   and an event among them. That's refused, since it's how two stray quotes hide the rows between them.
   Notes could say "planned" before that was an event. So below the header, it only counts if it
   falls in the event column, and the cell's lines make up rows of just the header's width.
+- A cell is also refused if, without its two quotes, two or more of its lines would be rows of just the
+  header's width, whatever they say. A heading is refused if it has both a line break and the separator.
 
 **The order of entries**
 - Entries are taken by date. Those of one day are taken as written, log by log, so the last result

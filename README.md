@@ -112,6 +112,16 @@ own severity, and a waiver covers the one that the setup had when it was logged.
 a more urgent one drops the waiver in that row's setup. A waiver's own `severity` is just a check: it's
 refused if that allows more days than the severity of a failing setup that it covers.
 
+**Stray quotes,** such as two ditto marks, can make several rows into one cell. So a cell of several
+lines is refused if it reads like a row, or if two of its lines would be rows of the header's width. So
+is a heading that has both a line break and the separator. If a real note is refused, put it on one
+line. A row can still get through unseen in two ways:
+- Fewer than two of the lines from one quote to the other have the right number of cells, and what's
+  between the quotes doesn't read like a row: it has under ten values, no well-formed date, or no event
+  other than `planned`.
+- A quote opens the last heading, and another ends the first cell of the log's only row. That looks
+  like a heading on two lines.
+
 [NOTES.md](NOTES.md) has the finer rules.
 
 ## The library

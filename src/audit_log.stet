@@ -66,13 +66,14 @@ pub fn parse(site: Site, log_name: Str, text: Str) -> List<Entry> fails Refused 
     if not next_filled_row(edit rows) { fail Mistake.no_column(:date) }
     line = rows.line
     check_quotes(rows.row, separator, EventName.all)
+    check_headings(rows.row, separator)
     header = Header.of(rows.row)
 
     while next_filled_row(edit rows) {
       line = rows.line
       check_quotes(rows.row, separator, older_events)
       if rows.row.size != header.width { fail Mistake.wrong_width }
-      header.check_planned_in_quotes(rows.row, separator)
+      header.check_rows_in_quotes(rows.row, separator)
       entries.push(read_entry(site, Row { header, cells: rows.row }, "{log_name}:{line}"))
     }
   } catch e {
@@ -112,19 +113,34 @@ fn next_filled_row(edit rows: csv.Reader) -> Bool {
 // A quote that's left open runs on to the next stray one, such as a ditto mark or the inches of
 // 13". That's still valid CSV, but the rows between have become part of one cell.
 fn check_quotes(cells: [Text], separator: csv.Separator, events: [EventName]) {
-  if cells.any(cell => may_hide_a_row(cell, separator, events)) { fail Mistake.row_in_quotes }
+  if cells.any(cell => reads_like_a_row(cell, separator, events)) { fail Mistake.row_in_quotes }
 }
 
-// A cell is never refused for its quotes unless this is true of it.
-pub fn may_hide_a_row(
-  cell: Str,
-  separator: csv.Separator,
-  events: [EventName] = EventName.all,
-) -> Bool {
-  cell.has('\n') and reads_like_a_row(cell, separator, events)
+fn check_headings(headings: [Text], separator: csv.Separator) {
+  if headings.any(heading => heading.has(separator) and (heading.has('\n') or heading.has('\r'))) {
+    fail Mistake.row_in_quotes
+  }
+}
+
+// Below the header, a cell is never refused for its quotes unless this is true of it. `at` is its
+// position in a row of `width` cells.
+pub fn may_hide_a_row(cell: Str, separator: csv.Separator, at: Size, width: Size) -> Bool {
+  makes_two_rows(cell, separator, at, width) or reads_like_a_row(cell, separator, EventName.all)
+}
+
+// Returns true if, without the cell's quotes, two or more of its lines would be rows of that width.
+fn makes_two_rows(cell: Str, separator: csv.Separator, at: Size, width: Size) -> Bool {
+  if not cell.has('\n') { return false }
+  var widths: List<Int> = cell.split('\n').map(line => line.split(separator).count())
+
+  // Its first line follows the cells before it, and its last leads on to the rest.
+  widths[0] += at
+  widths[widths.size - 1] += width - at - 1
+  widths.count(each => each == width) >= 2
 }
 
 fn reads_like_a_row(text: Str, separator: csv.Separator, events: [EventName]) -> Bool {
+  if not text.has('\n') { return false }
   cells = text.lines().flat_map(line => line.split(separator).map(cell => names.trim(cell)))
   cells.size >= Column.all.size
     and cells.any(cell => Date.parse(cell) is not none)
@@ -146,11 +162,12 @@ fn Header.of(headings: [Text]) -> Header {
   Header { positions, width: headings.size, last_failed: keys.find("last_failed") }
 }
 
-// Fails if a cell has taken in a planned row. Unlike a note that mentions a plan, such a cell has
-// lines that match the header's columns, with "planned" as the event.
-fn Header.check_planned_in_quotes(self, cells: [Text], separator: csv.Separator) {
+// Fails if a cell's lines match the header's columns, as a note's seldom do. One such line is
+// enough if it has "planned" as the event, and the others are blank.
+fn Header.check_rows_in_quotes(self, cells: [Text], separator: csv.Separator) {
   for at, cell in cells {
-    if not may_hide_a_row(cell, separator) { continue }
+    if makes_two_rows(cell, separator, at, @width) { fail Mistake.row_in_quotes }
+    if not reads_like_a_row(cell, separator, EventName.all) { continue }
 
     // Blank cells stand in for the rest of its first line and of its last.
     gap = "{Char(separator)}"

@@ -200,12 +200,35 @@ test "wherever two stray quotes are, a row that makes no sense is still refused"
 }
 
 test "wherever two stray quotes are, a log's only row isn't lost" {
-  with_stray_quotes(cells_of_sheet(each(0..11), sheet[..2]), ",", "\n", text => {
+  rows = cells_of_sheet(each(0..11), sheet[..2])
+  with_stray_quotes(rows, ",", "\n", text => {
     entries = read_log(text) catch _ { return }
 
     // README.md tells of this one, which looks like a heading on two lines.
-    expect entries.size == 1 or text.contains("\"auditor\n2027-01-01\"")
+    expect entries.size == 1 or text.contains("\"{rows[0][10]}\n{rows[1][0]}\"")
   })
+}
+
+test "two rows in a cell are refused, even with a row of the wrong width between them" {
+  log = log_of([`2027-01-01,found,/,,1,,keyboard,minor,,"`, "?,?,?", `?,?,?,?,?,?,?,?,?,"`])
+  expect refusal(log) == "log:2: a quote is left open, and takes in a later row"
+}
+
+test "a cell whose only line is a planned row is refused" {
+  note = "\"\n2027-01-02,planned,/,,1,,keyboard,,,,\n\""
+  log = log_of(["2027-01-01,found,/,,1,{note},keyboard,minor,,,Ana"])
+    .replace("note", "note,auditor")
+  expect refusal(log) == "log:2: a quote is left open, and takes in a later row"
+}
+
+test "a heading can have a line break or the separator, but not both" {
+  (heading, answer) = each(
+    ("a\nb;c", "accepted"),
+    ("a,b", "accepted"),
+    ("a{each("\n", "\r\n", "\r")}b,c", "log:1: a quote is left open, and takes in a later row"),
+  )
+
+  expect refusal(log_of([]).replace("note", "note,\"{heading}\"")) == answer
 }
 
 test "a note may have several lines, and mention dates and results" {
@@ -214,6 +237,7 @@ test "a note may have several lines, and mention dates and results" {
     "Seen on:\n/a, /b, /c, /d, /e, /f, /g, /h, /i, /j, /k, 2026-10-05",
     "Seen on:\n/a, /b, /c, /d, /e, /f, /g, /h, /i, /j, /k, failed",
     "Rollout:\n2026-10-05, planned, /a, /b, /c, /d, /e, /f, /g, /h, /i, /j, /k",
+    "Seen on:\n/a, /b, /c, /d, /e, /f, /g, /h, /i\n",
     "Corrects 2026-10-05,2026-10-06,found,/,,1.1.1,Logo,keyboard,minor,,",
   )
 

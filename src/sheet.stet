@@ -55,17 +55,17 @@ fn site_name(kind: NameKind, name: Str, twins: Twins) -> Cell {
 
 fn line(row: [Cell], for_excel: Bool) -> Text {
   separator: csv.Separator = if for_excel { ';' } else { ',' }
-  row.map(cell => written(value(cell, separator, for_excel), separator)).join("{Char(separator)}")
-    + "\n"
+  values = List.filled_by(row.size, at => value(row[at], at, separator, for_excel))
+  values.map(cell => written(cell, separator)).join("{Char(separator)}") + "\n"
 }
 
-// Returns what the cell holds, before any quotes are put around it.
-fn value(cell: Cell, separator: csv.Separator, for_excel: Bool) -> Text {
+// Returns what the cell in that column holds, before any quotes are put around it.
+fn value(cell: Cell, at: Size, separator: csv.Separator, for_excel: Bool) -> Text {
   claim if for_excel { not marks.would_run(result) }
   claim for_excel or result == cell.text or result == names.tidy(cell.text)
 
   // A site can spell a name on several lines, and it's the same name on one.
-  is_like_a_row = audit_log.may_hide_a_row(cell.text, separator)
+  is_like_a_row = audit_log.may_hide_a_row(cell.text, separator, at, headings.size)
   kept: Text = if is_like_a_row { names.tidy(cell.text) } else { cell.text }
   if for_excel { marks.add(kept, cell.has_twin) } else { kept }
 }

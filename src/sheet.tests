@@ -86,6 +86,13 @@ test "a name that looks like a row reads back" {
   _ = round_trip(name, separator == ";")
 }
 
+test "a name whose lines are as wide as rows reads back, whatever they say" {
+  separator = each(",", ";")
+  first = each(0..=13)
+  name = "a{separator.repeat(first)}\n{separator.repeat(each(13 - first, 13))}b"
+  _ = round_trip(name, separator == ";")
+}
+
 // What a name may be made of.
 table Piece       | text: Str {
   letter          | "Ș"
