@@ -896,3 +896,49 @@ test "a name that an apostrophe would turn into another has a zero-width space" 
     ["1.1.1;\u{200b}+ button", "1.1.1;'+ button", "\u{200b}-;'=1", "'-;\u{200b}=1"],
   )
 }
+
+test "a name that's copied from a sheet, with its mark, is the same defect" with scenarios {
+  copied = `2027-01-07,found,/cart,,4.1.2,'+ button,keyboard,critical,,"No name.`
+  sheet = excel_sheet_of([
+    "2027-01-12;passed;/cart;;4.1.2;'+ button;keyboard;;;;done;2027-01-14;2027-01-07;",
+    "2027-01-12;found;/cart;;4.1.2;'+ button;screen reader;critical;;;;;;",
+  ])
+
+  stdout = """
+    1 defect on 2027-01-20: 1 open, 0 unverified, 0 waived, 0 fixed
+    Of those, 1 overdue and 0 back again
+
+    Page /cart: 4.1.2, + button
+      open, 6 days overdue
+      critical, first found 2027-01-07, due 2027-01-14
+      keyboard: fixed 2027-01-12
+      screen reader: open; retest /cart
+
+    """
+  with_files(() => {
+    write_file("a.csv", log_of(["2027-01-07,found,/cart,,4.1.2,+ button,keyboard,critical,,"]))
+    write_file("b.csv", log_of([copied, `Seen twice, by two auditors"`]))
+    write_file("sheet.csv", sheet)
+    expect run_command("site.json a.csv b.csv sheet.csv --on 2027-01-20")
+      == CommandResult { stdout }
+  })
+}
+
+test "an apostrophe before a sign doesn't count in a name, but others do" with scenarios {
+  rows = [
+    "2027-01-04,found,/cart,,4.1.2,+ button,keyboard,critical,,",
+    "2027-01-05,found,/cart,,4.1.2,'+ button,screen reader,critical,,",
+    "2027-01-05,found,/cart,,4.1.2,Go,keyboard,serious,,",
+    "2027-01-05,found,/cart,,4.1.2,'Go,keyboard,minor,,",
+  ]
+
+  stdout = excel_sheet_of([
+    "2027-01-07;planned;/cart;;4.1.2;'+ button;keyboard;;;;open;2027-01-11;2027-01-04;",
+    "2027-01-07;planned;/cart;;4.1.2;Go;keyboard;;;;open;2027-02-04;2027-01-05;",
+    "2027-01-07;planned;/cart;;4.1.2;'Go;keyboard;;;;open;2027-04-05;2027-01-05;",
+    "2027-01-07;planned;/cart;;4.1.2;'+ button;screen reader;;;;open;2027-01-11;2027-01-05;",
+  ])
+
+  stderr = "Retests: 4 of 4. Pages: 1 of 1.\n"
+  expect_run(rows, CommandResult { stdout, stderr }, "--plan 1 --excel")
+}
