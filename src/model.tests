@@ -66,6 +66,7 @@ table Spelling {
   other_case
   spaced
   cedilla
+  copied_from_sheet
 }
 
 fn Spelling.write(self, name: Str) -> Text {
@@ -74,6 +75,7 @@ fn Spelling.write(self, name: Str) -> Text {
     :other_case => if name == name.lower_ascii() { name.upper_ascii() } else { name.lower_ascii() }
     :spaced => " {name.replace(" ", " \u{a0}")} "
     :cedilla => name.replace("ș", "ş")
+    :copied_from_sheet => if name.starts_with("+") { "'{name}" } else { name }
   }
 }
 

@@ -70,6 +70,11 @@ fn round_trip(name: Text, for_excel: Bool) -> Text {
   rows = read_back(site, log, sheet, for_excel)
   expect rows.map(row => row.subject.identity) == log.map(entry => entry.subject.identity)
   expect rows.all(row => row.event == :planned(check) and row.date == day(1))
+
+  // They mean the same if they're copied into a log that isn't a sheet.
+  copied = audit_log.parse(site, "copy", sheet.replace("last_failed", "remark"))
+  expect copied.map(row => (row.subject.identity, row.event))
+    == rows.map(row => (row.subject.identity, row.event))
   sheet
 }
 
