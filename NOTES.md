@@ -1,10 +1,7 @@
 # Notes
 
 ## Open questions
-1. Is a zero-width space the right mark for a name that has a twin? If there's both a `+ button` and a
-   `'+ button`, the ticket's apostrophe would turn a result for the first into one for the second.
-   Rule 10 outranks it, so there, and only there, the mark is a zero-width space.
-2. Is a cell refused if two of its lines would be rows of the header's width, but a third wouldn't?
+1. Is a cell refused if two of its lines would be rows of the header's width, but a third wouldn't?
    The ticket can be read either way. It's refused, since otherwise one missing comma would hide all
    the rows around it. The cost is that a long note can be refused for one line with nine commas.
 
@@ -39,6 +36,9 @@
   element.
 - Invisible characters, such as a soft hyphen or a zero-width space, don't count in a name. A cell
   that has nothing else is blank.
+- An apostrophe that starts a name doesn't count if `=`, `+`, `-` or `@` comes next. That holds in every
+  log, the site and the options, so a site can't list both `=a` and `'=a`. Other apostrophes count, as in
+  `'Go`, `' +` and `''+`.
 - A page, component, setup or severity that the site doesn't list is refused.
 - A defect is shown with the spelling of its first finding.
 - A component's defect may be logged on a page that the site doesn't list for it, since sites change.
@@ -144,10 +144,5 @@
 - With `--excel`, a cell whose first character is `=`, `+`, `-` or `@` is marked with an apostrophe,
   whether it's a note or a name. That goes by the cell once it's been put on one line, and the mark
   goes inside any quotes. Other dashes don't count, and nor does a later character.
-- A name has a twin if, once marked, it would read as another page, component or setup of the site,
-  or as another defect in the logs. Its mark is then a zero-width space, which doesn't count in a name.
-- Marks are only taken off in a sheet's rows, which are those with something under `last_failed`. In
-  any other row, an apostrophe is part of the name.
-- In a sheet's row too, a name that really starts with an apostrophe comes first: a name that the site
-  lists, or a defect that had been found by the row's `last_failed`. The row's own date is used if
-  that's no longer a date, or if the row has been changed to `found`.
+- A name that was first spelled with an apostrophe keeps it, in the report and in every sheet. That's
+  its spelling, and it gets no second one.

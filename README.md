@@ -67,9 +67,9 @@ all its retests. Standard error compares the sheet with all that's wanted, here 
 **2. Fill it in.** Change `planned` to `passed` or `failed`, correct the date if needed, and write any
 remark under `note`. Rows that you didn't reach stay `planned`, and change nothing.
 
-A name can get the apostrophe too, as in `'+ button`. Leave it there, and keep the `last_failed` column,
-and the row is read as `+ button`. Take it off if you copy the name into another log. If there's also
-something that's really called `'+ button`, the sheet has a zero-width space in place of the apostrophe.
+A name can get the apostrophe too. One that starts a name doesn't count if `=`, `+`, `-` or `@` comes
+next, so `'+ button` and `+ button` are two spellings of one name, in every log, the site and the
+options. Other apostrophes do count, so `'Go` isn't `Go`.
 
 ```csv
 date,event,page,component,criterion,element,setup,severity,until,note,status,due,last_failed,last_note
@@ -90,8 +90,8 @@ as fixed, and the next sheet, which needs a file of its own, has just the menu b
 it. Keep a retired page or component listed for as long as the log mentions it.
 
 **The log** is UTF-8 CSV, with commas or semicolons, like [example/log.csv](example/log.csv). It needs
-all ten of the example's columns, in any order. Others are ignored, except that `last_failed` tells a
-sheet's rows from the rest. Every row has a `date`, such as 2027-01-31, and an `event`. It names its
+all ten of the example's columns, in any order. Others are ignored.
+Every row has a `date`, such as 2027-01-31, and an `event`. It names its
 defect by the `component` (or with none, the `page`), the `criterion` and the `element`, which may be
 blank.
 
@@ -132,22 +132,17 @@ modules beside its own, and isn't a package for `stet add`:
 ```stet
 import time { Date }
 import ./audit_log
-import ./marks
 import ./register { Register }
 import ./report { DefectReport, Report }
 import ./site { Site }
 
 pub fn overdue(site_json: Str, log_csv: Str, day: Date) -> List<DefectReport> {
   site = Site.from_json(site_json)
-  var entries = audit_log.parse(site, "log.csv", log_csv)
-  marks.take_off(edit entries)
+  entries = audit_log.parse(site, "log.csv", log_csv)
   register = Register.of(site, entries, day)
   Report.new(site, register).defects.filter(defect => defect.is_overdue)
 }
 ```
-
-With several logs, call `marks.take_off` once, on all their entries. It takes the apostrophes off the
-criteria and elements of a sheet that came from `sheet.text(plan, for_excel: true)`.
 
 If your entries don't come from CSV, build them as src/entry.stet describes. `Register.of` refuses one
 whose names didn't come from the site. Give `Report.new` that same site.
@@ -213,17 +208,14 @@ pub fn keyboard_sheet(site: Site, report: Report, entries: [Entry]) -> Text {
 - The step that marks a cell for `--excel` never leaves it starting with `=`, `+`, `-` or `@`, and adds
   no mark without `--excel`. That every cell of a sheet goes through that step, keeps its text and is
   quoted properly is only tested.
-- `marks.take_off` changes only a sheet's rows, and only which defect they name. That a row comes back
-  as the defect, page and setup that it was printed for is only tested. [REVIEWS.md](REVIEWS.md) has a
-  case where it doesn't.
 
 src/history.stet has the rules that the proofs compare the code with, and src/promises.stet has the
 harms that they rule out.
 
 **Where the proofs stop:**
 - They begin with a site's description and a list of entries, and end with a `Report` or a `Plan`.
-  Reading the files, printing the report and writing the sheet are only tested, but for the two steps
-  on marks above.
+  Reading the files, printing the report and writing the sheet are only tested, but for the step
+  that marks a cell.
 - Whether an unfixed defect or setup is open, unverified or waived is only tested over a whole log.
   `--only`, the totals and plans go by those statuses, so what's proved of them takes the statuses as
   given.

@@ -4,9 +4,8 @@ import csv
 import time { Date }
 import ./defect { Check, Event }
 import ./entry { Entry, Place, Refused, Subject }
-import ./marks
 import ./names
-import ./site { NameKind, Setup, Severity, Site }
+import ./site { Setup, Severity, Site }
 import ./track { Waiver }
 
 // Every column has to be there. If a misspelled one were taken as blank, it could turn a
@@ -58,7 +57,6 @@ Mistake is Shown {
 }
 
 // Returns the log's entries in the order written. Each one's source is `log_name` and its line.
-// If it may be a sheet for a spreadsheet, pass all the logs' entries to `marks.take_off` next.
 pub fn parse(site: Site, log_name: Str, text: Str) -> List<Entry> fails Refused {
   separator = find_separator(text)
   var rows = csv.reader(text, separator), entries = List<Entry>(), line = 1
@@ -147,9 +145,8 @@ fn reads_like_a_row(text: Str, separator: csv.Separator, events: [EventName]) ->
     and cells.any(cell => event_named(cell) is some(name) and events.has(name))
 }
 
-// Where each of the log's columns is. `width` counts the other columns too. A sheet also has a
-// `last_failed`.
-type Header { positions: Map<Column, Size>, width: Size, last_failed: Size? }
+// Where each of the log's columns is. `width` counts the other columns too.
+type Header { positions: Map<Column, Size>, width: Size }
 
 fn Header.of(headings: [Text]) -> Header {
   keys = headings.map(heading => names.key(heading))
@@ -159,7 +156,7 @@ fn Header.of(headings: [Text]) -> Header {
     if keys.count(key => key == column.name) > 1 { fail Mistake.repeated_column }
   }
 
-  Header { positions, width: headings.size, last_failed: keys.find("last_failed") }
+  Header { positions, width: headings.size }
 }
 
 // Fails if a cell's lines match the header's columns, as a note's seldom do. One such line is
@@ -192,14 +189,6 @@ fn Row.cell_at(self, position: Size) -> Str? {
 
 fn Row.cell(self, column: Column) -> Str? { @cell_at(@header.positions[column]) }
 
-// Returns none unless this is a sheet's row.
-fn Row.last_failed(self) -> Str? { @cell_at(try @header.last_failed) }
-
-// Returns the name of a page, a component or a setup, without any mark that a sheet gave it.
-fn Row.name(self, site: Site, kind: NameKind, cell: Str) -> Str {
-  if @last_failed() is none { cell } else { marks.site_name(site, kind, cell) }
-}
-
 fn Row.required(self, column: Column) -> Str { @cell(column) else fail Mistake.blank(column) }
 
 fn Row.date(self, column: Column) -> Date {
@@ -210,20 +199,14 @@ fn read_entry(site: Site, row: Row, take source: Text) -> Entry {
   date = row.date(:date)
   event = read_event(site, row)
   subject = Subject.new(read_place(site, row), row.required(:criterion), row.cell(:element) else "")
-
-  // A spreadsheet may have rewritten this date, and nobody is asked to put it right.
-  last_failed = row.last_failed().map(cell => Date.parse(cell) else date)
-  entry = Entry { date, subject, event, source, note: row.cell(:note) else "", last_failed }
+  entry = Entry { date, subject, event, source, note: row.cell(:note) else "" }
   entry.check(site)
   entry
 }
 
 fn read_place(site: Site, row: Row) -> Place {
-  page = row.cell(:page).map(name => site.page(row.name(site, :page, name)))
-  if row.cell(:component) is some(name) {
-    return :component(site.component(row.name(site, :component, name)))
-  }
-
+  page = row.cell(:page).map(name => site.page(name))
+  if row.cell(:component) is some(name) { return :component(site.component(name)) }
   :page(page else fail Mistake.no_place)
 }
 
@@ -234,7 +217,7 @@ fn read_event(site: Site, row: Row) -> Event {
   name = event_named(written) else fail Mistake.unknown_event(written)
   if name != :waived and row.cell(:until) is not none { fail Mistake.until_without_waiver }
 
-  setup = row.cell(:setup).map(cell => site.setup(row.name(site, :setup, cell)))
+  setup = row.cell(:setup).map(cell => site.setup(cell))
   severity = row.cell(:severity).map(cell => site.severity(cell))
   match name {
     :found => :found(read_check(site, row, setup), severity else fail Mistake.blank(:severity))
@@ -247,7 +230,7 @@ fn read_event(site: Site, row: Row) -> Event {
 }
 
 fn read_check(site: Site, row: Row, setup: Setup?) -> Check {
-  page = site.page(row.name(site, :page, row.required(:page)))
+  page = site.page(row.required(:page))
   Check { page, setup: setup else fail Mistake.blank(:setup) }
 }
 

@@ -34,14 +34,8 @@ pub fn Subject.new(place: Place, criterion: Str, element: Str) -> Subject {
 // Get its pages, components, setups and severities from the site, as in `site.page("/")`. `source`
 // says where the entry was written, for a message about it. A failure's `note` is shown to whoever
 // retests it.
-pub data Entry {
-  date: Date,
-  subject: Subject,
-  event: Event,
-  source: Text = "",
-  note: Text = "",
-  last_failed: Date? = none,  // only a sheet's row has this, and only `marks.take_off` uses it
-} where can_be_tested_so(subject.identity.place, event)
+pub data Entry { date: Date, subject: Subject, event: Event, source: Text = "", note: Text = "" }
+  where can_be_tested_so(subject.identity.place, event)
 
 // A page's own defect can only be tested on that page.
 fn can_be_tested_so(place: Place, event: Event) -> Bool {

@@ -9,7 +9,6 @@ import time { Date }
 import zone
 import ./audit_log
 import ./entry { Entry, Refused }
-import ./marks
 import ./plan { PageLimit, Plan }
 import ./register { Register }
 import ./render
@@ -76,7 +75,6 @@ fn make_output(options: Options) -> Output {
     entries.append(audit_log.parse(site, "{file.path()}", io.read_text(file.path())))
   }
 
-  marks.take_off(edit entries)
   var report = Report.new(site, Register.of(site, entries, options.on else today()))
   page = options.page.map(name => site.page(name))
   if options.plan is some(size) {

@@ -890,11 +890,21 @@ test "a marked name is handed back as the defect that it was printed for" with s
   )
 }
 
-test "a name that an apostrophe would turn into another has a zero-width space" with scenarios {
+test "a name with two apostrophes isn't taken for a marked one" with scenarios {
   expect_round(
-    [("1.1.1", "+ button"), ("1.1.1", "'+ button"), ("-", "'=1"), ("'-", "=1")],
-    ["1.1.1;\u{200b}+ button", "1.1.1;'+ button", "\u{200b}-;'=1", "'-;\u{200b}=1"],
+    [("1.1.1", "+ button"), ("1.1.1", "''+ button"), ("-", "'=1"), ("''-", "=1")],
+    ["1.1.1;'+ button", "1.1.1;''+ button", "'-;'=1", "''-;'=1"],
   )
+}
+
+test "a mark doesn't count in an option" with scenarios {
+  with_files(() => {
+    write_file("site.json", site_json.replace("/help", "-help").replace("screen reader", "+zoom"))
+    write_file("log.csv", log_of(["2027-01-01,found,-help,,2.4.2,,+zoom,minor,,"]))
+    expect run_command(
+      `site.json log.csv --on 2027-01-07 --plan 1 --page "'-help" --setup "'+zoom"`
+    ).stderr == "Retests: 1 of 1. Pages: 1 of 1.\n"
+  })
 }
 
 test "a name that's copied from a sheet, with its mark, is the same defect" with scenarios {

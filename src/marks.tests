@@ -1,6 +1,7 @@
 import ./audit_log
 import ./entry { Refused }
 import ./register { Register }
+import ./site { NameError, Site }
 import ./samples { day, log_of, shop }
 
 test "only a first =, +, - or @ is marked" {
@@ -20,60 +21,40 @@ fn sheet_row(n: Int, event: Str, element: Str, last_failed: Str) -> Text {
   "{day(n)},{event},/,,1,{element},keyboard,minor,,,{last_failed}"
 }
 
-// Returns the element that each of the sheet's rows is taken to be about, or fails if one is
+// Returns the element of the defect that each of the sheet's rows is about, or fails if one is
 // refused. Every test is run with the sheet given after the log, and before it.
 fn elements(log_rows: [Text], sheet_rows: [Text]) -> List<Text> {
   log = audit_log.parse(shop(), "log", log_of(log_rows.map(row => row[..])))
   sheet = audit_log.parse(shop(), "sheet", "{sheet_header}\n{sheet_rows.join("\n")}")
-  var entries = each(log + sheet, sheet + log)
-  take_off(edit entries)
-  _ = Register.of(shop(), entries, day(9))
-  expect entries.filter(entry => entry.source.starts_with("log")) == log
-  entries.filter(entry => entry.source.starts_with("sheet")).map(entry => entry.subject.element)
+  register = Register.of(shop(), each(log + sheet, sheet + log), day(9))
+  sheet.map(entry => register.records[entry.subject.identity].subject.element)
 }
 
-test "a sheet's row loses its mark, whatever it's changed to" {
+test "a row's mark doesn't count, whatever the row is changed to" {
   event = each("planned", "passed", "failed", "found", "claimed")
-  last_failed = each("2027-01-01", "01.01.2027")
+  last_failed = each("2027-01-01", "01.01.2027", "")
   expect elements([found(1, "+ Add")], [sheet_row(5, event, "'+ Add", last_failed)]) == ["+ Add"]
 }
 
-test "a row that has no mark keeps its spelling" {
-  expect elements([found(1, "@Home")], [sheet_row(5, "passed", "@home", "2027-01-01")]) == ["@home"]
+test "a defect is shown as it was first spelled, with a mark or without" {
+  (first, second) = each(("+1", "'+1"), ("'+1", "+1"))
+  log = [found(1, first), found(each(3, 5, 7), second)]
+  expect elements(log, [sheet_row(5, "passed", each("+1", "'+1"), "2027-01-01")]) == [first]
 }
 
-test "a name keeps an apostrophe of its own" {
-  log = [found(1, "'+' button"), found(1, "+' button"), found(1, "'-' button")]
-  for at in 0..log.size {
-    name = log[at].split(',').list()[5]
-    expect elements(log, [sheet_row(5, "passed", name, "2027-01-01")]) == [name]
-  }
+test "an old sheet's zero-width space still reads back" {
+  log = [found(1, "+1"), found(1, "'+1")]
+  rows = ["\u{200b}+1", "'+1"].map(cell => sheet_row(5, "passed", cell, "2027-01-01"))
+  expect elements(log, rows) == ["+1", "+1"]
 }
 
 test "an apostrophe that no sheet could have put there is still a mistake" {
-  (name, cell, last_failed) =
-    each(("Add", "'Add", "2027-01-01"), ("+1", "''+1", "2027-01-01"), ("+1", "'+1", ""))
-  expect elements([found(1, name)], [sheet_row(5, "passed", cell, last_failed)]) fails Refused {
+  (name, cell) =
+    each(("Add", "'Add"), ("+1", "''+1"), ("+1", "' +1"), ("+1", "’+1"), ("a+1", "a'+1"))
+  expect elements([found(1, name)], [sheet_row(5, "passed", cell, "2027-01-01")]) fails Refused {
     source: "sheet:2",
     ..,
   }
-}
-
-test "an apostrophe that's typed in a log or a new row makes another defect" {
-  expect elements([found(1, "+1"), found(2, "'+1")], []) == []
-  expect elements([found(1, "+1")], [sheet_row(5, "found", "'+1", "")]) == ["'+1"]
-}
-
-test "a twin that's found after the sheet was printed doesn't take its row" {
-  log = [found(1, "+1"), found(each(3, 5, 7), "'+1")]
-  expect elements(log, [sheet_row(5, "passed", "'+1", "2027-01-01")]) == ["+1"]
-}
-
-test "a row that's dated before its defect was found is refused, and not given to a twin" {
-  expect elements(
-    [found(1, "+1"), found(4, "'+1")],
-    [sheet_row(2, "passed", "'+1", "2027-01-04")],
-  ) fails Refused { source: "sheet:2", .. }
 }
 
 test "a defect that was first found on a sheet is known to the next" {
@@ -81,16 +62,18 @@ test "a defect that was first found on a sheet is known to the next" {
   expect elements([], rows) == ["+1", "+1"]
 }
 
-test "a site's names lose their marks too, but only in a sheet's row" {
+test "a mark doesn't count in a site's names, in the site or in any log" {
   site = Site.from_json(
-    `{"setups": ["+zoom"], "days_to_repair": {}, "pages": ["-a", "=b", "'=b"], "components": {"@ui": []}}`
+    `{"setups": ["+zoom"], "days_to_repair": {"'=1": 1}, "pages": ["-a"], "components": {"@ui": ["'-a"]}}`
   )
 
-  row = "2027-01-02,passed,'-a,'@ui,1,,'+zoom,,,,"
-  [entry] = audit_log.parse(site, "sheet", "{sheet_header}\n{row}2027-01-01") else panic("one row")
+  log = log_of(["2027-01-02,found,'-a,'@ui,1,,'+zoom,=1,,"])
+  [entry] = audit_log.parse(site, "log", log) else panic("one row")
   expect entry.subject.identity.place == :component("@ui")
-  expect entry.event is :passed(check) and check.page == "-a" and check.setup == "+zoom"
-  expect audit_log.parse(site, "sheet", "{sheet_header}\n{row}") fails Refused { .. }
-
-  for cell in ["'=b", "'=c", "''-a", "'@ui"] { expect site_name(site, :page, cell) == cell }
+  expect entry.event is :found(check, severity)
+    and check.page == "-a"
+    and check.setup == "+zoom"
+    and severity.name == "'=1"
+  expect site.pages_using("@ui").keys() == ["-a"]
+  expect site.page(each("'=c", "''-a", "'@ui")) fails NameError.unknown(:page, _)
 }

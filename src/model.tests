@@ -5,7 +5,6 @@ import csv
 import time { Date }
 import ./audit_log
 import ./entry { Place, Refused, Subject }
-import ./marks
 import ./plan { Plan }
 import ./register { Register }
 import ./report { DefectReport, Report, SetupReport, View }
@@ -651,9 +650,8 @@ test "a sheet that's handed back does what the auditor marked, and nothing else"
       typed.push(Step { ..wanted[at].failure, date, kind, is_brief: true, note: none }.row())
     }
 
-    var entries = audit_log.parse(site, "log", log_of(rows.map(row => row[..])))
+    entries = audit_log.parse(site, "log", log_of(rows.map(row => row[..])))
       + audit_log.parse(site, "sheet", lines.join("\n"))
-    marks.take_off(edit entries)
     for later in [today, today + 4, 80] {
       report = Report.new(site, Register.of(site, entries, day(later)))
       expect report == report_on(later, typed.map(row => row[..]))

@@ -1,12 +1,13 @@
 // Decides when two auditors have written the same name.
 
 import unicode
+import ./marks
 
 // Returns a key that two names share if they differ only in case, in spacing, in invisible
-// characters, or in how an accent was typed. That includes ş and ţ, which older Romanian keyboards
-// type in place of ș and ț.
+// characters, in a sheet's mark, or in how an accent was typed. That includes ş and ţ, which older
+// Romanian keyboards type in place of ș and ț.
 pub fn key(name: Str) -> Text {
-  unicode.name_key(tidy(visible(name))).replace("ş", "ș").replace("ţ", "ț")
+  unicode.name_key(marks.strip(tidy(visible(name)))).replace("ş", "ș").replace("ţ", "ț")
 }
 
 // Returns the name on one line, with single spaces between its words and none around them.

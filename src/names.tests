@@ -9,6 +9,11 @@ test "a Romanian letter is the same however it was typed" {
   expect key("cos\u{327}") == key("coș")
 }
 
+test "a sheet's mark doesn't matter, even among spaces and invisible characters" {
+  name = each("=1", "+ Add", "-", "@home", "=\u{338}")
+  expect key("{each("'", " '", "\u{200e}'", "'\u{ad}")}{name}") == key(name)
+}
+
 test "different names stay apart" {
   expect key("coș") != key("cos")
   expect key("1.4.1") != key("1.4.10")

@@ -4,7 +4,6 @@ part proofs/plan
 
 import time { Date }
 import ./entry { Entry }
-import ./marks { Twins }
 import ./report { Report }
 import ./retest { Filter, Retest }
 import ./site { Page, Site }
@@ -18,7 +17,6 @@ pub data Plan {
   retests: List<Retest>,  // page by page, then in the site's order of setups, then in the report's
   wanted_pages: Size,     // this and the next also count those that weren't taken
   wanted_retests: Size,
-  twins: Twins = Twins {},  // for a sheet that marks its cells
 }
 
 // Returns true if `page` has an unverified retest that's due before any that `other` has.
@@ -103,7 +101,6 @@ pub fn Plan.new(
     taken.append(in_order_of_setups(site, by_page[page]))
   }
 
-  twins = Twins.of(site, entries, taken)
   Plan {
     day: report.day,
     later_entries: report.later_entries,
@@ -111,7 +108,6 @@ pub fn Plan.new(
     retests: taken,
     wanted_pages: by_page.size,
     wanted_retests: wanted.size,
-    twins,
   }
 }
 

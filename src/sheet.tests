@@ -23,24 +23,16 @@ test "a control character is replaced in a note, but not in a name" {
   expect sheet.contains(",logo\u{1b},") and sheet.ends_with(",see\u{fffd}[2J\n")
 }
 
-// Returns the sheet's entries, as they're read after the log. Checks that a spreadsheet would run
-// none of its cells, if it's for one.
-fn read_back(site: Site, log: [Entry], sheet: Str, for_excel: Bool) -> List<Entry> {
-  rows = audit_log.parse(site, "sheet", sheet)
-  if not for_excel { expect with_marks_off(log, rows) == rows }
+// Returns the sheet's entries. Checks that a spreadsheet would run none of its cells, if it's for
+// one.
+fn read_back(site: Site, sheet: Str, for_excel: Bool) -> List<Entry> {
   if for_excel {
     for cell in csv.rows(sheet, ';').flat_map(row => row) {
       expect ["=", "+", "-", "@"].all(start => not cell.starts_with(start))
     }
   }
 
-  with_marks_off(log, rows)
-}
-
-fn with_marks_off(log: [Entry], rows: [Entry]) -> List<Entry> {
-  var entries = log + rows
-  marks.take_off(edit entries)
-  entries.split_off(log.size)
+  audit_log.parse(site, "sheet", sheet)
 }
 
 // Gives this name to a page, a component, a criterion, an element and a setup, and makes it a note.
@@ -67,7 +59,7 @@ fn round_trip(name: Text, for_excel: Bool) -> Text {
 
   report = Report.new(site, Register.of(site, log, day(1)))
   sheet = text(Plan.new(site, report, log, 1), for_excel)
-  rows = read_back(site, log, sheet, for_excel)
+  rows = read_back(site, sheet, for_excel)
   expect rows.map(row => row.subject.identity) == log.map(entry => entry.subject.identity)
   expect rows.all(row => row.event == :planned(check) and row.date == day(1))
 
@@ -152,17 +144,20 @@ table Alike    | text: Str {
 
 data Finding { page: Alike, component: Alike?, criterion: Alike, element: Alike, setup: Alike }
 
+// Returns one spelling of each name, since a site can't list a name twice.
+fn declared(written: [Alike]) -> List<Text> {
+  Map.of(written, name => (names.key(name.text), Text(name.text))).values()
+}
+
 // Checks that each row is about what it was printed for, on a site that has just the findings'
 // names.
 fn expect_no_mix_up(findings: [Finding], for_excel: Bool) {
+  components = declared(findings.filter_map(finding => finding.component))
   site = Site.new(Description {
-    setups: Set.of(findings.map(finding => Text(finding.setup.text))).keys(),
+    setups: declared(findings.map(finding => finding.setup)),
     days_to_repair: Map.of_pairs([("minor", 30)]),
-    pages: Set.of(findings.map(finding => Text(finding.page.text))).keys(),
-    components: Map.of(
-      findings.filter_map(it => it.component),
-      name => (Text(name.text), List<Text>()),
-    ),
+    pages: declared(findings.map(finding => finding.page)),
+    components: Map.of(components, name => (name, List<Text>())),
   })
 
   log = findings.map(finding => {
@@ -178,14 +173,14 @@ fn expect_no_mix_up(findings: [Finding], for_excel: Bool) {
   })
 
   plan = Plan.new(site, Report.new(site, Register.of(site, log, day(1))), log, Alike.all.size)
-  rows = read_back(site, log, text(plan, for_excel), for_excel)
+  rows = read_back(site, text(plan, for_excel), for_excel)
   expect rows.map(row => row.subject.identity) == plan.retests.map(retest => retest.identity)
   expect rows.map(row => row.event) == plan.retests.map(retest => Event.planned(retest.check))
 }
 
-test "no row reads back as a twin's" (findings: List<Finding>, for_excel: Bool) {
+test "no row reads back as a similar name's" (findings: List<Finding>, for_excel: Bool) {
   expect_no_mix_up(findings, for_excel)
 
-  // In one place, the defects are likelier to be twins.
+  // In one place, the defects are likelier to be mixed up.
   expect_no_mix_up(findings.map(finding => Finding { ..finding, component: :word }), for_excel)
 }

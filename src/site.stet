@@ -165,18 +165,6 @@ pub fn Site.severity(self, name: Str) -> Severity {
   Severity { name: spelling, days_to_repair: @days_to_repair[spelling] }
 }
 
-// Returns true if the site lists that name, however it's spelled.
-pub fn Site.has(self, kind: NameKind, name: Str) -> Bool {
-  declared = match kind {
-    :page => @pages
-    :component => @components
-    :setup => @setups
-    :severity => @severities
-  }
-
-  declared.spellings.has(names.key(name))
-}
-
 // Each of these fails unless the site's method for that kind could have returned that value.
 pub fn Site.check_page(self, page: Page) { @pages.check(Text(page)) }
 pub fn Site.check_component(self, component: Component) { @components.check(Text(component)) }

@@ -47,6 +47,7 @@ test "another site's component isn't taken to have no pages" {
 test "a site with a bad name is refused" {
   expect site_with(`["/"]`, `["/home"]`) fails NameError.unknown(:page, "/home")
   expect site_with("search", "Header") fails NameError.repeated(:component, "Header")
+  expect site_with(`"pages": [`, `"pages": ["=b", "'=b", `) fails NameError.repeated(:page, "'=b")
   expect site_with("keyboard", "") fails NameError.blank(:setup)
 }
 
