@@ -691,6 +691,22 @@ test "a planned row for an unknown defect is refused" with scenarios {
   expect_planning(autumn, "--on 2027-01-07 --plan 3", expected, returned.map(row => row[..]))
 }
 
+test "a result that's typed under status is refused" with scenarios {
+  rows = [
+    "2027-01-05,found,/,,1.1.1,Logo,keyboard,minor,,",
+    "2027-01-05,found,/cart,,3.3.2,Coupon,keyboard,critical,,",
+  ]
+
+  returned = [
+    "2027-01-07,planned,/,,1.1.1,Logo,keyboard,,,,Open,2027-04-05,2027-01-05,",
+    "2027-01-07,planned,/cart,,3.3.2,Coupon,keyboard,,,,passed,2027-01-12,2027-01-05,",
+  ]
+
+  stderr = "findings: sheet.csv:3: a planned row can't have the status \"passed\": a result goes "
+    + "under \"event\"\n"
+  expect_planning(rows, "--on 2027-01-07", CommandResult { exit_code: 1, stderr }, returned)
+}
+
 test "--setup can be repeated, and N can be of any size" with scenarios {
   size = each("1", "01", "99999999999999999999")
   with_files(() => {
