@@ -308,3 +308,43 @@ test "a log's entries don't depend on its separator, its start or its other colu
   expect read_log(text).map(entry => Entry { ..entry, source: "" })
     == read_log(plain).map(entry => Entry { ..entry, source: "" })
 }
+
+// Returns a log of one row that has these other columns, with that many columns moved to its end.
+fn with_columns(event: Str, headings: Str, cells: Str, moved: Int = 0) -> Text {
+  rows = [
+    "date|event|page|component|criterion|element|setup|severity|until|note|{headings}",
+    "2027-01-01|{event}|/||2.4.2||keyboard|minor||why|{cells}",
+  ]
+
+  cells_of_sheet(moved, rows.map(row => row[..])).map(row => row.join(",")).join("\n")
+}
+
+test "whatever is typed over a planned row's status is refused" (drawn: List<u8>, moved: u8) {
+  letters = drawn.map(n => "{Char('a' + n % 26)}").join("")
+  for typed in EventName.all.map(event => "{event.name}{letters}") + ["fixed", "open?{letters}"] {
+    if typed == "waived" { continue }
+    log = with_columns("planned", "status|last_failed", "{typed}|2026-12-01", Int(moved) % 12)
+    expect refusal(log).starts_with("log:2: a planned row can't have the status ")
+  }
+}
+
+test "a planned row may have a status that a sheet prints, in any case, or none" {
+  status = each("", " ", "open", "unverified", "waived", " OPEN ", "Unverified", "\u{200b}Waived")
+  expect refusal(with_columns("planned", "status|last_failed", "{status}|2026-12-01")) == "accepted"
+}
+
+test "a status is checked however its heading is spelled, and in each column of that name" {
+  (headings, cells) = each(
+    (" Status|LAST_FAILED", "passed|"),
+    ("status|last_failed|status", "open|2026-12-01|passed"),
+    ("status|last_failed|status", "passed|2026-12-01|open"),
+  )
+
+  expect read_log(with_columns("Planned", headings, cells)) fails Refused { source: "log:2", .. }
+}
+
+test "a status is ignored in other rows, and in a log that isn't a sheet" {
+  event = each("found", "failed", "passed", "claimed", "waived")
+  expect refusal(with_columns(event, "status|last_failed", "done|2026-12-01")) == "accepted"
+  expect refusal(with_columns("planned", each("status", "last_failed"), "passed")) == "accepted"
+}
