@@ -61,6 +61,9 @@
 - A pass where the defect isn't failing is accepted, since auditors log every retest.
 - A `planned` row is checked as a `passed` one is. It changes no defect and no plan, though it counts
   among the entries that are left out.
+- In a log with both `status` and `last_failed` columns, a `planned` row is refused unless its status is
+  blank, `open`, `unverified` or `waived`, in any case. With several `status` columns, that goes for
+  each. Other rows' statuses are ignored.
 - Entries after the report's day are left out, and the report says how many. They're still checked.
 
 **Statuses**

@@ -65,7 +65,8 @@ all its retests. Standard error compares the sheet with all that's wanted, here 
   spreadsheet won't run it. Still import the columns as text, or it may turn `1.4.3` into a date.
 
 **2. Fill it in.** Change `planned` to `passed` or `failed`, correct the date if needed, and write any
-remark under `note`. Rows that you didn't reach stay `planned`, and change nothing.
+remark under `note`. Rows that you didn't reach stay `planned`, and change nothing. A result goes under
+`event`, so a `planned` row is refused unless its `status` is blank, `open`, `unverified` or `waived`.
 
 A name can get the apostrophe too. One that starts a name doesn't count if `=`, `+`, `-` or `@` comes
 next, so `'+ button` and `+ button` are two spellings of one name, in every log, the site and the
@@ -90,10 +91,10 @@ as fixed, and the next sheet, which needs a file of its own, has just the menu b
 it. Keep a retired page or component listed for as long as the log mentions it.
 
 **The log** is UTF-8 CSV, with commas or semicolons, like [example/log.csv](example/log.csv). It needs
-all ten of the example's columns, in any order. Others are ignored.
-Every row has a `date`, such as 2027-01-31, and an `event`. It names its
-defect by the `component` (or with none, the `page`), the `criterion` and the `element`, which may be
-blank.
+all ten of the example's columns, in any order. Others are ignored, except that a `planned` row's
+`status` is checked if there's also a `last_failed` column. Every row has a `date`, such as 2027-01-31,
+and an `event`. It names its defect by the `component` (or with none, the `page`), the `criterion` and
+the `element`, which may be blank.
 
 | Event | Means | Needs | May have |
 |-|-|-|-|

@@ -6,7 +6,7 @@ import ./defect { Check, Event }
 import ./entry { Entry, Place, Refused, Subject }
 import ./names
 import ./site { Setup, Severity, Site }
-import ./track { Waiver }
+import ./track { Status, Waiver }
 
 // Every column has to be there. If a misspelled one were taken as blank, it could turn a
 // component's defect into a page's, or make a waiver last forever.
@@ -38,6 +38,7 @@ type Mistake =
   | no_place
   | until_without_waiver
   | waiver_for_one_page
+  | result_under_status(Text)
 
 Mistake is Shown {
   fn text(self) -> Text {
@@ -52,6 +53,8 @@ Mistake is Shown {
       :no_place => "the page and the component are both blank"
       :until_without_waiver => "only a waiver can have an \"until\""
       :waiver_for_one_page => "a component's waiver covers all its pages, so leave the page blank"
+      :result_under_status(status) =>
+        "a planned row can't have the status \"{status}\": a result goes under \"event\""
     }
   }
 }
@@ -146,7 +149,11 @@ fn reads_like_a_row(text: Str, separator: csv.Separator, events: [EventName]) ->
 }
 
 // Where each of the log's columns is. `width` counts the other columns too.
-type Header { positions: Map<Column, Size>, width: Size }
+type Header {
+  positions: Map<Column, Size>,
+  width: Size,
+  statuses: List<Size>,  // the `status` columns, if it's a sheet
+}
 
 fn Header.of(headings: [Text]) -> Header {
   keys = headings.map(heading => names.key(heading))
@@ -156,7 +163,14 @@ fn Header.of(headings: [Text]) -> Header {
     if keys.count(key => key == column.name) > 1 { fail Mistake.repeated_column }
   }
 
-  Header { positions, width: headings.size }
+  var statuses = List<Size>()
+  if keys.has("last_failed") {
+    for at, key in keys {
+      if key == "status" { statuses.push(at) }
+    }
+  }
+
+  Header { positions, width: headings.size, statuses }
 }
 
 // Fails if a cell's lines match the header's columns, as a note's seldom do. One such line is
@@ -195,6 +209,16 @@ fn Row.date(self, column: Column) -> Date {
   Date.parse(@required(column)) else fail Mistake.bad_date(column)
 }
 
+// A result that's typed over a sheet's status would be lost, since the row would still be planned.
+fn Row.check_status(self) {
+  for position in @header.statuses {
+    written = @cell_at(position) else continue
+    if Status.from_name(written.lower_ascii()) is not some(:open | :unverified | :waived) {
+      fail Mistake.result_under_status(written)
+    }
+  }
+}
+
 fn read_entry(site: Site, row: Row, take source: Text) -> Entry {
   date = row.date(:date)
   event = read_event(site, row)
@@ -216,6 +240,7 @@ fn read_event(site: Site, row: Row) -> Event {
   written = row.required(:event)
   name = event_named(written) else fail Mistake.unknown_event(written)
   if name != :waived and row.cell(:until) is not none { fail Mistake.until_without_waiver }
+  if name == :planned { row.check_status() }
 
   setup = row.cell(:setup).map(cell => site.setup(cell))
   severity = row.cell(:severity).map(cell => site.severity(cell))
