@@ -64,7 +64,9 @@ fn round_trip(name: Text, for_excel: Bool) -> Text {
   expect rows.all(row => row.event == :planned(check) and row.date == day(1))
 
   // They mean the same if they're copied into a log that isn't a sheet.
-  copied = audit_log.parse(site, "copy", sheet.replace("last_failed", "remark"))
+  (heading_row, rest) = sheet.cut('\n')
+  plain = heading_row.replace("last_failed", "remark") + "\n" + (rest else panic("it has rows"))
+  copied = audit_log.parse(site, "copy", plain)
   expect copied.map(row => (row.subject.identity, row.event))
     == rows.map(row => (row.subject.identity, row.event))
   sheet
@@ -120,6 +122,8 @@ test "any name reads back" (pieces: List<Piece>, other: Text, for_excel: Bool) {
     if not names.key(name).is_empty() { _ = round_trip(name, for_excel) }
   }
 }
+
+test "a name that's also a heading reads back" { _ = round_trip("last_failed", each(false, true)) }
 
 test "a name is marked in every column, and reads back" {
   name = each("=a", "+ Add", "-20%", "@home", "=\u{338}")
