@@ -2,7 +2,7 @@
 
 import time { Date }
 import ./entry { Entry }
-import ./history { History }
+import ./history { History, Terms }
 import ./site { Page, Setup, Severity, more_urgent }
 import ./track { Cover, Status, Track, Waiver }
 
@@ -98,15 +98,62 @@ pub spec fn Defect.setup_follows(
       == if is_return { day } else { before.tracks.get(setup)?.returned_on }
 }
 
-// Returns true if the event is a waiver that says it's for less than a failing setup that it
-// covers.
-pub spec fn Defect.is_understated(self, event: Event) -> Bool {
-  :waived(scope, waiver) = event else return false
-  waiver.stated_severity is some(stated) and any setup, track in @tracks {
+// What one event does to one setup's own severity.
+pub spec fn Defect.severity_follows(
+  self,
+  before: Defect,
+  setup: Setup,
+  event: Event,
+  day: Date,
+) -> Bool {
+  track = @tracks.get(setup) else return true
+  was = before.tracks.get(setup)
+  is_failure = history.is_failure_in(event, setup)
+  counted = history.given_by(event) else was?.severity_before(day)
+  severity = if not is_failure {
+    was?.severity
+  } else if before.is_settled_in(setup, day) {
+    counted
+  } else {
+    history.most_urgent(was?.severity, counted)
+  }
+
+  track.severity == severity
+    and track.severity_before(day) == was?.severity_before(day)
+    and track.failed_on == if is_failure { day } else { was?.failed_on }
+}
+
+// What one event does to the defect's severity and deadline.
+pub spec fn Defect.terms_follow(self, before: Defect, event: Event, day: Date) -> Bool {
+  kept = Terms { severity: before.severity, due: before.due }
+  now = Terms { severity: @severity, due: @due }
+  if @severity_before(day) != before.severity_before(day) { return false }
+  (:found(check, _) | :failed(check, _)) =
+    event else return now == kept and @failed_on == before.failed_on
+
+  own = before.tracks.get(check.setup)?.severity_before(day)
+  severity = history.given_by(event)
+    else history.most_urgent(before.severity_before(day), own)
+    else before.severity
+  due = day.plus_days(severity.days_to_repair) else return false
+  fresh = Terms { severity, due }
+  @failed_on == day
+    and now == if before.is_settled_before(day) { fresh } else { history.tightened(kept, fresh) }
+}
+
+// Returns true if a failing setup within the scope has a severity that allows fewer days.
+pub spec fn Defect.is_worse_than(self, scope: Setup?, stated: Severity) -> Bool {
+  any setup, track in @tracks {
     (scope is none or scope == setup)
       and not track.failing_pages.is_empty()
       and stated.days_to_repair > (track.severity else @severity).days_to_repair
   }
+}
+
+pub spec fn Defect.is_understated(self, event: Event) -> Bool {
+  event is :waived(scope, waiver)
+    and waiver.stated_severity is some(stated)
+    and @is_worse_than(scope, stated)
 }
 
 pub spec fn Defect.is_unchanged_after(self, day: Date) -> Bool {
@@ -215,11 +262,6 @@ pub fn Defect.apply(edit self, event: Event, day: Date) {
         == ((old self).is_settled_before(day) and event is not :found(_, _) | :failed(_, _))
   }
 
-  // Each setup comes back, and gains or loses a waiver, just when it should.
-  claim if succeeds {
-    every setup: Setup { @setup_follows(old self, setup, event, day) }
-  }
-
   // A claim or a waiver is refused just when it names a setup where the defect has never failed,
   // or the waiver is too mild.
   claim if event is :claimed(scope) | :waived(scope, _) {
@@ -242,6 +284,18 @@ pub fn Defect.apply(edit self, event: Event, day: Date) {
     }
   }
 
+  // Each setup comes back, and gains or loses a waiver, just when it should.
+  claim if succeeds {
+    every setup: Setup { @setup_follows(old self, setup, event, day) }
+  }
+
+  // The same goes for each setup's severity, and for the defect's severity and deadline.
+  claim if succeeds {
+    every setup: Setup { @severity_follows(old self, setup, event, day) }
+  }
+
+  claim if succeeds { @terms_follow(old self, event, day) }
+
   // Whatever history led to this defect, that history and this event lead to the new one.
   claim every past: History, next: Entry {
     if succeeds
@@ -252,6 +306,7 @@ pub fn Defect.apply(edit self, event: Event, day: Date) {
   } by {
     history.agree_on_return(past.entries, old self, day)
     history.stays_clear(past.entries, next)
+    history.terms_follow(past.entries, next, old self, self)
     history.tracks_follow(past.entries, next, old self, self)
   }
 
@@ -279,6 +334,8 @@ pub fn Defect.apply(edit self, event: Event, day: Date) {
 fn covers(scope: Setup?, setup: Setup) -> Bool { scope is none or scope == setup }
 
 fn Defect.check_stated_severity(self, scope: Setup?, stated: Severity) {
+  claim fails == @is_worse_than(scope, stated)
+
   for setup, track in @tracks {
     if not covers(scope, setup) or track.is_fixed() { continue }
     actual = track.severity_or(@severity)

@@ -80,7 +80,7 @@ pub spec fn last_return_in(history: [Entry], setup: Setup) -> Date? {
 
 // Returns the history as it was at the end of the day before.
 pub spec fn eve_of(history: [Entry], day: Date) -> [Entry] {
-  claim result.size <= history.size
+  claim result.size <= history.size and identical(result, history[..result.size])
 
   last = history.last() else return history
   if last.date < day { history } else { eve_of(history[..history.size - 1], day) }
@@ -103,6 +103,8 @@ pub spec fn most_urgent(first: Severity?, second: Severity?) -> Severity? {
 // A setup has the most urgent severity that its failures have given since it last came back. One
 // that gives none repeats the day before's. Returns none if it has never been given one.
 pub spec fn severity_in(history: [Entry], setup: Setup) -> Severity? {
+  claim has_failed_in(history, setup) or result is none
+
   last = try history.last()
   earlier = history[..history.size - 1]
   kept = severity_in(earlier, setup)
@@ -188,6 +190,7 @@ pub spec fn leads_to(history: [Entry], defect: Defect) -> Bool {
     and defect.returns == returns(history)
     and terms(history) == Terms { severity: defect.severity, due: defect.due }
     and knows_when_fixed(history, defect)
+    and knows_the_day_before(history, defect)
     and (every setup, track in defect.tracks { leads_to_track(history, setup, track) })
     and every setup, track in defect.tracks {
       if track.cover is some(cover) { has_waiver(history, setup, cover.waiver) }
@@ -199,6 +202,9 @@ pub spec fn leads_to_track(history: [Entry], setup: Setup, track: Track) -> Bool
   last = history.last() else return false
   track.returned_on == last_return_in(history, setup)
     and track.cover == cover_in(history, setup)
+    and track.severity == severity_in(history, setup)
+    and track.failed_on <= last.date
+    and track.severity_before(last.date) == severity_in(eve_of(history, last.date), setup)
     and (track.failing_pages.is_empty() and track.changed_on < last.date)
       == was_fixed_in(history, setup, last.date)
 }
@@ -208,6 +214,13 @@ pub spec fn knows_when_fixed(history: [Entry], defect: Defect) -> Bool {
   last = history.last() else return false
   defect.is_unchanged_after(last.date)
     and defect.is_settled_before(last.date) == was_clear_before(history, last.date)
+}
+
+// This does the same for the severity that the defect remembers.
+pub spec fn knows_the_day_before(history: [Entry], defect: Defect) -> Bool {
+  last = history.last() else return false
+  defect.failed_on <= last.date
+    and defect.severity_before(last.date) == terms(eve_of(history, last.date))?.severity
 }
 
 // Returns true if this entry can be the next in the history, and records this event on this day.
@@ -264,14 +277,43 @@ pub proof fn stays_fixed_in(history: [Entry], next: Entry, setup: Setup) {
   }
 }
 
+// A setup and its history agree on its severity, both now and on the day before.
+pub proof fn agree_on_severity_in(history: [Entry], defect: Defect, setup: Setup, day: Date) {
+  require leads_to(history, defect), every entry in history { entry.date <= day }
+
+  claim defect.tracks.get(setup)?.severity == severity_in(history, setup)
+  claim defect.tracks.get(setup)?.severity_before(day) == severity_in(eve_of(history, day), setup)
+}
+
+// If the next entry changes the defect's terms as it should, they're where the longer history
+// leads.
+pub proof fn terms_follow(history: [Entry], next: Entry, before: Defect, after: Defect) {
+  require leads_to(history, before), every entry in history { entry.date <= next.date }
+  require after.terms_follow(before, next.event, next.date)
+
+  claim terms(history + [next]) == Terms { severity: after.severity, due: after.due }
+  claim knows_the_day_before(history + [next], after)
+
+  agree_on_return(history, before, next.date)
+  prove before.severity_before(next.date) == terms(eve_of(history, next.date))?.severity
+  prove identical(eve_of(history + [next], next.date), eve_of(history, next.date))
+  if next.event is :failed(check, _) {
+    agree_on_severity_in(history, before, check.setup, next.date)
+  }
+}
+
 // If the next entry changes each setup as it should, each is where the longer history leads.
 pub proof fn tracks_follow(history: [Entry], next: Entry, before: Defect, after: Defect) {
   require leads_to(history, before), every entry in history { entry.date <= next.date }
   require every setup: Setup { after.setup_follows(before, setup, next.event, next.date) }
+  require every setup: Setup { after.severity_follows(before, setup, next.event, next.date) }
 
   claim every setup, track in after.tracks { leads_to_track(history + [next], setup, track) } by {
     agree_on_return_in(history, before, setup, next.date)
     stays_fixed_in(history, next, setup)
+    agree_on_severity_in(history, before, setup, next.date)
+    prove identical(eve_of(history + [next], next.date), eve_of(history, next.date))
     prove after.setup_follows(before, setup, next.event, next.date)
+    prove after.severity_follows(before, setup, next.event, next.date)
   }
 }

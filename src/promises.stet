@@ -51,8 +51,8 @@ pub spec fn is_neglected(entries: [Entry], finding: Entry, today: Date) -> Bool 
   }
 }
 
-// A failure that's worse than anything known when its setup was waived leaves that setup with no
-// waiver.
+// A failure that's worse than anything known of its setup when that was waived leaves the setup
+// with no waiver, however urgent the defect was elsewhere.
 pub proof fn no_waiver_hides_worse(
   site: Site,
   entries: [Entry],
@@ -74,11 +74,23 @@ pub proof fn no_waiver_hides_worse(
   history_is_in_order(log, failure.subject.identity, today)
   prove past.has(failure)
   prove every entry in past { entries.has(entry) }
+  prove every entry in entries {
+    if entry.subject.identity == failure.subject.identity and entry.date <= today {
+      past.has(entry)
+    }
+  }
+
+  prove every waiver in past {
+    if was_graded_before(entries, waiver, check.setup) {
+      was_graded_before(past, waiver, check.setup)
+    }
+  }
+
   worse_drops_cover(past, failure, check, severity, today)
 }
 
-// Each waiver for the setup came before the failure, when the defect had only been given severities
-// that allow more days.
+// Each waiver for the setup came before the failure, when the setup had only been given severities
+// that allow more days. If it had been given none, that goes for the whole defect.
 pub spec fn only_milder_was_waived(
   entries: [Entry],
   failure: Entry,
@@ -94,11 +106,21 @@ pub spec fn only_milder_was_waived(
       waiver.date < failure.date and every known in entries {
         if known.subject.identity == failure.subject.identity
             and known.date <= waiver.date
-            and known.event is :found(_, given) | :failed(_, some(given)) {
+            and known.event is :found(check, given) | :failed(check, some(given)) {
           given.days_to_repair > severity.days_to_repair
+            or check.setup != setup and was_graded_before(entries, waiver, setup)
         }
       }
     }
+  }
+}
+
+pub spec fn was_graded_before(entries: [Entry], waiver: Entry, setup: Setup) -> Bool {
+  any entry in entries {
+    entry.subject.identity == waiver.subject.identity
+      and entry.date < waiver.date
+      and entry.event is :found(check, _) | :failed(check, some(_))
+      and check.setup == setup
   }
 }
 

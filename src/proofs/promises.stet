@@ -58,6 +58,14 @@ proof fn worse_drops_cover(
   if past.size > 0 {
     rest = past[..past.size - 1]
     severity_was_given(rest)
+    own_severity_was_given(rest, check.setup)
+    own_severity_is_kept(rest, check.setup)
+    prove every waiver in past {
+      if was_graded_before(past, waiver, check.setup) {
+        was_graded_before(rest, waiver, check.setup)
+      }
+    }
+
     worse_drops_cover(rest, failure, check, severity, today)
   }
 }
@@ -70,7 +78,54 @@ proof fn severity_was_given(past: [Entry]) {
     }
   }
 
-  if past.size > 0 { severity_was_given(past[..past.size - 1]) }
+  last = past.last() else return
+  rest = past[..past.size - 1]
+  eve = history.eve_of(rest, last.date)
+  severity_was_given(rest)
+  severity_was_given(eve)
+  prove every entry in eve { past.has(entry) }
+  if last.event is :failed(check, _) { own_severity_was_given(eve, check.setup) }
+}
+
+// A setup's severity is always one that some entry gave that setup.
+proof fn own_severity_was_given(past: [Entry], setup: Setup) {
+  claim if history.severity_in(past, setup) is some(severity) {
+    any entry in past {
+      history.is_failure_in(entry.event, setup) and history.given_by(entry.event) == severity
+    }
+  }
+
+  last = past.last() else return
+  rest = past[..past.size - 1]
+  eve = history.eve_of(rest, last.date)
+  own_severity_was_given(rest, setup)
+  own_severity_was_given(eve, setup)
+  prove every entry in eve { past.has(entry) }
+}
+
+// Once a setup has been given a severity, it always has one, even after a return that gives none.
+proof fn own_severity_is_kept(past: [Entry], setup: Setup) {
+  claim every entry in past {
+    if history.is_failure_in(entry.event, setup) and history.given_by(entry.event) is not none {
+      history.severity_in(past, setup) is not none
+    }
+  }
+
+  last = past.last() else return
+  rest = past[..past.size - 1]
+  own_severity_is_kept(rest, setup)
+  fixed_keeps_severity(rest, setup, last.date)
+}
+
+// A setup that was fixed before this day still has the day before's severity.
+proof fn fixed_keeps_severity(past: [Entry], setup: Setup, day: Date) {
+  claim if history.was_fixed_in(past, setup, day) {
+    history.severity_in(history.eve_of(past, day), setup) == history.severity_in(past, setup)
+  }
+
+  last = past.last() else return
+  fixed_keeps_severity(past[..past.size - 1], setup, day)
+  if last.event is :found(check, _) | :failed(check, _) { prove history.is_failing(past, check) }
 }
 
 // Returns a history as it was at the end of a day.
