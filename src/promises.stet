@@ -4,7 +4,7 @@
 part proofs/promises
 
 import time { Date }
-import ./defect { Check, Defect }
+import ./defect { Check, Defect, Event }
 import ./entry { Entry, Identity }
 import ./history
 import ./plan { PageLimit, Plan }
@@ -239,6 +239,44 @@ pub proof fn no_time_is_bought(
   if record_on(site, entries, identity, earlier) is not none {
     terms_only_tighten(past, earlier, later)
   }
+}
+
+// Two logs that differ only in the order of a day's rows give the same deadline on that day.
+pub proof fn order_buys_no_time(
+  site: Site,
+  entries: [Entry],
+  reordered: [Entry],
+  identity: Identity,
+  day: Date,
+) {
+  require differ_only_in_order(
+    history.of(by_date(entries), identity, day),
+    history.of(by_date(reordered), identity, day),
+    day,
+  )
+
+  claim if record_on(site, entries, identity, day) is some(one)
+      and record_on(site, reordered, identity, day) is some(other) {
+    one.defect.due == other.defect.due
+  }
+
+  history_is_in_order(by_date(entries), identity, day)
+  history_is_in_order(by_date(reordered), identity, day)
+  same_deadline(
+    history.of(by_date(entries), identity, day),
+    history.of(by_date(reordered), identity, day),
+    day,
+  )
+}
+
+// The histories are the same until the day before, and have the same events on the day.
+pub spec fn differ_only_in_order(one: [Entry], other: [Entry], day: Date) -> Bool {
+  identical(history.eve_of(one, day), history.eve_of(other, day))
+    and every event: Event { happens_on(one, event, day) == happens_on(other, event, day) }
+}
+
+pub spec fn happens_on(past: [Entry], event: Event, day: Date) -> Bool {
+  any entry in past { entry.date == day and entry.event == event }
 }
 
 // A plan has each wanted retest of its pages once, and nothing else. So nobody is sent to retest

@@ -258,6 +258,87 @@ proof fn terms_only_tighten(past: [Entry], earlier: Date, later: Date) {
   }
 }
 
+// Returns the days that an event allows, if it's a failure with a severity to go by. That depends
+// only on the days before its own.
+spec fn days_given(eve: [Entry], event: Event) -> Int? {
+  (:found(check, _) | :failed(check, _)) = event else return none
+  implied = history.most_urgent(history.terms(eve)?.severity, history.severity_in(eve, check.setup))
+  severity = history.given_by(event) else try implied
+  severity.days_to_repair
+}
+
+spec fn fails_on(past: [Entry], day: Date) -> Bool {
+  any entry in past {
+    entry.date == day and entry.event is :found(_, _) | :failed(_, _)
+  }
+}
+
+// This is the earliest of the deadlines that the day's failures give, and of any that still stood.
+spec fn is_earliest(past: [Entry], day: Date, due: Date) -> Bool {
+  eve = history.eve_of(past, day)
+  stood: Date? = if history.was_clear_before(eve, day) { none } else { history.terms(eve)?.due }
+  left = time.days_between(day, due)
+  (if stood is some(kept) { due <= kept })
+    and (every entry in past {
+      if entry.date == day and days_given(eve, entry.event) is some(days) { left <= days }
+    })
+    and (stood == due
+      or any entry in past { entry.date == day and days_given(eve, entry.event) == left })
+}
+
+proof fn quiet_day(past: [Entry], day: Date) {
+  require is_in_order(past), every entry in past { entry.date <= day }
+
+  claim history.was_clear_before(past, day)
+    == (history.was_clear_before(history.eve_of(past, day), day) and not fails_on(past, day))
+  claim fails_on(past, day) or history.terms(past) == history.terms(history.eve_of(past, day))
+
+  last = past.last() else return
+  rest = past[..past.size - 1]
+  if last.date == day {
+    quiet_day(rest, day)
+    history.stays_clear(rest, last)
+    prove identical(past, rest + [last])
+  }
+}
+
+proof fn deadline_is_earliest(past: [Entry], day: Date) {
+  require is_in_order(past), every entry in past { entry.date <= day }
+
+  claim if fails_on(past, day) and history.terms(past) is some(terms) {
+    is_earliest(past, day, terms.due)
+      and (history.terms(history.eve_of(past, day)) is not none
+        or time.days_between(day, terms.due) == terms.severity.days_to_repair)
+  }
+
+  last = past.last() else return
+  rest = past[..past.size - 1]
+  if last.date == day {
+    quiet_day(rest, day)
+    deadline_is_earliest(rest, day)
+    prove identical(history.eve_of(past, day), history.eve_of(rest, day))
+  }
+}
+
+proof fn same_deadline(one: [Entry], other: [Entry], day: Date) {
+  require is_in_order(one), every entry in one { entry.date <= day }
+  require is_in_order(other), every entry in other { entry.date <= day }
+  require differ_only_in_order(one, other, day)
+
+  claim if history.terms(one) is some(ours) and history.terms(other) is some(theirs) {
+    ours.due == theirs.due
+  }
+
+  prove every entry in one { entry.date != day or happens_on(other, entry.event, day) }
+  prove every entry in other { entry.date != day or happens_on(one, entry.event, day) }
+  prove fails_on(one, day) == fails_on(other, day)
+
+  quiet_day(one, day)
+  quiet_day(other, day)
+  deadline_is_earliest(one, day)
+  deadline_is_earliest(other, day)
+}
+
 // Taking whole pages neither loses nor repeats a retest.
 proof fn taken_as_often(plan: Plan, wanted: [Retest], identity: Identity, check: Check) {
   require plan.has_whole_pages_of(wanted)
