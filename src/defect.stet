@@ -306,6 +306,7 @@ pub fn Defect.apply(edit self, event: Event, day: Date) {
   } by {
     history.agree_on_return(past.entries, old self, day)
     history.stays_clear(past.entries, next)
+    history.waivers_stay_fair(past.entries, next, old self)
     history.terms_follow(past.entries, next, old self, self)
     history.tracks_follow(past.entries, next, old self, self)
   }

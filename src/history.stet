@@ -181,6 +181,24 @@ pub spec fn cover_in(history: [Entry], setup: Setup) -> Cover? {
   if is_dropped { none } else { kept }
 }
 
+// Returns true if no waiver says that it's for less than a setup that it covers was failing with.
+pub spec fn has_fair_waivers(history: [Entry]) -> Bool {
+  last = history.last() else return true
+  earlier = history[..history.size - 1]
+  has_fair_waivers(earlier) and is_fair(earlier, last.event)
+}
+
+pub spec fn is_fair(earlier: [Entry], event: Event) -> Bool {
+  :waived(scope, waiver) = event else return true
+  stated = waiver.stated_severity else return true
+  every check: Check {
+    actual = severity_in(earlier, check.setup) else terms(earlier)?.severity
+    if (scope is none or scope == check.setup) and is_failing(earlier, check) {
+      actual is some(severity) and stated.days_to_repair <= severity.days_to_repair
+    }
+  }
+}
+
 // Returns true if the defect is in the state that this history leads to.
 pub spec fn leads_to(history: [Entry], defect: Defect) -> Bool {
   history.size > 0
@@ -191,6 +209,7 @@ pub spec fn leads_to(history: [Entry], defect: Defect) -> Bool {
     and terms(history) == Terms { severity: defect.severity, due: defect.due }
     and knows_when_fixed(history, defect)
     and knows_the_day_before(history, defect)
+    and has_fair_waivers(history)
     and (every setup, track in defect.tracks { leads_to_track(history, setup, track) })
     and every setup, track in defect.tracks {
       if track.cover is some(cover) { has_waiver(history, setup, cover.waiver) }
@@ -300,6 +319,13 @@ pub proof fn terms_follow(history: [Entry], next: Entry, before: Defect, after: 
   if next.event is :failed(check, _) {
     agree_on_severity_in(history, before, check.setup, next.date)
   }
+}
+
+// A waiver that the defect accepts is fair by its history too.
+pub proof fn waivers_stay_fair(history: [Entry], next: Entry, before: Defect) {
+  require leads_to(history, before), not before.is_understated(next.event)
+
+  claim has_fair_waivers(history + [next])
 }
 
 // If the next entry changes each setup as it should, each is where the longer history leads.

@@ -21,5 +21,11 @@ pub fn add(cell: Str) -> Text {
 
 // Returns the name without its mark, if it has one. Any other apostrophe is part of the name.
 pub fn strip(name: Str) -> Str {
+  claim result
+    == if name.size > 0 and name[0] == '\'' and would_run(name[1..]) { name[1..] } else { name }
+
   if name.strip_prefix(apostrophe) is some(rest) and is_formula(rest) { rest } else { name }
 }
+
+// Marking a name never turns it into another.
+pub proof fn mark_comes_off(name: Str) { claim strip(add(name)) == strip(name) }
