@@ -260,8 +260,6 @@ pub proof fn order_buys_no_time(
     one.defect.due == other.defect.due
   }
 
-  history_is_in_order(by_date(entries), identity, day)
-  history_is_in_order(by_date(reordered), identity, day)
   same_deadline(
     history.of(by_date(entries), identity, day),
     history.of(by_date(reordered), identity, day),

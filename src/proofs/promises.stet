@@ -83,7 +83,6 @@ proof fn severity_was_given(past: [Entry]) {
   eve = history.eve_of(rest, last.date)
   severity_was_given(rest)
   severity_was_given(eve)
-  prove every entry in eve { past.has(entry) }
   if last.event is :failed(check, _) { own_severity_was_given(eve, check.setup) }
 }
 
@@ -100,7 +99,6 @@ proof fn own_severity_was_given(past: [Entry], setup: Setup) {
   eve = history.eve_of(rest, last.date)
   own_severity_was_given(rest, setup)
   own_severity_was_given(eve, setup)
-  prove every entry in eve { past.has(entry) }
 }
 
 // Once a setup has been given a severity, it always has one, even after a return that gives none.
@@ -295,11 +293,7 @@ proof fn quiet_day(past: [Entry], day: Date) {
 
   last = past.last() else return
   rest = past[..past.size - 1]
-  if last.date == day {
-    quiet_day(rest, day)
-    history.stays_clear(rest, last)
-    prove identical(past, rest + [last])
-  }
+  if last.date == day { quiet_day(rest, day) }
 }
 
 proof fn deadline_is_earliest(past: [Entry], day: Date) {
