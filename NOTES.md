@@ -4,6 +4,9 @@
 1. Is a cell refused if two of its lines would be rows of the header's width, but a third wouldn't?
    The ticket can be read either way. It's refused, since otherwise one missing comma would hide all
    the rows around it. The cost is that a long note can be refused for one line with nine commas.
+2. Should a waiver's own severity also be checked against a setup that passed earlier on its day? By
+   the ticket only failing setups count. So if a critical setup passes, is waived as `minor` and fails
+   again, all on one day, the waiver stands and covers critical.
 
 ## Rules that must always hold
 1. A defect is fixed only when it has passed a retest in every setup, and on every page, where it
@@ -14,7 +17,8 @@
 4. A shared component's defect counts once, and is traced to every page that uses the component.
 5. An unfixed defect that's past its deadline is overdue, unless a waiver is in force for every setup
    where it fails. Finding it again never buys more time.
-6. A mistake in the log is refused, and never skipped.
+6. A mistake in the log is refused, and never skipped. README.md has the stray quotes that can't be told
+   from a cell of several lines.
 7. A waiver never hides a later failure that's logged as more urgent than its setup was when waived.
 8. A claim or a waiver for a setup where the defect has never failed is refused, and never lost.
 9. A sheet has each wanted retest of its pages exactly once, and nothing else. No page is taken ahead

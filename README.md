@@ -180,12 +180,16 @@ pub fn keyboard_sheet(site: Site, report: Report, entries: [Entry]) -> Text {
   the defect is back again.
 - A defect's deadline and severity are those that NOTES.md's rules give. A deadline never moves later,
   unless the defect has been fixed at the end of some day since it was set.
+- The order of one day's rows never changes the deadline that's reported on that day. It can still
+  decide whether a pass or a failure stands, and so what happens later.
 - A defect is overdue exactly when its deadline has passed and it still fails in a setup that has no
   waiver in force. So a finding that nobody has passed or waived is overdue once its own days are up,
   whatever else is in the log.
 - A failing setup has exactly the waiver that NOTES.md's rules give, and never one that wasn't logged
-  for it. If it fails with a more urgent severity than the defect had when it was waived, it has none
+  for it. If it fails with a more urgent severity than the setup had when it was waived, it has none
   until it's waived again.
+- No waiver up to the report's day gives a severity that allows more days than that of a failing setup
+  that it covers. That a later one is refused too is only tested.
 - A claim or a waiver is never accepted for a setup in which the defect hasn't yet failed, even if
   it's dated after the report's day.
 - A component's defect lists each page that the site has for that component, each page where it's still
@@ -209,14 +213,17 @@ pub fn keyboard_sheet(site: Site, report: Report, entries: [Entry]) -> Text {
 - The step that marks a cell for `--excel` never leaves it starting with `=`, `+`, `-` or `@`, and adds
   no mark without `--excel`. That every cell of a sheet goes through that step, keeps its text and is
   quoted properly is only tested.
+- The step that leaves a mark out of a name drops just a first apostrophe before one of those signs, and
+  gives the same answer for a name whether it's been marked or not. That a sheet's row comes back as the
+  defect, page and setup that it was printed for is only tested.
 
 src/history.stet has the rules that the proofs compare the code with, and src/promises.stet has the
 harms that they rule out.
 
 **Where the proofs stop:**
 - They begin with a site's description and a list of entries, and end with a `Report` or a `Plan`.
-  Reading the files, printing the report and writing the sheet are only tested, but for the step
-  that marks a cell.
+  Reading the files, printing the report and writing the sheet are only tested, but for the two steps
+  on marks above.
 - Whether an unfixed defect or setup is open, unverified or waived is only tested over a whole log.
   `--only`, the totals and plans go by those statuses, so what's proved of them takes the statuses as
   given.
@@ -228,22 +235,23 @@ harms that they rule out.
 **Only tested:**
 - Against a slow model, on generated logs of several defects in several spellings: reading the CSV,
   recognizing a defect, refusing an entry about an unknown one, the line and the setup in the
-  refusal of a wrong setup, accepting the rest, which setups have a claimed fix, the day on which a
-  single setup was fixed, and the choice among open, unverified and waived.
+  refusal of a wrong setup, the line in that of a waiver that's too mild, accepting the rest, which
+  setups have a claimed fix, the day on which a single setup was fixed, and the choice among open,
+  unverified and waived.
 - Against that model too: every cell of a sheet, the order of its rows and the plan's totals. A sheet
   reads back after its log, changes no report or plan if it's untouched, and otherwise does just what
   its marked rows would do if they were typed into the log.
 - On generated names, with quotes, line breaks, invisible characters and signs, or that differ only by
-  an apostrophe: that a sheet's rows read back as the same defect, page and setup, and that no cell of
-  an `--excel` sheet starts like a formula.
+  an apostrophe: that a sheet's rows read back as the same defect, page and setup, even if they're
+  copied into another log, and that no cell of an `--excel` sheet starts like a formula.
 - On generated layouts: that the separator, blank rows before the header and other columns change
-  nothing.
+  nothing, and that a word that's typed over a planned row's status is refused.
 - By examples: reading the site, the other refusals, that no row is skipped, even between two stray
-  quotes, which spellings match, that the command takes its logs in the order given and applies its
-  options, the count of later entries, the rest of the report's order, its wording, and how a sheet's
-  cells are quoted.
+  quotes (but for the two ways above), which spellings match, that the command takes its logs in the
+  order given and applies its options, the count of later entries, the rest of the report's order, its
+  wording, and how a sheet's cells are quoted.
 - By scripts: test/large.sh runs half a million entries, which take about 2 seconds and about 500 MB.
-  It also plans 240,000 retests, which takes about 3 seconds and 600 MB, and hands that sheet back,
+  It also plans 240,000 retests, which takes about 3 seconds and 700 MB, and hands that sheet back,
   with marks and without. test/machine.sh checks the local date, and a report that can't be
   written.
 

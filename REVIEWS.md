@@ -1,5 +1,8 @@
 # Reviews
 
+Each review is of the commit that it names. Since then, the first one's bug and its cases 1 and 3 have
+been fixed, and so have the second one's cases 1 to 3.
+
 ## 2027-01-07, at a42b6e3
 
 One bug, in a narrow case. All inputs below use example/site.json, and each log has the usual header.
