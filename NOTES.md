@@ -1,13 +1,5 @@
 # Notes
 
-## Open questions
-1. Is a cell refused if two of its lines would be rows of the header's width, but a third wouldn't?
-   The ticket can be read either way. It's refused, since otherwise one missing comma would hide all
-   the rows around it. The cost is that a long note can be refused for one line with nine commas.
-2. Should a waiver's own severity also be checked against a setup that passed earlier on its day? By
-   the ticket only failing setups count. So if a critical setup passes, is waived as `minor` and fails
-   again, all on one day, the waiver stands and covers critical.
-
 ## Rules that must always hold
 1. A defect is fixed only when it has passed a retest in every setup, and on every page, where it
    failed. A claimed fix or a waiver never closes it.
@@ -37,7 +29,7 @@
   elements.
 - Names match whatever their case and spacing, however an accent was typed, and with ş and ţ for ș and
   ț. So a site can't have two pages whose names differ only in case, and `#Menu` and `#menu` are one
-  element.
+  element. The exception is Turkish `ı` and `İ`, which don't match `I` and `i`.
 - Invisible characters, such as a soft hyphen or a zero-width space, don't count in a name. A cell
   that has nothing else is blank.
 - An apostrophe that starts a name doesn't count if `=`, `+`, `-` or `@` comes next. That holds in every
@@ -56,7 +48,8 @@
   Notes could say "planned" before that was an event. So below the header, it only counts if it
   falls in the event column, and the cell's lines make up rows of just the header's width.
 - A cell is also refused if, without its two quotes, two or more of its lines would be rows of just the
-  header's width, whatever they say. A heading is refused if it has both a line break and the separator.
+  header's width, whatever they say and whatever its other lines are. A heading is refused if it has
+  both a line break and the separator.
 
 **The order of entries**
 - Entries are taken by date. Those of one day are taken as written, log by log, so the last result
@@ -111,8 +104,8 @@
 - In each setup, a waiver covers the severity that the setup had when it was logged, and those that
   allow as many days or more.
 - A waiver is refused if its own row gives a severity that allows more days than that of a failing
-  setup that it covers. The message gives the log, the line and the setup. Otherwise that cell changes
-  nothing.
+  setup that it covers. Only the setups that are failing when it's logged count. The message gives the
+  log, the line and the setup. Otherwise that cell changes nothing.
 - A later `found` or `failed` row that gives a severity with fewer days drops the waiver of that row's
   setup, on all pages. Other setups keep theirs, and a `failed` row with no severity drops nothing in
   this way. A new waiver may be logged afterwards, even on the same day.
