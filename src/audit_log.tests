@@ -221,6 +221,29 @@ test "a cell whose only line is a planned row is refused" {
   expect refusal(log) == "log:2: a quote is left open, and takes in a later row"
 }
 
+test "a cell that says planned is accepted unless it lines up as a planned row" {
+  element = each(
+    "\n2027-01-02,,planned,,1,,keyboard,,,\n",
+    "\n2027-01-02,planned,/,,1,,keyboard,,,,\n",
+    "\nMonday,planned,/,,1,,keyboard,,,\n",
+    "Logo\n2027-01-02,planned,/,,1,,keyboard,,,\n",
+  )
+
+  expect refusal(log_of(["2027-01-01,found,/,,1,\"{element}\",keyboard,minor,,"])) == "accepted"
+}
+
+test "a row of the wrong width is only blamed on a quote if it has a date and a result inside" {
+  wrong_width = "a row has a different number of cells than the header"
+  (event, reason) = each(
+    ("failed", "a quote is left open, and takes in a later row"),
+    ("planned", wrong_width),
+    ("?", wrong_width),
+  )
+
+  log = log_of([`2027-01-01,found,/,,1,,keyboard,minor,,"`, "2027-01-02,{event},/,,1,,,,,\",extra"])
+  expect refusal(log) == "log:2: {reason}"
+}
+
 test "a heading can have a line break or the separator, but not both" {
   (heading, answer) = each(
     ("a\nb;c", "accepted"),

@@ -494,6 +494,54 @@ test "a quote that's open in the header can't hide a finding" with scenarios {
   })
 }
 
+test "a note with a date among ten values can say planned, but no other event" with scenarios {
+  finding = `2027-01-04,found,/,,1.1.1,Logo,keyboard,serious,,"Rollout:`
+  planned = `2026-10-05, planned, /a, /b, /c, /d, /e, /f, /g, /h, /i"`
+  stdout = sheet_of([
+    `2027-01-07,planned,/,,1.1.1,Logo,keyboard,,,,open,2027-02-03,2027-01-04,"Rollout: 2026-10-05, planned, /a, /b, /c, /d, /e, /f, /g, /h, /i"`,
+  ])
+
+  summary = "Retests: 1 of 1. Pages: 1 of 1.\n"
+  expect_run([finding, planned], CommandResult { stdout, stderr: summary }, "--plan 1")
+
+  failed = `2026-10-05, failed, /a, /b, /c, /d, /e, /f, /g, /h, /i"`
+  stderr = "findings: log.csv:2: a quote is left open, and takes in a later row\n"
+  expect_run([finding, failed], CommandResult { exit_code: 1, stderr })
+}
+
+test "a planned row can't hide between two blank lines of an element" with scenarios {
+  rows = [
+    `2027-01-04,found,/,,1.1.1,"`,
+    "2027-01-05,planned,/,,1.1.1,,keyboard,,,",
+    `",keyboard,serious,,`,
+  ]
+
+  stderr = "findings: log.csv:2: a quote is left open, and takes in a later row\n"
+  expect_run(rows, CommandResult { exit_code: 1, stderr })
+}
+
+test "two lines of the header's width get a note refused, whatever its other lines are"
+    with scenarios {
+  rows = [
+    `2027-01-04,found,/,,1.1.1,Logo,keyboard,minor,,"`,
+    "See below, Monday",
+    `05.01.2027,found,/cart,,3.3.2,Coupon,keyboard,critical,,"`,
+  ]
+
+  stderr = "findings: log.csv:2: a quote is left open, and takes in a later row\n"
+  expect_run(rows, CommandResult { exit_code: 1, stderr })
+}
+
+test "a heading with a date and any event among ten lines is refused" with scenarios {
+  heading = "\"extra\n2027-01-04\n{each("found", "planned")}\na\nb\nc\nd\ne\nf\ng\""
+  log = log_of(["2027-01-04,found,/,,1.1.1,Logo,keyboard,minor,,,"])
+  stderr = "findings: log.csv:1: a quote is left open, and takes in a later row\n"
+  with_files(() => {
+    write_file("log.csv", log.replace("note", "note,{heading}"))
+    expect run_command("site.json log.csv") == CommandResult { exit_code: 1, stderr }
+  })
+}
+
 // From here on, the tests plan retests, on a site with more pages.
 const larger_site = """
   \{

@@ -85,6 +85,10 @@ test "a name that looks like a row reads back" {
   _ = round_trip(name, separator == ";")
 }
 
+test "a name with a planned row's values is put on one line, though a log could have it on two" {
+  expect round_trip("a,,,,,,,,,,,\n2027-01-01,planned,a", false).contains(", 2027-01-01,planned,a")
+}
+
 test "a name whose lines are as wide as rows reads back, whatever they say" {
   separator = each(",", ";")
   first = each(0..=13)
