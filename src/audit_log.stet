@@ -1,5 +1,7 @@
 // Reads a log that's kept as CSV, with a row for each entry.
 
+part stray_quotes
+
 import csv
 import time { Date }
 import ./defect { Check, Event }
@@ -23,9 +25,6 @@ type Column =
   | note
 
 pub type EventName = found | failed | passed | claimed | waived | planned
-
-// A note could say "planned" before that was an event, and such a log still has to be read.
-const older_events: [EventName] = [:found, :failed, :passed, :claimed, :waived]
 
 type Mistake =
   | no_column(Column)
@@ -66,16 +65,15 @@ pub fn parse(site: Site, log_name: Str, text: Str) -> List<Entry> fails Refused 
   {
     if not next_filled_row(edit rows) { fail Mistake.no_column(:date) }
     line = rows.line
-    check_quotes(rows.row, separator, EventName.all)
-    check_headings(rows.row, separator)
+    check_quotes_in_header(rows.row, separator)
     header = Header.of(rows.row)
 
     while next_filled_row(edit rows) {
       line = rows.line
-      check_quotes(rows.row, separator, older_events)
-      if rows.row.size != header.width { fail Mistake.wrong_width }
-      header.check_rows_in_quotes(rows.row, separator)
-      entries.push(read_entry(site, Row { header, cells: rows.row }, "{log_name}:{line}"))
+      row = Row { header, cells: rows.row }
+      check_quotes_in_row(row, separator)
+      if row.cells.size != header.width { fail Mistake.wrong_width }
+      entries.push(read_entry(site, row, "{log_name}:{line}"))
     }
   } catch e {
     fail match e {
@@ -111,43 +109,6 @@ fn next_filled_row(edit rows: csv.Reader) -> Bool {
   false
 }
 
-// A quote that's left open runs on to the next stray one, such as a ditto mark or the inches of
-// 13". That's still valid CSV, but the rows between have become part of one cell.
-fn check_quotes(cells: [Text], separator: csv.Separator, events: [EventName]) {
-  if cells.any(cell => reads_like_a_row(cell, separator, events)) { fail Mistake.row_in_quotes }
-}
-
-fn check_headings(headings: [Text], separator: csv.Separator) {
-  if headings.any(heading => heading.has(separator) and (heading.has('\n') or heading.has('\r'))) {
-    fail Mistake.row_in_quotes
-  }
-}
-
-// Below the header, a cell is never refused for its quotes unless this is true of it. `at` is its
-// position in a row of `width` cells.
-pub fn may_hide_a_row(cell: Str, separator: csv.Separator, at: Size, width: Size) -> Bool {
-  makes_two_rows(cell, separator, at, width) or reads_like_a_row(cell, separator, EventName.all)
-}
-
-// Returns true if, without the cell's quotes, two or more of its lines would be rows of that width.
-fn makes_two_rows(cell: Str, separator: csv.Separator, at: Size, width: Size) -> Bool {
-  if not cell.has('\n') { return false }
-  var widths: List<Int> = cell.split('\n').map(line => line.split(separator).count())
-
-  // Its first line follows the cells before it, and its last leads on to the rest.
-  widths[0] += at
-  widths[widths.size - 1] += width - at - 1
-  widths.count(each => each == width) >= 2
-}
-
-fn reads_like_a_row(text: Str, separator: csv.Separator, events: [EventName]) -> Bool {
-  if not text.has('\n') { return false }
-  cells = text.lines().flat_map(line => line.split(separator).map(cell => names.trim(cell)))
-  cells.size >= Column.all.size
-    and cells.any(cell => Date.parse(cell) is not none)
-    and cells.any(cell => event_named(cell) is some(name) and events.has(name))
-}
-
 // Where each of the log's columns is. `width` counts the other columns too.
 type Header {
   positions: Map<Column, Size>,
@@ -171,26 +132,6 @@ fn Header.of(headings: [Text]) -> Header {
   }
 
   Header { positions, width: headings.size, statuses }
-}
-
-// Fails if a cell's lines match the header's columns, as a note's seldom do. One such line is
-// enough if it has "planned" as the event, and the others are blank.
-fn Header.check_rows_in_quotes(self, cells: [Text], separator: csv.Separator) {
-  for at, cell in cells {
-    if makes_two_rows(cell, separator, at, @width) { fail Mistake.row_in_quotes }
-    if not reads_like_a_row(cell, separator, EventName.all) { continue }
-
-    // Blank cells stand in for the rest of its first line and of its last.
-    gap = "{Char(separator)}"
-    text = gap.repeat(at) + cell + gap.repeat(@width - at - 1)
-    rows = text.lines()
-      .map(line => line.split(separator).map(value => names.trim(value)))
-      .filter(row => row.any(value => not value.is_empty()))
-    if rows.all(row => row.size == @width)
-        and rows.any(row => event_named(row[@positions[:event]]) == :planned) {
-      fail Mistake.row_in_quotes
-    }
-  }
 }
 
 type Row { header: read Header, cells: [Text] }

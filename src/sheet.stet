@@ -55,8 +55,8 @@ fn value(cell: Str, at: Size, separator: csv.Separator, for_excel: Bool) -> Text
   claim for_excel or result == cell or result == names.tidy(cell)
 
   // A site can spell a name on several lines, and it's the same name on one.
-  is_like_a_row = audit_log.may_hide_a_row(cell, separator, at, headings.size)
-  kept: Text = if is_like_a_row { names.tidy(cell) } else { cell }
+  in_log = audit_log.Cell { text: cell, separator, at, row_width: headings.size }
+  kept: Text = if in_log.is_suspect() { names.tidy(cell) } else { cell }
   if for_excel { marks.add(kept) } else { kept }
 }
 
