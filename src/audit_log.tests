@@ -1,5 +1,7 @@
 import tasks
-import ./samples { critical, day, keyboard, log_of, minor, screen_reader, shop }
+import ./samples {
+  critical, day, keyboard, log_header, log_of, minor, no_rows, screen_reader, shop,
+}
 
 fn read_log(text: Str) -> List<Entry> { parse(shop(), "log", text) }
 
@@ -49,13 +51,13 @@ test "a spreadsheet's export is read, with its own columns and its empty rows" {
 }
 
 test "a log needs every column, and needn't have any rows" {
-  expect read_log(log_of([])).is_empty()
-  expect refusal(log_of([]).replace("until", "untill")) == `log:1: there's no column "until"`
+  expect read_log(log_header + each("", "\n", "\n\n")).is_empty()
+  expect refusal(log_of(no_rows).replace("until", "untill")) == `log:1: there's no column "until"`
   expect refusal("") == `log:1: there's no column "date"`
 }
 
 test "a missing column is named, on the header's own line, whatever the separator" {
-  header = log_of([]).replace(",", each(",", ";", "\t", "|"))
+  header = log_of(no_rows).replace(",", each(",", ";", "\t", "|"))
   expect read_log(header).is_empty()
   expect refusal("\n" + header.replace("date", "data")) == `log:2: there's no column "date"`
   expect refusal("\n" + header.replace("note", "nota")) == `log:2: there's no column "note"`
@@ -113,7 +115,8 @@ test "a row with any of its cells left blank is read or refused, and never skipp
 test "a log that isn't well-formed CSV is refused, with its line" {
   expect refusal(log_of([every_event[0], `2027-01-02,claimed,/,,1,,,,,"Done`, every_event[1]]))
     == "log:3: a quote isn't closed"
-  expect refusal(log_of([]).replace("note", "note,Date")) == "log:1: two columns have the same name"
+  expect refusal(log_of(no_rows).replace("note", "note,Date"))
+    == "log:1: two columns have the same name"
 }
 
 test "a damaged log is read or refused, with no panic or hang" (position: u16, new_byte: u8?) {
@@ -251,7 +254,7 @@ test "a heading can have a line break or the separator, but not both" {
     ("a{each("\n", "\r\n", "\r")}b,c", "log:1: a quote is left open, and takes in a later row"),
   )
 
-  expect refusal(log_of([]).replace("note", "note,\"{heading}\"")) == answer
+  expect refusal(log_of(no_rows).replace("note", "note,\"{heading}\"")) == answer
 }
 
 test "a note may have several lines, and mention dates and results" {
@@ -334,12 +337,9 @@ test "a log's entries don't depend on its separator, its start or its other colu
 
 // Returns a log of one row that has these other columns, with that many columns moved to its end.
 fn with_columns(event: Str, headings: Str, cells: Str, moved: Int = 0) -> Text {
-  rows = [
-    "date|event|page|component|criterion|element|setup|severity|until|note|{headings}",
-    "2027-01-01|{event}|/||2.4.2||keyboard|minor||why|{cells}",
-  ]
-
-  cells_of_sheet(moved, rows.map(row => row[..])).map(row => row.join(",")).join("\n")
+  header = "{log_header.replace(",", "|")}|{headings}"
+  only_row = "2027-01-01|{event}|/||2.4.2||keyboard|minor||why|{cells}"
+  cells_of_sheet(moved, [header, only_row]).map(row => row.join(",")).join("\n")
 }
 
 test "whatever is typed over a planned row's status is refused" (drawn: List<u8>, moved: u8) {

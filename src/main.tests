@@ -1,7 +1,7 @@
 // These tests run the real main on a simulated machine.
 
 import server/scenarios { CommandResult, run_command, write_file }
-import ./samples { log_of, report_on, site_json }
+import ./samples { excel_sheet_of, log_of, no_rows, report_on, sheet_of, site_json }
 
 fn with_files(scene: fn()) {
   scenarios.run(main, autostart: false, () => {
@@ -579,7 +579,7 @@ const first_sheet: [Str] = [
   `2027-01-07,planned,/help,header,2.1.1,Menu button,keyboard,,,,open,2026-10-12,2026-10-05,"Reached now, but Enter does nothing"`,
 ]
 
-const filled_sheet: [Str] = [
+const filled_sheet: [Text] = [
   "2027-01-07,passed,/cart,,3.3.2,Coupon field,keyboard,,,,open,2026-11-04,2026-10-05,No label",
   "2027-01-07,planned,/cart,,2.4.7,Pay button,keyboard,,,,open,2026-12-22,2026-12-15,No focus ring",
   "2027-01-07,failed,/cart,,3.3.2,Coupon field,screen reader,,,Reads as just edit text,unverified,2026-11-04,2026-10-05,No label",
@@ -587,14 +587,8 @@ const filled_sheet: [Str] = [
   `2027-01-07,passed,/help,header,2.1.1,Menu button,keyboard,,,,open,2026-10-12,2026-10-05,"Reached now, but Enter does nothing"`,
 ]
 
-fn sheet_of(rows: [Str]) -> Text {
-  header = "date,event,page,component,criterion,element,setup,severity,until,note,"
-    + "status,due,last_failed,last_note\n"
-  header + rows.map(row => "{row}\n").join("")
-}
-
 // The command is given the log, and then a sheet if there are any `returned` rows.
-fn expect_planning(rows: [Str], options: Str, expected: CommandResult, returned: [Str] = []) {
+fn expect_planning(rows: [Str], options: Str, expected: CommandResult, returned: [Text] = []) {
   with_files(() => {
     write_file("site.json", larger_site)
     write_file("log.csv", log_of(rows))
@@ -701,12 +695,11 @@ test "--setup keeps one setup, and --excel writes for a spreadsheet" with scenar
     `2026-12-01,claimed,,chat,2.1.2,"Butonul ""Închide"", sus",screen reader,,,`,
   ]
 
-  stdout = "\u{feff}"
-    + sheet_of([]).replace(",", ";")
-    + `2027-01-07;planned;/cart;chat;2.1.2;"Butonul ""Închide"", sus";keyboard;;;;open;2026-11-04;2026-10-05;"Focus stays inside; Esc does nothing"`
-    + "\n"
-    + "2027-01-07;planned;/cart;;1.4.3;Preț, cu TVA;keyboard;;;;open;2027-01-03;2026-10-05;"
-    + "\n"
+  stdout = excel_sheet_of([
+    `2027-01-07;planned;/cart;chat;2.1.2;"Butonul ""Închide"", sus";keyboard;;;;open;2026-11-04;2026-10-05;"Focus stays inside; Esc does nothing"`,
+    "2027-01-07;planned;/cart;;1.4.3;Preț, cu TVA;keyboard;;;;open;2027-01-03;2026-10-05;",
+  ])
+
   stderr = "Retests: 2 of 3. Pages: 1 of 2.\n"
   options = "--on 2027-01-07 --plan 1 --setup Keyboard --excel"
   expect_planning(rows, options, CommandResult { stdout, stderr })
@@ -726,7 +719,7 @@ test "a waived retest is planned with --only waived" with scenarios {
 
 test "with nothing to retest, the sheet is just its header" with scenarios {
   expect_planning(autumn, "--on 2027-01-07 --plan 2 --page /contact", CommandResult {
-    stdout: sheet_of([]),
+    stdout: sheet_of(no_rows),
     stderr: "Retests: 0 of 0. Pages: 0 of 0.\n",
   })
 }
@@ -736,7 +729,7 @@ test "a planned row for an unknown defect is refused" with scenarios {
   stderr = "findings: sheet.csv:3: no earlier finding has this page or component, criterion and "
     + "element\n"
   expected = CommandResult { exit_code: 1, stderr }
-  expect_planning(autumn, "--on 2027-01-07 --plan 3", expected, returned.map(row => row[..]))
+  expect_planning(autumn, "--on 2027-01-07 --plan 3", expected, returned)
 }
 
 test "a result that's typed under status is refused" with scenarios {
@@ -745,7 +738,7 @@ test "a result that's typed under status is refused" with scenarios {
     "2027-01-05,found,/cart,,3.3.2,Coupon,keyboard,critical,,",
   ]
 
-  returned = [
+  returned: List<Text> = [
     "2027-01-07,planned,/,,1.1.1,Logo,keyboard,,,,Open,2027-04-05,2027-01-05,",
     "2027-01-07,planned,/cart,,3.3.2,Coupon,keyboard,,,,passed,2027-01-12,2027-01-05,",
   ]
@@ -792,10 +785,6 @@ const zoom_site = """
     "components": \{"header": ["/", "/cart"]}
   }
   """
-
-fn excel_sheet_of(rows: [Str]) -> Text {
-  "\u{feff}" + sheet_of([]).replace(",", ";") + rows.map(row => "{row}\n").join("")
-}
 
 fn expect_output(rows: [Str], options: Str, stdout: Str, stderr: Str = "") {
   with_files(() => {
@@ -927,10 +916,10 @@ fn expect_round(defects: [(Str, Str)], cells: [Str]) {
   })
 
   printed = cells.map(names => "2027-01-07;planned;/;;{names};zoom;;;;open;2027-02-03;2027-01-04;")
-  stdout = excel_sheet_of(printed.map(row => row[..]))
+  stdout = excel_sheet_of(printed)
   with_files(() => {
     write_file("site.json", zoom_site)
-    write_file("log.csv", log_of(rows.map(row => row[..])))
+    write_file("log.csv", log_of(rows))
     expect run_command("site.json log.csv --on 2027-01-07 --plan 1 --excel").stdout == stdout
 
     for at, (criterion, element) in defects {

@@ -24,7 +24,7 @@ fn sheet_row(n: Int, event: Str, element: Str, last_failed: Str) -> Text {
 // Returns the element of the defect that each of the sheet's rows is about, or fails if one is
 // refused. Every test is run with the sheet given after the log, and before it.
 fn elements(log_rows: [Text], sheet_rows: [Text]) -> List<Text> {
-  log = audit_log.parse(shop(), "log", log_of(log_rows.map(row => row[..])))
+  log = audit_log.parse(shop(), "log", log_of(log_rows))
   sheet = audit_log.parse(shop(), "sheet", "{sheet_header}\n{sheet_rows.join("\n")}")
   register = Register.of(shop(), each(log + sheet, sheet + log), day(9))
   sheet.map(entry => register.records[entry.subject.identity].subject.element)

@@ -374,7 +374,7 @@ fn mended(steps: [Step]) -> List<Step> {
 }
 
 fn refusal_on(today: Int, rows: [Text]) -> Text? {
-  _ = report_on(today, rows.map(row => row[..])) catch Refused(refusal) { return "{refusal}" }
+  _ = report_on(today, rows) catch Refused(refusal) { return "{refusal}" }
   none
 }
 
@@ -386,7 +386,7 @@ fn expect_agreement(steps: [Step]) {
 
   rows = steps.map(step => step.row())
   if histories.any(history => history[0].kind != :found) {
-    expect report_on(1, rows.map(row => row[..])) fails Refused { .. }
+    expect report_on(1, rows) fails Refused { .. }
     return
   }
 
@@ -408,7 +408,7 @@ fn expect_agreement(steps: [Step]) {
   for today in 3..=80 {
     so_far = histories.map(history => history.filter(step => step.day() <= today))
     expected = so_far.filter(each => not each.is_empty()).map(each => expected_defect(each, today))
-    report = report_on(today, rows.map(row => row[..]))
+    report = report_on(today, rows)
     expect report.defects.size == expected.size
     for defect in expected {
       name = (defect.place, defect.criterion, defect.element)
@@ -586,7 +586,7 @@ fn expect_plan(steps: [Step], today: Int, request: Request) -> List<Wanted> {
   expected = pages.first_items(request.limit()).flat_map(retests => retests)
 
   rows = steps.map(step => step.row())
-  plan = plan_on(today, rows.map(row => row[..]), request.limit(), Filter {
+  plan = plan_on(today, rows, request.limit(), Filter {
     only: request.only,
     page: request.page.map(page => Page(page.path)),
     setups: request.setups.map(setup => Setup(setup.title)),
@@ -639,7 +639,7 @@ test "a sheet that's handed back does what the auditor marked, and nothing else"
   request = Request { only: View.all, page: none, setups: [], takes_both_pages: true, for_excel }
   wanted = expect_plan(steps, today, request)
   rows = steps.map(step => step.row())
-  plan = plan_on(today, rows.map(row => row[..]), 2, Filter { only: View.all })
+  plan = plan_on(today, rows, 2, Filter { only: View.all })
 
   for results in [[], drawn_marks] {
     var lines = sheet.text(plan, for_excel).lines().map(line => "{line}"), typed = copy rows
@@ -650,12 +650,12 @@ test "a sheet that's handed back does what the auditor marked, and nothing else"
       typed.push(Step { ..wanted[at].failure, date, kind, is_brief: true, note: none }.row())
     }
 
-    entries = audit_log.parse(site, "log", log_of(rows.map(row => row[..])))
-      + audit_log.parse(site, "sheet", lines.join("\n"))
+    entries =
+      audit_log.parse(site, "log", log_of(rows)) + audit_log.parse(site, "sheet", lines.join("\n"))
     for later in [today, today + 4, 80] {
       report = Report.new(site, Register.of(site, entries, day(later)))
-      expect report == report_on(later, typed.map(row => row[..]))
-      expect Plan.new(site, report, entries, 1) == plan_on(later, typed.map(row => row[..]), 1)
+      expect report == report_on(later, typed)
+      expect Plan.new(site, report, entries, 1) == plan_on(later, typed, 1)
     }
   }
 }

@@ -7,7 +7,7 @@ fn found(n: Int, page: Str, criterion: Str, severity: Str) -> Text {
 
 fn claimed(page: Str, criterion: Str) -> Text { "{day(9)},claimed,{page},,{criterion},,,,," }
 
-fn pages_of(rows: [Text]) -> List<Page> { plan_on(10, rows.map(row => row[..]), 3).pages }
+fn pages_of(rows: [Text]) -> List<Page> { plan_on(10, rows, 3).pages }
 
 test "pages go by their oldest failure, and then by name, whatever their deadlines" {
   expect pages_of([

@@ -1,7 +1,7 @@
-import ./samples { day, report_on }
+import ./samples { day, no_rows, report_on }
 import ./site { Setup }
 
-expect text(report_on(1, [])) == """
+expect text(report_on(1, no_rows)) == """
   0 defects on 2027-01-01: 0 open, 0 unverified, 0 waived, 0 fixed
   Of those, 0 overdue and 0 back again
 
@@ -51,8 +51,8 @@ test "every return is printed, even once the defect is fixed again" {
   }
 
   history = "  critical, first found 2027-01-01, came back 2027-01-03, came back 2027-01-05"
-  expect text(report_on(6, rows.map(row => row[..]))).contains("\n  fixed\n{history}\n")
-  expect text(report_on(7, rows.map(row => row[..])))
+  expect text(report_on(6, rows)).contains("\n  fixed\n{history}\n")
+  expect text(report_on(7, rows))
     .contains("\n  open, back again\n{history}, came back 2027-01-07, due 2027-01-14\n")
 }
 

@@ -31,19 +31,34 @@ pub fn minor() -> Severity { Severity { name: "minor", days_to_repair: 30 } }
 pub fn keyboard(page: Page) -> Check { Check { page, setup: "keyboard" } }
 pub fn screen_reader(page: Page) -> Check { Check { page, setup: "screen reader" } }
 
-// Returns a log that has these rows.
-pub fn log_of(rows: [Str]) -> Text {
-  "date,event,page,component,criterion,element,setup,severity,until,note\n{rows.join("\n")}\n"
+pub const log_header = "date,event,page,component,criterion,element,setup,severity,until,note"
+pub const sheet_header: Text = "{log_header},status,due,last_failed,last_note"
+
+// A row may be a Str that's written out or a Text that's built, here and in the helpers below.
+fn lines_of<Row: Shown>(rows: [Row]) -> Text { rows.map(row => "{row}\n").join("") }
+
+pub const no_rows: [Str] = []
+
+pub fn log_of<Row: Shown>(rows: [Row]) -> Text { "{log_header}\n{lines_of(rows)}" }
+pub fn sheet_of<Row: Shown>(rows: [Row]) -> Text { "{sheet_header}\n{lines_of(rows)}" }
+
+pub fn excel_sheet_of<Row: Shown>(rows: [Row]) -> Text {
+  "\u{feff}{sheet_header.replace(",", ";")}\n{lines_of(rows)}"
 }
 
 // Returns the shop's report on the nth day, from a log that has these rows.
-pub fn report_on(n: Int, rows: [Str]) -> Report {
+pub fn report_on<Row: Shown>(n: Int, rows: [Row]) -> Report {
   site = shop()
   Report.new(site, Register.of(site, audit_log.parse(site, "log", log_of(rows)), day(n)))
 }
 
 // Returns the shop's plan for the nth day, from a log that has these rows.
-pub fn plan_on(n: Int, rows: [Str], limit: PageLimit, filter: Filter = Filter {}) -> Plan {
+pub fn plan_on<Row: Shown>(
+  n: Int,
+  rows: [Row],
+  limit: PageLimit,
+  filter: Filter = Filter {},
+) -> Plan {
   site = shop()
   Plan.new(site, report_on(n, rows), audit_log.parse(site, "log", log_of(rows)), limit, filter)
 }

@@ -2,13 +2,11 @@ import ./entry { Entry, Place, Subject }
 import ./defect { Check, Event }
 import ./register { Register }
 import ./report { Report }
-import ./samples { day, minor, plan_on }
+import ./samples { day, excel_sheet_of, minor, no_rows, plan_on, sheet_of }
 import ./site { Description, Site }
 
-const header = "date,event,page,component,criterion,element,setup,severity,until,note,status,due,last_failed,last_note"
-
-expect text(plan_on(1, [], 1)) == "{header}\n"
-expect text(plan_on(1, [], 1), for_excel: true) == "\u{feff}{header.replace(",", ";")}\n"
+expect text(plan_on(1, no_rows, 1)) == sheet_of(no_rows)
+expect text(plan_on(1, no_rows, 1), for_excel: true) == excel_sheet_of(no_rows)
 
 test "a cell is quoted only for its own separator or a quote, and a note is on one line" {
   plan = plan_on(2, [`2027-01-01,found,/,search,"=1,2","13""",keyboard,minor,,"a;` + "\r\n b\""], 1)
