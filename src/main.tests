@@ -3,14 +3,33 @@
 import server/scenarios { CommandResult, run_command, write_file }
 import ./samples { excel_sheet_of, log_of, no_rows, report_on, sheet_of, site_json }
 
-fn with_files(scene: fn()) {
+data File { name: Text, text: Text }
+
+// Runs the command on this site and these logs, in the order given, and then the other arguments.
+fn run(site: Str, logs: [File], arguments: Str = "") -> CommandResult {
+  var outcome: CommandResult? = none
   scenarios.run(main, autostart: false, () => {
-    write_file("site.json", site_json)
-    write_file("first.csv", log_of(["2027-01-01,found,/,,2.4.2,,keyboard,minor,,"]))
-    write_file("retest.csv", log_of(["2027-01-05,passed,/,,2.4.2,,keyboard,,,"]))
-    scene()
+    write_file("site.json", site)
+    for file in logs { write_file(file.name, file.text) }
+    outcome = run_command("site.json {logs.map(file => file.name).join(" ")} {arguments}")
   })
+
+  outcome else panic("the command has run")
 }
+
+fn log_file<Row: Shown>(rows: [Row], name: Str = "log.csv") -> File {
+  File { name, text: log_of(rows) }
+}
+
+fn sheet_file(text: Str) -> File { File { name: "sheet.csv", text } }
+
+// Returns what the command does with a mistake in a file.
+fn refused(message: Str) -> CommandResult {
+  CommandResult { exit_code: 1, stderr: "findings: {message}\n" }
+}
+
+const first_log = log_file(["2027-01-01,found,/,,2.4.2,,keyboard,minor,,"], "first.csv")
+const retest_log = log_file(["2027-01-05,passed,/,,2.4.2,,keyboard,,,"], "retest.csv")
 
 test "several logs are read as one, in the order of their dates" with scenarios {
   stdout = """
@@ -23,23 +42,19 @@ test "several logs are read as one, in the order of their dates" with scenarios 
       keyboard: fixed 2027-01-05
 
     """
-  with_files(() => {
-    expect run_command("site.json retest.csv first.csv --on 2027-01-06") == CommandResult { stdout }
-  })
+  expect run(site_json, [retest_log, first_log], "--on 2027-01-06") == CommandResult { stdout }
 }
 
 test "of two logs' results on one day, the later log's stands" with scenarios {
-  with_files(() => {
-    write_file("again.csv", log_of(["2027-01-05,failed,/,,2.4.2,,keyboard,,,"]))
-    (logs, status) = each(
-      ("first.csv retest.csv again.csv", "open"),
-      ("first.csv again.csv retest.csv", "fixed"),
-      ("retest.csv first.csv again.csv", "open"),
-      ("again.csv retest.csv first.csv", "fixed"),
-    )
+  again = log_file(["2027-01-05,failed,/,,2.4.2,,keyboard,,,"], "again.csv")
+  (logs, status) = each(
+    ([first_log, retest_log, again], "open"),
+    ([first_log, again, retest_log], "fixed"),
+    ([retest_log, first_log, again], "open"),
+    ([again, retest_log, first_log], "fixed"),
+  )
 
-    expect run_command("site.json {logs} --on 2027-01-06").stdout.lines()[4] == "  {status}"
-  })
+  expect run(site_json, logs, "--on 2027-01-06").stdout.lines()[4] == "  {status}"
 }
 
 // These are all on one day, so only their order says what they come to.
@@ -57,70 +72,60 @@ test "a log that's cut into three gives the report of the whole" with scenarios 
   first_cut = each(0..=one_busy_day.size)
   second_cut = each(first_cut..=one_busy_day.size)
   stdout = render.text(report_on(6, one_busy_day))
-  with_files(() => {
-    // The names aren't in alphabetical order, which mustn't matter.
-    write_file("b.csv", log_of(one_busy_day[..first_cut]))
-    write_file("c.csv", log_of(one_busy_day[first_cut..second_cut]))
-    write_file("a.csv", log_of(one_busy_day[second_cut..]))
-    expect run_command("site.json b.csv c.csv a.csv --on 2027-01-06") == CommandResult { stdout }
-  })
+
+  // The names aren't in alphabetical order, which mustn't matter.
+  logs = [
+    log_file(one_busy_day[..first_cut], "b.csv"),
+    log_file(one_busy_day[first_cut..second_cut], "c.csv"),
+    log_file(one_busy_day[second_cut..], "a.csv"),
+  ]
+
+  expect run(site_json, logs, "--on 2027-01-06") == CommandResult { stdout }
 }
 
 test "a mistake in any of the logs is refused" with scenarios {
-  with_files(() => {
-    write_file("bad.csv", log_of(["2027-01-05,past,/,,2.4.2,,keyboard,,,"]))
-    logs = each("bad.csv first.csv", "first.csv bad.csv", "first.csv bad.csv retest.csv")
-    expect run_command("site.json {logs}") == CommandResult {
-      exit_code: 1,
-      stderr: "findings: bad.csv:2: \"past\" isn't found, failed, passed, claimed, waived or planned\n",
-    }
-  })
+  bad = log_file(["2027-01-05,past,/,,2.4.2,,keyboard,,,"], "bad.csv")
+  logs: List<File> = each([bad, first_log], [first_log, bad], [first_log, bad, retest_log])
+  expect run(site_json, logs)
+    == refused(`bad.csv:2: "past" isn't found, failed, passed, claimed, waived or planned`)
 }
 
 test "the report is for today unless a day is given" with scenarios {
-  with_files(() => {
-    expect run_command("site.json first.csv").stdout.contains(" on {time.date(Clock.now())}: ")
-  })
+  expect run(site_json, [first_log]).stdout.contains(" on {time.date(Clock.now())}: ")
 }
 
 test "a mistake in a file prints no report, and exits with 1" with scenarios {
-  with_files(() => {
-    expect run_command("site.json retest.csv") == CommandResult {
-      exit_code: 1,
-      stderr: "findings: retest.csv:2: no earlier finding has this page or component, criterion "
-        + "and element\n",
-    }
-
-    write_file("site.json", site_json.replace("search", "Header"))
-    expect run_command("site.json first.csv") == CommandResult {
-      exit_code: 1,
-      stderr: "findings: site.json: the component \"Header\" is listed twice\n",
-    }
-  })
+  expect run(site_json, [retest_log])
+    == refused("retest.csv:2: no earlier finding has this page or component, criterion and element")
+  expect run(site_json.replace("search", "Header"), [first_log])
+    == refused(`site.json: the component "Header" is listed twice`)
 }
 
 test "a file that can't be read, or a wrong command line, exits with 2" with scenarios {
-  with_files(() => {
-    expect run_command("site.json lost.csv")
-      == CommandResult { exit_code: 2, stderr: "findings: \"lost.csv\": no such file or folder\n" }
-    expect run_command("site.json").exit_code == 2
-    expect run_command("site.json first.csv --on 2027-02-30").exit_code == 2
-  })
+  expect run(site_json, [], "lost.csv")
+    == CommandResult { exit_code: 2, stderr: "findings: \"lost.csv\": no such file or folder\n" }
+  expect run(site_json, []).exit_code == 2
+  expect run(site_json, [first_log], "--on 2027-02-30").exit_code == 2
 }
 
 test "--only and --page narrow the report" with scenarios {
-  with_files(() => {
-    command = "site.json first.csv --on 2027-01-06"
-    expect run_command("{command} --only open --only back --page /").stdout.starts_with("1 defect ")
-    expect run_command("{command} --only overdue").stdout.starts_with("0 defects ")
-    expect run_command("{command} --page /cart").stdout.starts_with("0 defects ")
-    expect run_command("{command} --page /x")
-      == CommandResult { exit_code: 2, stderr: "findings: the site has no page \"/x\"\n" }
-  })
+  (options, start) = each(
+    ("--only open --only back --page /", "1 defect "),
+    ("--only overdue", "0 defects "),
+    ("--page /cart", "0 defects "),
+  )
+
+  expect run(site_json, [first_log], "--on 2027-01-06 {options}").stdout.starts_with(start)
 }
 
-const example_site: [u8] = embed "../example/site.json"
-const example_log: [u8] = embed "../example/log.csv"
+test "a --page that the site doesn't list exits with 2" with scenarios {
+  expect run(site_json, [first_log], "--on 2027-01-06 --page /x")
+    == CommandResult { exit_code: 2, stderr: "findings: the site has no page \"/x\"\n" }
+}
+
+const example_site: Str = embed "../example/site.json"
+const example_csv: Str = embed "../example/log.csv"
+const example_log = File { name: "log.csv", text: example_csv }
 const readme: Str = embed "../README.md"
 
 test "every --only is applied, along with --page" with scenarios {
@@ -134,50 +139,33 @@ test "every --only is applied, along with --page" with scenarios {
     ("--only unverified --only fixed --page /contact", ["Page /contact"]),
   )
 
-  with_files(() => {
-    write_file("site.json", example_site)
-    write_file("log.csv", example_log)
-    printed = run_command("site.json log.csv --on 2027-01-07 {options}").stdout
-    expect printed.split_text("\n\n").list()[1..].map(defect => defect.cut(':').0) == titles
-  })
+  printed = run(example_site, [example_log], "--on 2027-01-07 {options}").stdout
+  expect printed.split_text("\n\n").list()[1..].map(defect => defect.cut(':').0) == titles
 }
 
 test "the README's example prints what the README shows" with scenarios {
   stdout = readme.cut_text("```text\n").1?.cut_text("```").0 else panic("it has an example")
-  with_files(() => {
-    write_file("site.json", example_site)
-    write_file("log.csv", example_log)
-    expect run_command("site.json log.csv --on 2027-01-07 --only overdue --only back")
-      == CommandResult { stdout }
-  })
+  expect run(example_site, [example_log], "--on 2027-01-07 --only overdue --only back")
+    == CommandResult { stdout }
 }
 
 test "the README's round of planning goes as the README says" with scenarios {
   [printed, filled] = readme.split_text("```csv\n").list()[1..].map(rest => rest.cut_text("```").0)
     else panic("it has two sheets")
-  with_files(() => {
-    write_file("site.json", example_site)
-    write_file("log.csv", example_log)
-    expect run_command("site.json log.csv --on 2027-01-07 --plan 2")
-      == CommandResult { stdout: printed, stderr: "Retests: 2 of 2. Pages: 2 of 2.\n" }
+  expect run(example_site, [example_log], "--on 2027-01-07 --plan 2")
+    == CommandResult { stdout: printed, stderr: "Retests: 2 of 2. Pages: 2 of 2.\n" }
 
-    write_file("sheet.csv", filled)
-    command = "site.json log.csv sheet.csv --on 2027-01-14"
-    expect run_command(command).stdout.contains("Coupon field\n  fixed\n")
-    expect run_command("{command} --plan 2").stdout.lines()[1..]
-      == [printed.lines()[2].replace("2027-01-07", "2027-01-14")]
-  })
+  logs = [example_log, sheet_file(filled)]
+  expect run(example_site, logs, "--on 2027-01-14").stdout.contains("Coupon field\n  fixed\n")
+  expect run(example_site, logs, "--on 2027-01-14 --plan 2").stdout.lines()[1..]
+    == [printed.lines()[2].replace("2027-01-07", "2027-01-14")]
 }
 
 test "the README's example has a defect of each kind" with scenarios {
-  with_files(() => {
-    write_file("site.json", example_site)
-    write_file("log.csv", example_log)
-    expect run_command("site.json log.csv --on 2027-01-07").stdout.lines()[..2] == [
-      "4 defects on 2027-01-07: 1 open, 1 unverified, 1 waived, 1 fixed",
-      "Of those, 1 overdue and 1 back again",
-    ]
-  })
+  expect run(example_site, [example_log], "--on 2027-01-07").stdout.lines()[..2] == [
+    "4 defects on 2027-01-07: 1 open, 1 unverified, 1 waived, 1 fixed",
+    "Of those, 1 overdue and 1 back again",
+  ]
 }
 
 // From here on, each test is an auditor's log, with all that the command prints for it.
@@ -189,14 +177,6 @@ const client_site = """
     "components": \{"header": ["/", "/cart", "/contact"]}
   }
   """
-
-fn expect_run(rows: [Str], expected: CommandResult, options: Str = "") {
-  with_files(() => {
-    write_file("site.json", client_site)
-    write_file("log.csv", log_of(rows))
-    expect run_command("site.json log.csv --on 2027-01-07 {options}") == expected
-  })
-}
 
 test "a defect that returns in one setup is back again, though it's waived in another"
     with scenarios {
@@ -219,7 +199,8 @@ test "a defect that returns in one setup is back again, though it's waived in an
       screen reader: waived; retest /cart; waiver has no end date (Vendor widget)
 
     """
-  expect_run(rows, CommandResult { stdout }, "--only back")
+  expect run(client_site, [log_file(rows)], "--on 2027-01-07 --only back")
+    == CommandResult { stdout }
 }
 
 test "each setup says when it last came back, and the defect counts once" with scenarios {
@@ -260,7 +241,7 @@ test "each setup says when it last came back, and the defect counts once" with s
       screen reader: open; retest /
 
     """
-  expect_run(rows, CommandResult { stdout })
+  expect run(client_site, [log_file(rows)], "--on 2027-01-07") == CommandResult { stdout }
 }
 
 test "a blocker that fails again with no severity is still critical" with scenarios {
@@ -301,7 +282,7 @@ test "a blocker that fails again with no severity is still critical" with scenar
       keyboard: open, back again since 2026-12-01; retest /
 
     """
-  expect_run(rows, CommandResult { stdout })
+  expect run(client_site, [log_file(rows)], "--on 2027-01-07") == CommandResult { stdout }
 }
 
 test "a more urgent finding drops the waiver of its own setup" with scenarios {
@@ -325,7 +306,7 @@ test "a more urgent finding drops the waiver of its own setup" with scenarios {
       screen reader: waived; retest /contact; waiver has no end date (Low impact)
 
     """
-  expect_run(rows, CommandResult { stdout })
+  expect run(client_site, [log_file(rows)], "--on 2027-01-07") == CommandResult { stdout }
 }
 
 test "each waiver covers the severity that the defect had when it was logged" with scenarios {
@@ -350,7 +331,7 @@ test "each waiver covers the severity that the defect had when it was logged" wi
       screen reader: open; retest /cart
 
     """
-  expect_run(rows, CommandResult { stdout })
+  expect run(client_site, [log_file(rows)], "--on 2027-01-07") == CommandResult { stdout }
 }
 
 test "a waiver outlasts findings that are no more urgent, and those after the report's day"
@@ -374,7 +355,7 @@ test "a waiver outlasts findings that are no more urgent, and those after the re
       keyboard: waived; retest /; waiver has no end date (Brand colours)
 
     """
-  expect_run(rows, CommandResult { stdout })
+  expect run(client_site, [log_file(rows)], "--on 2027-01-07") == CommandResult { stdout }
 }
 
 test "a waiver covers its own setup's severity, though another setup's is more urgent"
@@ -410,7 +391,7 @@ test "a waiver covers its own setup's severity, though another setup's is more u
       screen reader: open; retest /
 
     """
-  expect_run(rows, CommandResult { stdout })
+  expect run(client_site, [log_file(rows)], "--on 2027-01-07") == CommandResult { stdout }
 }
 
 test "a minor waiver is refused once a critical failure before it is handed in" with scenarios {
@@ -419,15 +400,10 @@ test "a minor waiver is refused once a critical failure before it is handed in" 
     "2026-10-06,waived,/cart,,2.1.1,Pay,screen reader,minor,,Only minor",
   ]
 
-  stderr = "findings: log.csv:3: the waiver says \"minor\", but the defect is \"critical\" in "
-    + "\"screen reader\"\n"
-  with_files(() => {
-    write_file("site.json", client_site)
-    write_file("log.csv", log_of(rows))
-    write_file("late.csv", log_of(["2026-10-05,failed,/cart,,2.1.1,Pay,screen reader,critical,,"]))
-    expect run_command("site.json log.csv late.csv --on 2027-01-07")
-      == CommandResult { exit_code: 1, stderr }
-  })
+  late = log_file(["2026-10-05,failed,/cart,,2.1.1,Pay,screen reader,critical,,"], "late.csv")
+  expect run(client_site, [log_file(rows), late], "--on 2027-01-07") == refused(
+    `log.csv:3: the waiver says "minor", but the defect is "critical" in "screen reader"`
+  )
 }
 
 test "a waiver for a setup where the defect has never failed is refused" with scenarios {
@@ -436,8 +412,8 @@ test "a waiver for a setup where the defect has never failed is refused" with sc
     "2026-10-12,waived,/cart,,3.3.2,Coupon field,screen reader,,,Agreed with the client",
   ]
 
-  stderr = "findings: log.csv:3: no earlier entry has this defect failing in \"screen reader\"\n"
-  expect_run(rows, CommandResult { exit_code: 1, stderr })
+  expect run(client_site, [log_file(rows)], "--on 2027-01-07")
+    == refused(`log.csv:3: no earlier entry has this defect failing in "screen reader"`)
 }
 
 test "a claim that comes before its setup's first failure is refused, even after the day"
@@ -449,8 +425,8 @@ test "a claim that comes before its setup's first failure is refused, even after
     "2027-02-01,found,/,header,2.1.1,Menu button,screen reader,serious,,",
   ]
 
-  stderr = "findings: log.csv:4: no earlier entry has this defect failing in \"screen reader\"\n"
-  expect_run(rows, CommandResult { exit_code: 1, stderr })
+  expect run(client_site, [log_file(rows)], "--on 2027-01-07")
+    == refused(`log.csv:4: no earlier entry has this defect failing in "screen reader"`)
 }
 
 test "a needless pass is accepted, and so are a claim and a waiver after the fix" with scenarios {
@@ -472,7 +448,11 @@ test "a needless pass is accepted, and so are a claim and a waiver after the fix
       keyboard: fixed 2026-10-20
 
     """
-  expect_run(rows, CommandResult { stdout })
+  expect run(client_site, [log_file(rows)], "--on 2027-01-07") == CommandResult { stdout }
+}
+
+fn open_quote_on_line(line: Int) -> CommandResult {
+  refused("log.csv:{line}: a quote is left open, and takes in a later row")
 }
 
 test "ditto marks can't hide a finding whose date is mistyped" with scenarios {
@@ -481,17 +461,13 @@ test "ditto marks can't hide a finding whose date is mistyped" with scenarios {
     `05.01.2027,found,/cart,,3.3.2,Coupon,keyboard,critical,,"`,
   ]
 
-  stderr = "findings: log.csv:2: a quote is left open, and takes in a later row\n"
-  expect_run(rows, CommandResult { exit_code: 1, stderr })
+  expect run(client_site, [log_file(rows)], "--on 2027-01-07") == open_quote_on_line(2)
 }
 
 test "a quote that's open in the header can't hide a finding" with scenarios {
-  log = log_of([`2027-01-01,found,/cart,,1.1.1,Screen 13",keyboard,serious,,,`])
-  stderr = "findings: log.csv:1: a quote is left open, and takes in a later row\n"
-  with_files(() => {
-    write_file("log.csv", log.replace("note", `note,"extra`))
-    expect run_command("site.json log.csv") == CommandResult { exit_code: 1, stderr }
-  })
+  text = log_of([`2027-01-01,found,/cart,,1.1.1,Screen 13",keyboard,serious,,,`])
+  file = File { name: "log.csv", text: text.replace("note", `note,"extra`) }
+  expect run(client_site, [file]) == open_quote_on_line(1)
 }
 
 test "a note with a date among ten values can say planned, but no other event" with scenarios {
@@ -501,12 +477,11 @@ test "a note with a date among ten values can say planned, but no other event" w
     `2027-01-07,planned,/,,1.1.1,Logo,keyboard,,,,open,2027-02-03,2027-01-04,"Rollout: 2026-10-05, planned, /a, /b, /c, /d, /e, /f, /g, /h, /i"`,
   ])
 
-  summary = "Retests: 1 of 1. Pages: 1 of 1.\n"
-  expect_run([finding, planned], CommandResult { stdout, stderr: summary }, "--plan 1")
+  expect run(client_site, [log_file([finding, planned])], "--on 2027-01-07 --plan 1")
+    == CommandResult { stdout, stderr: "Retests: 1 of 1. Pages: 1 of 1.\n" }
 
   failed = `2026-10-05, failed, /a, /b, /c, /d, /e, /f, /g, /h, /i"`
-  stderr = "findings: log.csv:2: a quote is left open, and takes in a later row\n"
-  expect_run([finding, failed], CommandResult { exit_code: 1, stderr })
+  expect run(client_site, [log_file([finding, failed])], "--on 2027-01-07") == open_quote_on_line(2)
 }
 
 test "a planned row can't hide between two blank lines of an element" with scenarios {
@@ -516,8 +491,7 @@ test "a planned row can't hide between two blank lines of an element" with scena
     `",keyboard,serious,,`,
   ]
 
-  stderr = "findings: log.csv:2: a quote is left open, and takes in a later row\n"
-  expect_run(rows, CommandResult { exit_code: 1, stderr })
+  expect run(client_site, [log_file(rows)], "--on 2027-01-07") == open_quote_on_line(2)
 }
 
 test "two lines of the header's width get a note refused, whatever its other lines are"
@@ -528,18 +502,14 @@ test "two lines of the header's width get a note refused, whatever its other lin
     `05.01.2027,found,/cart,,3.3.2,Coupon,keyboard,critical,,"`,
   ]
 
-  stderr = "findings: log.csv:2: a quote is left open, and takes in a later row\n"
-  expect_run(rows, CommandResult { exit_code: 1, stderr })
+  expect run(client_site, [log_file(rows)], "--on 2027-01-07") == open_quote_on_line(2)
 }
 
 test "a heading with a date and any event among ten lines is refused" with scenarios {
   heading = "\"extra\n2027-01-04\n{each("found", "planned")}\na\nb\nc\nd\ne\nf\ng\""
-  log = log_of(["2027-01-04,found,/,,1.1.1,Logo,keyboard,minor,,,"])
-  stderr = "findings: log.csv:1: a quote is left open, and takes in a later row\n"
-  with_files(() => {
-    write_file("log.csv", log.replace("note", "note,{heading}"))
-    expect run_command("site.json log.csv") == CommandResult { exit_code: 1, stderr }
-  })
+  text = log_of(["2027-01-04,found,/,,1.1.1,Logo,keyboard,minor,,,"])
+  file = File { name: "log.csv", text: text.replace("note", "note,{heading}") }
+  expect run(client_site, [file]) == open_quote_on_line(1)
 }
 
 // From here on, the tests plan retests, on a site with more pages.
@@ -579,7 +549,7 @@ const first_sheet: [Str] = [
   `2027-01-07,planned,/help,header,2.1.1,Menu button,keyboard,,,,open,2026-10-12,2026-10-05,"Reached now, but Enter does nothing"`,
 ]
 
-const filled_sheet: [Text] = [
+const filled_sheet: [Str] = [
   "2027-01-07,passed,/cart,,3.3.2,Coupon field,keyboard,,,,open,2026-11-04,2026-10-05,No label",
   "2027-01-07,planned,/cart,,2.4.7,Pay button,keyboard,,,,open,2026-12-22,2026-12-15,No focus ring",
   "2027-01-07,failed,/cart,,3.3.2,Coupon field,screen reader,,,Reads as just edit text,unverified,2026-11-04,2026-10-05,No label",
@@ -587,22 +557,9 @@ const filled_sheet: [Text] = [
   `2027-01-07,passed,/help,header,2.1.1,Menu button,keyboard,,,,open,2026-10-12,2026-10-05,"Reached now, but Enter does nothing"`,
 ]
 
-// The command is given the log, and then a sheet if there are any `returned` rows.
-fn expect_planning(rows: [Str], options: Str, expected: CommandResult, returned: [Text] = []) {
-  with_files(() => {
-    write_file("site.json", larger_site)
-    write_file("log.csv", log_of(rows))
-    write_file("sheet.csv", sheet_of(returned))
-    logs = if returned.is_empty() { "log.csv" } else { "log.csv sheet.csv" }
-    expect run_command("site.json {logs} {options}") == expected
-  })
-}
-
 test "--plan prints a sheet for the most pressing pages" with scenarios {
-  expect_planning(autumn, "--on 2027-01-07 --plan 3", CommandResult {
-    stdout: sheet_of(first_sheet),
-    stderr: "Retests: 5 of 6. Pages: 3 of 4.\n",
-  })
+  expect run(larger_site, [log_file(autumn)], "--on 2027-01-07 --plan 3")
+    == CommandResult { stdout: sheet_of(first_sheet), stderr: "Retests: 5 of 6. Pages: 3 of 4.\n" }
 }
 
 test "a sheet that's filled in is read as one more log" with scenarios {
@@ -639,7 +596,8 @@ test "a sheet that's filled in is read as one more log" with scenarios {
       screen reader: waived; retest /contact; waiver ends 2027-03-31 (Waiting for the vendor)
 
     """
-  expect_planning(autumn, "--on 2027-01-07", CommandResult { stdout }, filled_sheet)
+  logs = [log_file(autumn), sheet_file(sheet_of(filled_sheet))]
+  expect run(larger_site, logs, "--on 2027-01-07") == CommandResult { stdout }
 }
 
 test "the next plan has what failed and what wasn't reached" with scenarios {
@@ -651,12 +609,8 @@ test "the next plan has what failed and what wasn't reached" with scenarios {
   ])
 
   stderr = "Retests: 4 of 4. Pages: 3 of 3.\n"
-  expect_planning(
-    autumn,
-    "--on 2027-01-14 --plan 10",
-    CommandResult { stdout, stderr },
-    filled_sheet,
-  )
+  logs = [log_file(autumn), sheet_file(sheet_of(filled_sheet))]
+  expect run(larger_site, logs, "--on 2027-01-14 --plan 10") == CommandResult { stdout, stderr }
 }
 
 test "a plan goes by the waivers, the claims and the entries of its own day" with scenarios {
@@ -682,7 +636,8 @@ test "a plan goes by the waivers, the claims and the entries of its own day" wit
   ])
 
   stderr = "Retests: 4 of 4. Pages: 4 of 4.\nLeft out: 1 entry with a later date\n"
-  expect_planning(rows, "--on 2027-01-07 --plan 4", CommandResult { stdout, stderr })
+  expect run(larger_site, [log_file(rows)], "--on 2027-01-07 --plan 4")
+    == CommandResult { stdout, stderr }
 }
 
 test "--setup keeps one setup, and --excel writes for a spreadsheet" with scenarios {
@@ -702,7 +657,7 @@ test "--setup keeps one setup, and --excel writes for a spreadsheet" with scenar
 
   stderr = "Retests: 2 of 3. Pages: 1 of 2.\n"
   options = "--on 2027-01-07 --plan 1 --setup Keyboard --excel"
-  expect_planning(rows, options, CommandResult { stdout, stderr })
+  expect run(larger_site, [log_file(rows)], options) == CommandResult { stdout, stderr }
 }
 
 test "a waived retest is planned with --only waived" with scenarios {
@@ -711,25 +666,19 @@ test "a waived retest is planned with --only waived" with scenarios {
   ])
 
   stderr = "Retests: 1 of 1. Pages: 1 of 1.\n"
-  expect_planning(autumn, "--on 2027-01-07 --plan 2 --only waived", CommandResult {
-    stdout,
-    stderr,
-  })
+  expect run(larger_site, [log_file(autumn)], "--on 2027-01-07 --plan 2 --only waived")
+    == CommandResult { stdout, stderr }
 }
 
 test "with nothing to retest, the sheet is just its header" with scenarios {
-  expect_planning(autumn, "--on 2027-01-07 --plan 2 --page /contact", CommandResult {
-    stdout: sheet_of(no_rows),
-    stderr: "Retests: 0 of 0. Pages: 0 of 0.\n",
-  })
+  expect run(larger_site, [log_file(autumn)], "--on 2027-01-07 --plan 2 --page /contact")
+    == CommandResult { stdout: sheet_of(no_rows), stderr: "Retests: 0 of 0. Pages: 0 of 0.\n" }
 }
 
 test "a planned row for an unknown defect is refused" with scenarios {
-  returned = first_sheet.map(row => row.replace("Pay button", "Buy button"))
-  stderr = "findings: sheet.csv:3: no earlier finding has this page or component, criterion and "
-    + "element\n"
-  expected = CommandResult { exit_code: 1, stderr }
-  expect_planning(autumn, "--on 2027-01-07 --plan 3", expected, returned)
+  returned = sheet_file(sheet_of(first_sheet).replace("Pay button", "Buy button"))
+  expect run(larger_site, [log_file(autumn), returned], "--on 2027-01-07 --plan 3")
+    == refused("sheet.csv:3: no earlier finding has this page or component, criterion and element")
 }
 
 test "a result that's typed under status is refused" with scenarios {
@@ -738,24 +687,22 @@ test "a result that's typed under status is refused" with scenarios {
     "2027-01-05,found,/cart,,3.3.2,Coupon,keyboard,critical,,",
   ]
 
-  returned: List<Text> = [
+  returned = [
     "2027-01-07,planned,/,,1.1.1,Logo,keyboard,,,,Open,2027-04-05,2027-01-05,",
     "2027-01-07,planned,/cart,,3.3.2,Coupon,keyboard,,,,passed,2027-01-12,2027-01-05,",
   ]
 
-  stderr = "findings: sheet.csv:3: a planned row can't have the status \"passed\": a result goes "
-    + "under \"event\"\n"
-  expect_planning(rows, "--on 2027-01-07", CommandResult { exit_code: 1, stderr }, returned)
+  reason = `a planned row can't have the status "passed": a result goes under "event"`
+  expect run(larger_site, [log_file(rows), sheet_file(sheet_of(returned))], "--on 2027-01-07")
+    == refused("sheet.csv:3: {reason}")
 }
 
 test "--setup can be repeated, and N can be of any size" with scenarios {
   size = each("1", "01", "99999999999999999999")
-  with_files(() => {
-    write_file("site.json", site_json.replace("screen reader", "zoom"))
-    setups = each("--setup keyboard --setup zoom", "--setup zoom --setup keyboard")
-    expect run_command("site.json first.csv --on 2027-01-06 --plan {size} {setups}").stderr
-      == "Retests: 1 of 1. Pages: 1 of 1.\n"
-  })
+  setups = each("--setup keyboard --setup zoom", "--setup zoom --setup keyboard")
+  site = site_json.replace("screen reader", "zoom")
+  expect run(site, [first_log], "--on 2027-01-06 --plan {size} {setups}").stderr
+    == "Retests: 1 of 1. Pages: 1 of 1.\n"
 }
 
 test "a wrong option for a plan exits with 2" with scenarios {
@@ -770,10 +717,8 @@ test "a wrong option for a plan exits with 2" with scenarios {
     ("--excel", "--excel needs --plan"),
   )
 
-  with_files(() => {
-    outcome = run_command("site.json first.csv {options}")
-    expect outcome.exit_code == 2 and outcome.stdout == "" and outcome.stderr.contains(reason)
-  })
+  outcome = run(site_json, [first_log], options)
+  expect outcome.exit_code == 2 and outcome.stdout == "" and outcome.stderr.contains(reason)
 }
 
 // From here on, the logs have cells that a spreadsheet would run.
@@ -785,15 +730,6 @@ const zoom_site = """
     "components": \{"header": ["/", "/cart"]}
   }
   """
-
-fn expect_output(rows: [Str], options: Str, stdout: Str, stderr: Str = "") {
-  with_files(() => {
-    write_file("site.json", zoom_site)
-    write_file("log.csv", log_of(rows))
-    expect run_command("site.json log.csv --on 2027-01-07 {options}")
-      == CommandResult { stdout, stderr }
-  })
-}
 
 test "a note that starts like a formula is marked, but only with --excel" with scenarios {
   rows = [
@@ -818,7 +754,8 @@ test "a note that starts like a formula is marked, but only with --excel" with s
   ])
 
   (options, stdout) = each(("--plan 2 --excel", marked), ("--plan 2", plain))
-  expect_output(rows, options, stdout, "Retests: 4 of 4. Pages: 2 of 2.\n")
+  expect run(zoom_site, [log_file(rows)], "--on 2027-01-07 {options}")
+    == CommandResult { stdout, stderr: "Retests: 4 of 4. Pages: 2 of 2.\n" }
 }
 
 test "a mark needs no quotes, and goes inside any that the cell needs" with scenarios {
@@ -834,7 +771,8 @@ test "a mark needs no quotes, and goes inside any that the cell needs" with scen
     `2027-01-07;planned;/;;2.4.7;Search;keyboard;;;;open;2027-02-03;2027-01-04;"'- no outline; no underline"`,
   ])
 
-  expect_output(rows, "--plan 1 --excel", stdout, "Retests: 3 of 3. Pages: 1 of 1.\n")
+  expect run(zoom_site, [log_file(rows)], "--on 2027-01-07 --plan 1 --excel")
+    == CommandResult { stdout, stderr: "Retests: 3 of 3. Pages: 1 of 1.\n" }
 }
 
 test "a note is put on one line before it's marked" with scenarios {
@@ -852,7 +790,8 @@ test "a note is put on one line before it's marked" with scenarios {
     "2027-01-07;planned;/;;2.4.2;;screen reader;;;;open;2027-02-04;2027-01-05;'-",
   ])
 
-  expect_output(rows, "--plan 2 --excel", stdout, "Retests: 3 of 3. Pages: 2 of 2.\n")
+  expect run(zoom_site, [log_file(rows)], "--on 2027-01-07 --plan 2 --excel")
+    == CommandResult { stdout, stderr: "Retests: 3 of 3. Pages: 2 of 2.\n" }
 }
 
 test "later characters, other dashes and apostrophes aren't marked" with scenarios {
@@ -868,7 +807,8 @@ test "later characters, other dashes and apostrophes aren't marked" with scenari
     "2027-01-07;planned;/cart;;2.1.1;Buy button;keyboard;;;;open;2027-02-03;2027-01-04;'Buy' can't be reached",
   ])
 
-  expect_output(rows, "--plan 1 --excel", stdout, "Retests: 3 of 3. Pages: 1 of 1.\n")
+  expect run(zoom_site, [log_file(rows)], "--on 2027-01-07 --plan 1 --excel")
+    == CommandResult { stdout, stderr: "Retests: 3 of 3. Pages: 1 of 1.\n" }
 }
 
 const waived_with_dashes: [Str] = [
@@ -896,7 +836,8 @@ test "nothing is marked in the report" with scenarios {
       zoom: waived; retest /cart; waiver ends 2027-03-31 (=same as the old cart)
 
     """
-  expect_output(waived_with_dashes, "", stdout)
+  expect run(zoom_site, [log_file(waived_with_dashes)], "--on 2027-01-07")
+    == CommandResult { stdout }
 }
 
 test "--only waived alone leaves out a defect that's open in another setup" with scenarios {
@@ -905,7 +846,11 @@ test "--only waived alone leaves out a defect that's open in another setup" with
   ])
 
   stderr = "Retests: 1 of 1. Pages: 1 of 1.\n"
-  expect_output(waived_with_dashes, "--plan 1 --only waived --excel", stdout, stderr)
+  expect run(
+    zoom_site,
+    [log_file(waived_with_dashes)],
+    "--on 2027-01-07 --plan 1 --only waived --excel",
+  ) == CommandResult { stdout, stderr }
 }
 
 // `cells` are the criterion and the element of each row that --excel prints for these defects. Each
@@ -917,23 +862,18 @@ fn expect_round(defects: [(Str, Str)], cells: [Str]) {
 
   printed = cells.map(names => "2027-01-07;planned;/;;{names};zoom;;;;open;2027-02-03;2027-01-04;")
   stdout = excel_sheet_of(printed)
-  with_files(() => {
-    write_file("site.json", zoom_site)
-    write_file("log.csv", log_of(rows))
-    expect run_command("site.json log.csv --on 2027-01-07 --plan 1 --excel").stdout == stdout
+  expect run(zoom_site, [log_file(rows)], "--on 2027-01-07 --plan 1 --excel").stdout == stdout
 
-    for at, (criterion, element) in defects {
-      filled = stdout.replace(printed[at], printed[at].replace("planned", "passed"))
+  for at, (criterion, element) in defects {
+    filled = stdout.replace(printed[at], printed[at].replace("planned", "passed"))
 
-      // A spreadsheet may save it with commas.
-      for saved in [filled, filled.replace(";", ",")] {
-        write_file("sheet.csv", saved)
-        fixed = run_command("site.json log.csv sheet.csv --on 2027-01-07 --only fixed").stdout
-        expect fixed.starts_with("1 defect ")
-          and fixed.lines()[3] == "Page /: {criterion}, {element}"
-      }
+    // A spreadsheet may save it with commas.
+    for saved in [filled, filled.replace(";", ",")] {
+      logs = [log_file(rows), sheet_file(saved)]
+      fixed = run(zoom_site, logs, "--on 2027-01-07 --only fixed").stdout
+      expect fixed.starts_with("1 defect ") and fixed.lines()[3] == "Page /: {criterion}, {element}"
     }
-  })
+  }
 }
 
 test "a marked name is handed back as the defect that it was printed for" with scenarios {
@@ -951,13 +891,10 @@ test "a name with two apostrophes isn't taken for a marked one" with scenarios {
 }
 
 test "a mark doesn't count in an option" with scenarios {
-  with_files(() => {
-    write_file("site.json", site_json.replace("/help", "-help").replace("screen reader", "+zoom"))
-    write_file("log.csv", log_of(["2027-01-01,found,-help,,2.4.2,,+zoom,minor,,"]))
-    expect run_command(
-      `site.json log.csv --on 2027-01-07 --plan 1 --page "'-help" --setup "'+zoom"`
-    ).stderr == "Retests: 1 of 1. Pages: 1 of 1.\n"
-  })
+  site = site_json.replace("/help", "-help").replace("screen reader", "+zoom")
+  rows = ["2027-01-01,found,-help,,2.4.2,,+zoom,minor,,"]
+  options = `--on 2027-01-07 --plan 1 --page "'-help" --setup "'+zoom"`
+  expect run(site, [log_file(rows)], options).stderr == "Retests: 1 of 1. Pages: 1 of 1.\n"
 }
 
 test "a name that's copied from a sheet, with its mark, is the same defect" with scenarios {
@@ -978,13 +915,13 @@ test "a name that's copied from a sheet, with its mark, is the same defect" with
       screen reader: open; retest /cart
 
     """
-  with_files(() => {
-    write_file("a.csv", log_of(["2027-01-07,found,/cart,,4.1.2,+ button,keyboard,critical,,"]))
-    write_file("b.csv", log_of([copied, `Seen twice, by two auditors"`]))
-    write_file("sheet.csv", sheet)
-    expect run_command("site.json a.csv b.csv sheet.csv --on 2027-01-20")
-      == CommandResult { stdout }
-  })
+  logs = [
+    log_file(["2027-01-07,found,/cart,,4.1.2,+ button,keyboard,critical,,"], "a.csv"),
+    log_file([copied, `Seen twice, by two auditors"`], "b.csv"),
+    sheet_file(sheet),
+  ]
+
+  expect run(site_json, logs, "--on 2027-01-20") == CommandResult { stdout }
 }
 
 test "an apostrophe before a sign doesn't count in a name, but others do" with scenarios {
@@ -1003,5 +940,6 @@ test "an apostrophe before a sign doesn't count in a name, but others do" with s
   ])
 
   stderr = "Retests: 4 of 4. Pages: 1 of 1.\n"
-  expect_run(rows, CommandResult { stdout, stderr }, "--plan 1 --excel")
+  expect run(client_site, [log_file(rows)], "--on 2027-01-07 --plan 1 --excel")
+    == CommandResult { stdout, stderr }
 }
