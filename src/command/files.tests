@@ -1,7 +1,7 @@
 // How the command reads its site and its logs.
 
 import server/scenarios { CommandResult }
-import ../main { File, first_log, log_file, refused, retest_log, run }
+import ../main { File, client_site, first_log, log_file, refused, retest_log, run }
 import ../render
 import ../samples { report_on, site_json }
 
@@ -55,6 +55,28 @@ test "a log that's cut into three gives the report of the whole" with scenarios 
   ]
 
   expect run(site_json, logs, "--on 2027-01-06") == CommandResult { stdout }
+}
+
+test "each log can have its own separator, order of columns and spellings" with scenarios {
+  tabs = "\nEvent\tDate\tpage\tcomponent\tcriterion\telement\tsetup\tseverity\tuntil\tnote\n"
+    + "Found\t2026-10-05\t/cart\t\t1.4.3\tPreț total\tkeyboard\tserious\t\t\n"
+  bars = "date|event|page|component|criterion|element|setup|severity|until|note\n"
+    + "2026-10-20|passed|/CART||1.4.3|PRE\u{162}  TOTAL|Keyboard|||\n"
+    + "|||||||||\n"
+    + "2027-01-04|found|/cart||1.4.3|pret\u{326} to\u{ad}tal|keyboard|critical||\n"
+
+  stdout = """
+    1 defect on 2027-01-07: 1 open, 0 unverified, 0 waived, 0 fixed
+    Of those, 0 overdue and 1 back again
+
+    Page /cart: 1.4.3, Preț total
+      open, back again
+      critical, first found 2026-10-05, came back 2027-01-04, due 2027-01-11
+      keyboard: open, back again since 2027-01-04; retest /cart
+
+    """
+  logs = [File { name: "a.csv", text: tabs }, File { name: "b.csv", text: bars }]
+  expect run(client_site, logs, "--on 2027-01-07") == CommandResult { stdout }
 }
 
 test "a mistake in any of the logs is refused" with scenarios {

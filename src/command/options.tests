@@ -2,7 +2,7 @@
 
 import time
 import server/scenarios { CommandResult }
-import ../main { example_log, example_site, first_log, run }
+import ../main { example_log, example_site, first_log, log_file, run }
 import ../samples { site_json }
 
 test "the report is for today unless a day is given" with scenarios {
@@ -32,6 +32,44 @@ test "every --only is applied, along with --page" with scenarios {
 
   printed = run(example_site, [example_log], "--on 2027-01-07 {options}").stdout
   expect printed.split_text("\n\n").list()[1..].map(defect => defect.cut(':').0) == titles
+}
+
+test "--page shows a component's defect that fails there, though the site doesn't list it there"
+    with scenarios {
+  site = """
+    \{
+      "setups": ["keyboard", "screen reader"],
+      "days_to_repair": \{"critical": 7, "serious": 30, "minor": 90},
+      "pages": ["/", "/cart", "/help"],
+      "components": \{"header": ["/", "/cart"], "chat": ["/help"]}
+    }
+    """
+  rows = [
+    "2026-12-01,found,/,header,2.1.1,Menu,keyboard,serious,,",
+    "2026-12-02,waived,,header,2.1.1,Menu,,,2027-01-06,Holidays",
+    "2027-01-04,found,/cart,chat,4.1.3,New message,screen reader,serious,,",
+    "2027-01-04,found,/help,chat,2.1.2,Close,keyboard,critical,,",
+    "2027-01-04,found,/,,1.1.1,Logo,screen reader,minor,,",
+  ]
+
+  stdout = """
+    2 defects on 2027-01-07: 2 open, 0 unverified, 0 waived, 0 fixed
+    Of those, 1 overdue and 0 back again
+
+    Component header: 2.1.1, Menu
+      open, 7 days overdue
+      serious, first found 2026-12-01, due 2026-12-31
+      pages: /, /cart
+      keyboard: open; retest /; waiver ended 2027-01-06 (Holidays)
+
+    Component chat: 4.1.3, New message
+      open
+      serious, first found 2027-01-04, due 2027-02-03
+      pages: /cart, /help
+      screen reader: open; retest /cart
+
+    """
+  expect run(site, [log_file(rows)], "--on 2027-01-07 --page /cart") == CommandResult { stdout }
 }
 
 test "a --page that the site doesn't list exits with 2" with scenarios {

@@ -112,6 +112,50 @@ test "a waiver covers its own setup's severity, though another setup's is more u
   expect run(client_site, [log_file(rows)], "--on 2027-01-07") == CommandResult { stdout }
 }
 
+test "a setup that has no severity of its own is waived for the defect's" with scenarios {
+  rows = [
+    "2026-12-01,found,/cart,,2.1.1,Pay,keyboard,critical,,",
+    "2026-12-02,failed,/cart,,2.1.1,Pay,screen reader,,,",
+    "2026-12-04,waived,/cart,,2.1.1,Pay,,,,Vendor",
+    "2026-12-05,failed,/cart,,2.1.1,Pay,screen reader,serious,,",
+    "2026-12-01,found,/,,4.1.2,Search,keyboard,critical,,",
+    "2026-12-02,failed,/,,4.1.2,Search,screen reader,,,",
+    "2026-12-03,failed,/,,4.1.2,Search,screen reader,minor,,",
+    "2026-12-04,waived,/,,4.1.2,Search,,,,Vendor",
+    "2026-12-05,failed,/,,4.1.2,Search,screen reader,serious,,",
+  ]
+
+  stdout = """
+    2 defects on 2027-01-07: 1 open, 0 unverified, 1 waived, 0 fixed
+    Of those, 1 overdue and 0 back again
+
+    Page /: 4.1.2, Search
+      open, 30 days overdue
+      critical, first found 2026-12-01, due 2026-12-08
+      keyboard: waived; retest /; waiver has no end date (Vendor)
+      screen reader: open; retest /
+
+    Page /cart: 2.1.1, Pay
+      waived
+      critical, first found 2026-12-01, due 2026-12-08
+      keyboard: waived; retest /cart; waiver has no end date (Vendor)
+      screen reader: waived; retest /cart; waiver has no end date (Vendor)
+
+    """
+  expect run(client_site, [log_file(rows)], "--on 2027-01-07") == CommandResult { stdout }
+}
+
+test "a waiver's own severity isn't checked against a setup that has just passed" with scenarios {
+  rows = [
+    "2026-12-01,found,/cart,,2.1.1,Pay,keyboard,critical,,",
+    "2026-12-04,passed,/cart,,2.1.1,Pay,keyboard,,,",
+    "2026-12-04,waived,/cart,,2.1.1,Pay,keyboard,minor,,Only minor",
+    "2026-12-04,failed,/cart,,2.1.1,Pay,keyboard,critical,,",
+  ]
+
+  expect run(client_site, [log_file(rows)], "--on 2027-01-07").stdout.lines()[4] == "  waived"
+}
+
 test "a minor waiver is refused once a critical failure before it is handed in" with scenarios {
   rows = [
     "2026-10-01,found,/cart,,2.1.1,Pay,screen reader,minor,,",
