@@ -340,7 +340,7 @@ fn Defect.check_stated_severity(self, scope: Setup?, stated: Severity) {
   for setup, track in @tracks {
     if not covers(scope, setup) or track.is_fixed() { continue }
     actual = track.severity_or(@severity)
-    if stated.days_to_repair > actual.days_to_repair { fail TooMild { stated, setup, actual } }
+    if actual.is_more_urgent_than(stated) { fail TooMild { stated, setup, actual } }
   }
 }
 
@@ -358,7 +358,7 @@ fn Defect.record_failure(edit self, check: Check, given: Severity?, day: Date) {
     @severity = severity
     @due = due
   } else {
-    if severity.days_to_repair < @severity.days_to_repair { @severity = severity }
+    if severity.is_more_urgent_than(@severity) { @severity = severity }
     if due < @due { @due = due }
   }
 

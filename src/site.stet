@@ -11,10 +11,14 @@ pub type Setup = distinct Text
 
 pub data Severity { name: Text, days_to_repair: Size }
 
-// Returns the one that allows fewer days. The first wins a tie.
+pub fn Severity.is_more_urgent_than(self, other: Severity) -> Bool {
+  @days_to_repair < other.days_to_repair
+}
+
+// The first wins a tie.
 pub fn more_urgent(first: Severity?, second: Severity?) -> Severity? {
   some(kept) = first else return second
-  if second is some(other) and other.days_to_repair < kept.days_to_repair { other } else { kept }
+  if second is some(other) and other.is_more_urgent_than(kept) { other } else { kept }
 }
 
 // A site as it's written in JSON.

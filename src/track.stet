@@ -19,10 +19,6 @@ pub fn Waiver.holds_on(self, day: Date) -> Bool {
 // urgent.
 pub data Cover { waiver: Waiver, severity: Severity }
 
-fn Cover.is_outgrown_by(self, given: Severity) -> Bool {
-  given.days_to_repair < @severity.days_to_repair
-}
-
 pub type Track {
   pub readonly failing_pages: Set<Page> = Set(),  // where it failed, and hasn't passed since
   pub readonly changed_on: Date,  // the last day that it failed, or that a failing page passed
@@ -98,7 +94,9 @@ pub fn Track.record_failure(edit self, page: Page, given: Severity?, day: Date) 
 
   @severity = more_urgent(@severity, given else @earlier_severity)
 
-  if given is some(severity) and @cover is some(cover) and cover.is_outgrown_by(severity) {
+  if given is some(severity)
+      and @cover is some(cover)
+      and severity.is_more_urgent_than(cover.severity) {
     @cover = none
   }
 
