@@ -2,6 +2,7 @@
 
 import time { Date }
 import ./entry { Entry }
+import ./grade { Grade }
 import ./history { History, Terms }
 import ./site { Page, Setup, Severity, more_urgent }
 import ./track { Cover, Status, Track, Waiver }
@@ -49,12 +50,10 @@ DeadlineTooFar is Shown {
 pub type Defect {
   pub readonly first_found: Date,
   pub readonly returns: List<Date> = [],  // each day that it came back after it was fixed
-  pub readonly severity: Severity,        // the most urgent since it was found, or last came back
-  pub readonly due: Date,                 // the last day to repair it
+  pub readonly grade: Grade,
+  pub readonly due: Date,  // the last day to repair it
   pub readonly tracks: Map<Setup, Track>,
-  pub readonly failed_on: Date,        // the last day that it failed
-  earlier_severity: Severity? = none,  // the one that it had the day before that
-}
+} where grade.severity is not none
 
 // Returns true if the defect has failed this check, and hasn't passed it since.
 pub spec fn Defect.is_failing(self, check: Check) -> Bool {
@@ -71,6 +70,12 @@ pub spec fn Defect.is_settled_in(self, setup: Setup, day: Date) -> Bool {
   @tracks.get(setup) is some(track) and track.failing_pages.is_empty() and track.changed_on < day
 }
 
+pub spec fn Defect.terms(self) -> Terms? { Terms { severity: try @grade.severity, due: @due } }
+
+pub spec fn Defect.severity_in(self, setup: Setup) -> Severity? {
+  @tracks.get(setup)?.grade.severity else @grade.severity
+}
+
 // What one event does to one setup.
 pub spec fn Defect.setup_follows(
   self,
@@ -82,10 +87,11 @@ pub spec fn Defect.setup_follows(
   is_failure = history.is_failure_in(event, setup)
   is_return = is_failure and before.is_settled_in(setup, day)
   kept = before.tracks.get(setup)?.cover
+  severity = before.severity_in(setup) else return false
   cover: Cover? = if event is :waived(scope, waiver)
       and (scope is none or scope == setup)
       and before.tracks.has(setup) {
-    Cover { waiver, severity: before.tracks.get(setup)?.severity else before.severity }
+    Cover { waiver, severity }
   } else if is_return or kept is some(held) and history.is_worse_in(event, setup, held.severity) {
     none
   } else {
@@ -106,8 +112,8 @@ pub spec fn Defect.severity_follows(
   event: Event,
   day: Date,
 ) -> Bool {
-  track = @tracks.get(setup) else return true
-  was = before.tracks.get(setup)
+  grade = @tracks.get(setup)?.grade else return true
+  was = before.tracks.get(setup)?.grade
   is_failure = history.is_failure_in(event, setup)
   counted = history.given_by(event) else was?.severity_before(day)
   severity = if not is_failure {
@@ -118,26 +124,26 @@ pub spec fn Defect.severity_follows(
     history.most_urgent(was?.severity, counted)
   }
 
-  track.severity == severity
-    and track.severity_before(day) == was?.severity_before(day)
-    and track.failed_on == if is_failure { day } else { was?.failed_on }
+  grade.severity == severity
+    and grade.severity_before(day) == was?.severity_before(day)
+    and grade.failed_on == if is_failure { day } else { was?.failed_on }
 }
 
 // What one event does to the defect's severity and deadline.
 pub spec fn Defect.terms_follow(self, before: Defect, event: Event, day: Date) -> Bool {
-  kept = Terms { severity: before.severity, due: before.due }
-  now = Terms { severity: @severity, due: @due }
-  if @severity_before(day) != before.severity_before(day) { return false }
+  kept = before.terms() else return false
+  now = @terms()
+  if @grade.severity_before(day) != before.grade.severity_before(day) { return false }
   (:found(check, _) | :failed(check, _)) =
-    event else return now == kept and @failed_on == before.failed_on
+    event else return now == kept and @grade.failed_on == before.grade.failed_on
 
-  own = before.tracks.get(check.setup)?.severity_before(day)
+  own = before.tracks.get(check.setup)?.grade.severity_before(day)
   severity = history.given_by(event)
-    else history.most_urgent(before.severity_before(day), own)
-    else before.severity
+    else history.most_urgent(before.grade.severity_before(day), own)
+    else kept.severity
   due = day.plus_days(severity.days_to_repair) else return false
   fresh = Terms { severity, due }
-  @failed_on == day
+  @grade.failed_on == day
     and now == if before.is_settled_before(day) { fresh } else { history.tightened(kept, fresh) }
 }
 
@@ -146,7 +152,8 @@ pub spec fn Defect.is_worse_than(self, scope: Setup?, stated: Severity) -> Bool 
   any setup, track in @tracks {
     (scope is none or scope == setup)
       and not track.failing_pages.is_empty()
-      and stated.days_to_repair > (track.severity else @severity).days_to_repair
+      and @severity_in(setup) is some(actual)
+      and stated.days_to_repair > actual.days_to_repair
   }
 }
 
@@ -189,7 +196,7 @@ pub fn Defect.new(check: Check, severity: Severity, day: Date) -> Defect {
   }
 
   tracks = Map.of_pairs([(check.setup, Track.new(check.page, severity, day))])
-  Defect { first_found: day, severity, due: deadline(severity, day), tracks, failed_on: day }
+  Defect { first_found: day, grade: Grade.new(severity, day), due: deadline(severity, day), tracks }
 }
 
 pub fn Defect.is_fixed(self) -> Bool { @tracks.all((_, track) => track.is_fixed()) }
@@ -198,9 +205,8 @@ pub fn Defect.was_fixed_before(self, day: Date) -> Bool {
   @tracks.all((_, track) => track.was_fixed_before(day))
 }
 
-// Returns the severity that it had the day before. `day` can't be earlier than its last failure.
-pub fn Defect.severity_before(self, day: Date) -> Severity? {
-  if @failed_on < day { @severity } else { @earlier_severity }
+pub fn Defect.severity(self) -> Severity {
+  @grade.severity else panic("a defect's first finding gives it a severity")
 }
 
 // A defect has the status of whichever setup is furthest from being fixed.
@@ -278,7 +284,7 @@ pub fn Defect.apply(edit self, event: Event, day: Date) {
 
   claim if succeeds and event is :waived(scope, waiver) {
     every setup, before in old @tracks {
-      granted = Cover { waiver, severity: before.severity else old @severity }
+      granted = Cover { waiver, severity: before.grade.severity else (old self).severity() }
       @tracks.get(setup) is some(after)
         and after.cover == if scope is none or scope == setup { granted } else { before.cover }
     }
@@ -325,8 +331,11 @@ pub fn Defect.apply(edit self, event: Event, day: Date) {
     :claimed(scope) => for setup, edit track in @tracks {
       if covers(scope, setup) { track.record_claim() }
     }
-    :waived(scope, waiver) => for setup, edit track in @tracks {
-      if covers(scope, setup) { track.record_waiver(waiver, @severity) }
+    :waived(scope, waiver) => {
+      defect_severity = @severity()
+      for setup, edit track in @tracks {
+        if covers(scope, setup) { track.record_waiver(waiver, defect_severity) }
+      }
     }
     :planned(_) => {}
   }
@@ -339,28 +348,25 @@ fn Defect.check_stated_severity(self, scope: Setup?, stated: Severity) {
 
   for setup, track in @tracks {
     if not covers(scope, setup) or track.is_fixed() { continue }
-    actual = track.severity_or(@severity)
+    actual = track.severity_or(@severity())
     if actual.is_more_urgent_than(stated) { fail TooMild { stated, setup, actual } }
   }
 }
 
+// Returns the severity of a retest that gives none. On the defect's first day there's no day before
+// to go by, so it repeats the current one, which changes nothing.
+fn Defect.implied_severity(self, setup: Setup, day: Date) -> Severity {
+  more_urgent(@grade.severity_before(day), @tracks.get(setup)?.grade.severity_before(day))
+    else @severity()
+}
+
 fn Defect.record_failure(edit self, check: Check, given: Severity?, day: Date) {
-  // A retest with no severity goes by the day before, so that the order of a day's failures doesn't
-  // matter. On the defect's first day there's nothing to go by, and it changes nothing.
-  earlier = @severity_before(day)
-  severity =
-    given else more_urgent(earlier, @tracks.get(check.setup)?.severity_before(day)) else @severity
-  due = deadline(severity, day)
-  @earlier_severity = earlier
-  @failed_on = day
-  if @was_fixed_before(day) {
-    @returns.push(day)
-    @severity = severity
-    @due = due
-  } else {
-    if severity.is_more_urgent_than(@severity) { @severity = severity }
-    if due < @due { @due = due }
-  }
+  severity = given else @implied_severity(check.setup, day)
+  due = deadline(severity, day)  // This can fail, so it comes before any change.
+  has_come_back = @was_fixed_before(day)
+  @grade = @grade.after_failure(severity, day, has_come_back)
+  if has_come_back { @returns.push(day) }
+  if has_come_back or due < @due { @due = due }
 
   if edit @tracks.get(check.setup) is some(track) {
     track.record_failure(check.page, given, day)

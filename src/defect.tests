@@ -57,7 +57,7 @@ test "a later finding can bring the deadline forward, and never puts it back" {
   expect defect.due == day(31)
   defect.apply(:failed(keyboard("/"), critical()), day(10))
   defect.apply(:found(keyboard("/"), minor()), day(11))
-  expect defect.due == day(17) and defect.severity == critical()
+  expect defect.due == day(17) and defect.severity() == critical()
 }
 
 test "of two severities that allow the same number of days, the earlier stays" {
@@ -67,7 +67,7 @@ test "of two severities that allow the same number of days, the earlier stays" {
     each(:found(keyboard("/"), blocker), :failed(keyboard("/"), blocker)),
     each(day(1), day(2)),
   )
-  expect defect.severity == critical() and defect.due == day(8)
+  expect defect.severity() == critical() and defect.due == day(8)
 }
 
 test "a returning defect keeps its history, and gets a new deadline" {
@@ -75,7 +75,7 @@ test "a returning defect keeps its history, and gets a new deadline" {
   defect.apply(:passed(keyboard("/")), day(2))
   defect.apply(:found(screen_reader("/"), minor()), day(60))
   expect defect.is_back() and defect.first_found == day(1) and defect.returns == [day(60)]
-  expect defect.due == day(90) and defect.severity == minor()
+  expect defect.due == day(90) and defect.severity() == minor()
   defect.apply(:passed(screen_reader("/")), day(61))
   expect not defect.is_back() and defect.returns == [day(60)]
 }
@@ -166,7 +166,7 @@ test "a retest with no severity takes the defect's if its setup's is no more urg
   defect.apply(:failed(screen_reader("/"), each(none, minor(), blocker)), day(1))
   for check in [keyboard("/"), screen_reader("/")] { defect.apply(:passed(check), day(2)) }
   defect.apply(:failed(screen_reader("/"), none), day(40))
-  expect defect.severity == critical() and defect.due == day(47)
+  expect defect.severity() == critical() and defect.due == day(47)
 }
 
 test "a retest with no severity drops no waiver unless it's the return" {
@@ -175,5 +175,5 @@ test "a retest with no severity drops no waiver unless it's the return" {
   defect.apply(:found(keyboard("/"), minor()), day(40))
   defect.apply(:waived(none, Waiver { reason: "redesign" }), day(40))
   defect.apply(:failed(keyboard("/"), none), day(40))
-  expect defect.severity == critical() and defect.status(day(40)) == :waived
+  expect defect.severity() == critical() and defect.status(day(40)) == :waived
 }

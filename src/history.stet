@@ -206,7 +206,7 @@ pub spec fn leads_to(history: [Entry], defect: Defect) -> Bool {
     and (every check: Check { defect.is_failing(check) == is_failing(history, check) })
     and (every setup: Setup { defect.tracks.has(setup) == has_failed_in(history, setup) })
     and defect.returns == returns(history)
-    and terms(history) == Terms { severity: defect.severity, due: defect.due }
+    and terms(history) == defect.terms()
     and knows_when_fixed(history, defect)
     and knows_the_day_before(history, defect)
     and has_fair_waivers(history)
@@ -221,9 +221,9 @@ pub spec fn leads_to_track(history: [Entry], setup: Setup, track: Track) -> Bool
   last = history.last() else return false
   track.returned_on == last_return_in(history, setup)
     and track.cover == cover_in(history, setup)
-    and track.severity == severity_in(history, setup)
-    and track.failed_on <= last.date
-    and track.severity_before(last.date) == severity_in(eve_of(history, last.date), setup)
+    and track.grade.severity == severity_in(history, setup)
+    and track.grade.failed_on <= last.date
+    and track.grade.severity_before(last.date) == severity_in(eve_of(history, last.date), setup)
     and (track.failing_pages.is_empty() and track.changed_on < last.date)
       == was_fixed_in(history, setup, last.date)
 }
@@ -238,8 +238,8 @@ pub spec fn knows_when_fixed(history: [Entry], defect: Defect) -> Bool {
 // This does the same for the severity that the defect remembers.
 pub spec fn knows_the_day_before(history: [Entry], defect: Defect) -> Bool {
   last = history.last() else return false
-  defect.failed_on <= last.date
-    and defect.severity_before(last.date) == terms(eve_of(history, last.date))?.severity
+  defect.grade.failed_on <= last.date
+    and defect.grade.severity_before(last.date) == terms(eve_of(history, last.date))?.severity
 }
 
 // Returns true if this entry can be the next in the history, and records this event on this day.
@@ -300,8 +300,9 @@ pub proof fn stays_fixed_in(history: [Entry], next: Entry, setup: Setup) {
 pub proof fn agree_on_severity_in(history: [Entry], defect: Defect, setup: Setup, day: Date) {
   require leads_to(history, defect), every entry in history { entry.date <= day }
 
-  claim defect.tracks.get(setup)?.severity == severity_in(history, setup)
-  claim defect.tracks.get(setup)?.severity_before(day) == severity_in(eve_of(history, day), setup)
+  claim defect.tracks.get(setup)?.grade.severity == severity_in(history, setup)
+  claim defect.tracks.get(setup)?.grade.severity_before(day)
+    == severity_in(eve_of(history, day), setup)
 }
 
 // If the next entry changes the defect's terms as it should, they're where the longer history
@@ -310,11 +311,11 @@ pub proof fn terms_follow(history: [Entry], next: Entry, before: Defect, after: 
   require leads_to(history, before), every entry in history { entry.date <= next.date }
   require after.terms_follow(before, next.event, next.date)
 
-  claim terms(history + [next]) == Terms { severity: after.severity, due: after.due }
+  claim terms(history + [next]) == after.terms()
   claim knows_the_day_before(history + [next], after)
 
   agree_on_return(history, before, next.date)
-  prove before.severity_before(next.date) == terms(eve_of(history, next.date))?.severity
+  prove before.grade.severity_before(next.date) == terms(eve_of(history, next.date))?.severity
   prove identical(eve_of(history + [next], next.date), eve_of(history, next.date))
   if next.event is :failed(check, _) {
     agree_on_severity_in(history, before, check.setup, next.date)

@@ -194,7 +194,7 @@ fn describe(site: Site, record: Record, day: Date) -> DefectReport {
   claim (result.status == :fixed) == every check: Check { not record.defect.is_failing(check) }
   claim result.is_overdue == record.defect.is_overdue(day)
   claim result.first_found == record.defect.first_found and result.returns == record.defect.returns
-  claim result.due == record.defect.due and result.severity == record.defect.severity.name
+  claim result.due == record.defect.due and result.severity == record.defect.grade.severity?.name
 
   // It's back again if the whole of it came back and isn't fixed, or if any one setup is back.
   claim result.is_back
@@ -242,7 +242,7 @@ fn describe(site: Site, record: Record, day: Date) -> DefectReport {
     status: defect.status(day),
     is_overdue: defect.is_overdue(day),
     is_back: defect.is_back(),
-    severity: defect.severity.name,
+    severity: defect.severity().name,
     first_found: defect.first_found,
     returns: defect.returns,
     due: defect.due,

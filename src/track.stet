@@ -1,7 +1,8 @@
 // The state of one defect in one testing setup.
 
 import time { Date }
-import ./site { Page, Severity, more_urgent }
+import ./grade { Grade }
+import ./site { Page, Severity }
 
 pub type Status = open | unverified | waived | fixed
 
@@ -25,16 +26,14 @@ pub type Track {
   pub readonly is_claimed: Bool = false,
   pub readonly cover: Cover? = none,
   pub readonly returned_on: Date? = none,  // the last day that it came back after it was fixed
-  pub readonly severity: Severity?,  // the most urgent that it's been given since then, or ever
-  pub readonly failed_on: Date,  // the last day that it failed
-  earlier_severity: Severity? = none,  // the one that it had the day before that
+  pub readonly grade: Grade,  // it has no severity until a failure in this setup gives one
 }
 
 // `given` is the severity that its first failure was logged with, if any.
 pub fn Track.new(page: Page, given: Severity?, day: Date) -> Track {
   claim every other: Page { result.failing_pages.has(other) == (other == page) }
 
-  Track { failing_pages: Set.of([page]), changed_on: day, severity: given, failed_on: day }
+  Track { failing_pages: Set.of([page]), changed_on: day, grade: Grade.new(given, day) }
 }
 
 pub fn Track.is_fixed(self) -> Bool { @failing_pages.is_empty() }
@@ -46,11 +45,6 @@ pub fn Track.was_fixed_before(self, day: Date) -> Bool { @is_fixed() and @change
 // Returns the day that it last came back, or none if it never has or is fixed again.
 pub fn Track.back_since(self) -> Date? {
   if @is_fixed() { none } else { @returned_on }
-}
-
-// Returns the severity that it had the day before. `day` can't be earlier than its last failure.
-pub fn Track.severity_before(self, day: Date) -> Severity? {
-  if @failed_on < day { @severity } else { @earlier_severity }
 }
 
 pub fn Track.is_waived(self, day: Date) -> Bool {
@@ -84,15 +78,12 @@ pub fn Track.record_failure(edit self, page: Page, given: Severity?, day: Date) 
     and severity.days_to_repair < cover.severity.days_to_repair
   claim @cover == if is_return or is_worse { none } else { old @cover }
 
-  @earlier_severity = @severity_before(day)
-  @failed_on = day
-  if @was_fixed_before(day) {
+  has_come_back = @was_fixed_before(day)
+  @grade = @grade.after_failure(given else @grade.severity_before(day), day, has_come_back)
+  if has_come_back {
     @returned_on = day
     @cover = none
-    @severity = none
   }
-
-  @severity = more_urgent(@severity, given else @earlier_severity)
 
   if given is some(severity)
       and @cover is some(cover)
@@ -117,7 +108,7 @@ pub fn Track.record_claim(edit self) { @is_claimed = true }
 
 // A setup that has never been given a severity uses its defect's.
 pub fn Track.severity_or(self, defect_severity: Severity) -> Severity {
-  @severity else defect_severity
+  @grade.severity else defect_severity
 }
 
 pub fn Track.record_waiver(edit self, take waiver: Waiver, defect_severity: Severity) {

@@ -78,10 +78,10 @@ test "a setup keeps its most urgent severity until it comes back" {
   var track = Track.new("/", critical(), day(1))
   track.record_failure("/", minor(), day(2))
   track.record_pass("/", day(3))
-  expect track.severity == critical()
+  expect track.grade.severity == critical()
   track.record_failure("/", minor(), day(4))
   track.record_failure("/", none, day(5))
-  expect track.severity == minor()
+  expect track.grade.severity == minor()
 }
 
 test "a failure with no severity repeats the day before's, wherever it comes in its day" {
@@ -89,5 +89,5 @@ test "a failure with no severity repeats the day before's, wherever it comes in 
   track.record_pass("/", day(2))
   rows: List<Severity?> = each([none], [none, minor()], [minor(), none], [minor(), minor(), none])
   for given in rows { track.record_failure("/", given, day(3)) }
-  expect track.severity == critical()
+  expect track.grade.severity == critical()
 }
