@@ -313,8 +313,8 @@ pub fn Defect.apply(edit self, event: Event, day: Date) {
     history.agree_on_return(past.entries, old self, day)
     history.stays_clear(past.entries, next)
     history.waivers_stay_fair(past.entries, next, old self)
-    history.terms_follow(past.entries, next, old self, self)
-    history.tracks_follow(past.entries, next, old self, self)
+    history.agree_on_next_terms(past.entries, next, old self, self)
+    history.agree_on_next_tracks(past.entries, next, old self, self)
   }
 
   if event.scope() is some(setup) and not @tracks.has(setup) { fail NeverFailed { setup } }
