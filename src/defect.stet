@@ -123,31 +123,9 @@ pub fn Defect.is_back(self) -> Bool {
 
 // Events have to come in the order of their days.
 pub fn Defect.apply(edit self, event: Event, day: Date) {
+  // An event that's refused changes nothing, and nor does a planned retest.
   claim if fails { identical(self, old self) }
-  claim if succeeds {
-    every check: Check {
-      @is_failing(check) == is_failing_after(event, check, (old self).is_failing(check))
-    }
-  }
-
-  claim @first_found == old @first_found
-
   claim if event is :planned(_) { succeeds and identical(self, old self) }
-
-  // Nothing buys more time for a defect that's still there.
-  claim (old self).is_fixed() or @due <= old @due
-
-  // A fixed defect that fails on a later day is back again, and nothing else counts as a return.
-  claim if succeeds {
-    is_return = event is :found(_, _) | :failed(_, _) and (old self).is_settled_before(day)
-    @returns == if is_return { old @returns + [day] } else { old @returns }
-  }
-
-  claim if succeeds and (old self).is_unchanged_after(day) {
-    @is_unchanged_after(day)
-      and @is_settled_before(day)
-        == ((old self).is_settled_before(day) and event is not :found(_, _) | :failed(_, _))
-  }
 
   // A claim or a waiver is refused just when it names a setup where the defect has never failed,
   // or the waiver is too mild.
@@ -156,34 +134,18 @@ pub fn Defect.apply(edit self, event: Event, day: Date) {
       == (scope is some(setup) and not (old @tracks).has(setup) or (old self).is_understated(event))
   }
 
-  // A claim or a waiver reaches the setups that it covers, and no others.
-  claim if event is :claimed(scope) {
-    every setup, before in old @tracks {
-      @tracks.get(setup)?.is_claimed == (before.is_claimed or scope is none or scope == setup)
-    }
-  }
+  // Nothing makes a defect look new, or buys more time for one that's still there.
+  claim @first_found == old @first_found
+  claim (old self).is_fixed() or @due <= old @due
 
-  claim if succeeds and event is :waived(scope, waiver) {
-    every setup, before in old @tracks {
-      granted = Cover { waiver, severity: before.grade.severity else (old self).severity() }
-      @tracks.get(setup) is some(after)
-        and after.cover == if scope is none or scope == setup { granted } else { before.cover }
-    }
-  }
-
-  // Each setup comes back, and gains or loses a waiver, just when it should.
-  claim if succeeds {
-    every setup: Setup { @setup_follows(old self, setup, event, day) }
-  }
-
-  // The same goes for each setup's severity, and for the defect's severity and deadline.
-  claim if succeeds {
-    every setup: Setup { @severity_follows(old self, setup, event, day) }
-  }
-
+  // An event that's accepted does what defect_rules.stet says.
+  claim if succeeds { @checks_follow(old self, event) }
+  claim if succeeds { @returns_follow(old self, event, day) }
+  claim if succeeds { @claimed_fixes_follow(old self, event) }
+  claim if succeeds { @each_setup_follows(old self, event, day) }
   claim if succeeds { @terms_follow(old self, event, day) }
 
-  // Whatever history led to this defect, that history and this event lead to the new one.
+  // This is scaffolding, which carries those rules from one event to a whole log.
   claim every past: History, next: Entry {
     if succeeds
         and history.leads_to(past.entries, old self)
@@ -191,11 +153,7 @@ pub fn Defect.apply(edit self, event: Event, day: Date) {
       history.leads_to(past.entries + [next], self)
     }
   } by {
-    history.agree_on_return(past.entries, old self, day)
-    history.stays_clear(past.entries, next)
-    history.waivers_stay_fair(past.entries, next, old self)
-    history.agree_on_next_terms(past.entries, next, old self, self)
-    history.agree_on_next_tracks(past.entries, next, old self, self)
+    history.agree_on_next(past.entries, next, old self, self)
   }
 
   if event.scope() is some(setup) and not @tracks.has(setup) { fail NeverFailed { setup } }

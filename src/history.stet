@@ -9,10 +9,6 @@ import ./entry { Entry, Identity }
 import ./site { Page, Setup, Severity }
 import ./track { Cover, Track, Waiver }
 
-// This is for a claim about every history. With a plain `every past: [Entry]`, the prover is very
-// slow to apply such a claim to a filtered log.
-pub spec data History { entries: [Entry] }
-
 // Returns a defect's history until the end of `day`, from a log that's in order.
 pub spec fn of(log: [Entry], identity: Identity, day: Date) -> [Entry] {
   log.filter(entry => entry.subject.identity == identity and entry.date <= day)
@@ -229,6 +225,13 @@ pub spec fn leads_to_track(history: [Entry], setup: Setup, track: Track) -> Bool
     and (track.failing_pages.is_empty() and track.changed_on < last.date)
       == was_fixed_in(history, setup, last.date)
 }
+
+// The rest of this file is scaffolding. It promises nothing to a user, but the proofs need it to
+// get from one entry to the next.
+
+// This is for a claim about every history. With a plain `every past: [Entry]`, the prover is very
+// slow to apply such a claim to a filtered log.
+pub spec data History { entries: [Entry] }
 
 // This ties the days that the tracks remember to the log.
 pub spec fn knows_when_fixed(history: [Entry], defect: Defect) -> Bool {

@@ -206,14 +206,14 @@ fn describe(site: Site, record: Record, day: Date) -> DefectReport {
     result.asks_to_retest(check) == record.defect.is_failing(check)
   }
 
+  // Each setup has its own status.
+  claim result.has_retests_of(record.defect, day)
+
   // A setup that's still failing shows its own waiver, and a fixed one shows none.
   claim every line in result.setups {
     record.defect.tracks.get(line.setup) is some(track)
       and line.waiver == if track.failing_pages.is_empty() { none } else { track.cover?.waiver }
   }
-
-  // Each setup has its own status.
-  claim result.has_retests_of(record.defect, day)
 
   // It also shows the day that it last came back.
   claim every line in result.setups {
@@ -227,10 +227,6 @@ fn describe(site: Site, record: Record, day: Date) -> DefectReport {
     result.pages.has(page)
       == (belongs_to(site, record.subject.identity.place, page)
         or is_failing_on(record.defect, page))
-  }
-
-  claim if record.subject.identity.place is :component(component) {
-    every page in site.pages_using(component) { result.pages.has(page) }
   }
 
   Record { subject, defect } = record

@@ -1,7 +1,27 @@
 part of history
 
+// If the next entry changes the defect as the rules for one event say, the defect is where the
+// longer history leads.
+pub proof fn agree_on_next(history: [Entry], next: Entry, before: Defect, after: Defect) {
+  require leads_to(history, before), every entry in history { entry.date <= next.date }
+  require not before.is_understated(next.event)
+  require after.first_found == before.first_found
+  require after.checks_follow(before, next.event)
+  require after.returns_follow(before, next.event, next.date)
+  require after.each_setup_follows(before, next.event, next.date)
+  require after.terms_follow(before, next.event, next.date)
+
+  claim leads_to(history + [next], after)
+
+  agree_on_return(history, before, next.date)
+  stays_clear(history, next)
+  waivers_stay_fair(history, next, before)
+  agree_on_next_terms(history, next, before, after)
+  agree_on_next_tracks(history, next, before, after)
+}
+
 // A defect and its history agree on whether a failure on this day would be a return.
-pub proof fn agree_on_return(history: [Entry], defect: Defect, day: Date) {
+proof fn agree_on_return(history: [Entry], defect: Defect, day: Date) {
   require leads_to(history, defect), every entry in history { entry.date <= day }
 
   claim defect.is_settled_before(day) == was_clear_before(history, day)
@@ -15,7 +35,7 @@ pub proof fn agree_on_return(history: [Entry], defect: Defect, day: Date) {
 }
 
 // Only a failure disturbs a defect that was fixed on an earlier day.
-pub proof fn stays_clear(history: [Entry], next: Entry) {
+proof fn stays_clear(history: [Entry], next: Entry) {
   claim was_clear_before(history + [next], next.date)
     == (was_clear_before(history, next.date) and next.event is not :found(_, _) | :failed(_, _))
 
@@ -60,7 +80,7 @@ proof fn agree_on_severity_in(history: [Entry], defect: Defect, setup: Setup, da
 
 // If the next entry changes the defect's terms as it should, they're where the longer history
 // leads.
-pub proof fn agree_on_next_terms(history: [Entry], next: Entry, before: Defect, after: Defect) {
+proof fn agree_on_next_terms(history: [Entry], next: Entry, before: Defect, after: Defect) {
   require leads_to(history, before), every entry in history { entry.date <= next.date }
   require after.terms_follow(before, next.event, next.date)
 
@@ -76,14 +96,14 @@ pub proof fn agree_on_next_terms(history: [Entry], next: Entry, before: Defect, 
 }
 
 // A waiver that the defect accepts is fair by its history too.
-pub proof fn waivers_stay_fair(history: [Entry], next: Entry, before: Defect) {
+proof fn waivers_stay_fair(history: [Entry], next: Entry, before: Defect) {
   require leads_to(history, before), not before.is_understated(next.event)
 
   claim has_fair_waivers(history + [next])
 }
 
 // If the next entry changes each setup as it should, each is where the longer history leads.
-pub proof fn agree_on_next_tracks(history: [Entry], next: Entry, before: Defect, after: Defect) {
+proof fn agree_on_next_tracks(history: [Entry], next: Entry, before: Defect, after: Defect) {
   require leads_to(history, before), every entry in history { entry.date <= next.date }
   require every setup: Setup { after.setup_follows(before, setup, next.event, next.date) }
   require every setup: Setup { after.severity_follows(before, setup, next.event, next.date) }
