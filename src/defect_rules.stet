@@ -124,7 +124,7 @@ pub spec fn Defect.severity_follows(
   grade = @tracks.get(setup)?.grade else return true
   was = before.tracks.get(setup)?.grade
   is_failure = history.is_failure_in(event, setup)
-  counted = history.given_by(event) else was?.severity_before(day)
+  counted = history.given_by(event) else history.remembered_before(was, day)
   severity = if not is_failure {
     was?.severity
   } else if before.is_settled_in(setup, day) {
@@ -134,7 +134,7 @@ pub spec fn Defect.severity_follows(
   }
 
   grade.severity == severity
-    and grade.severity_before(day) == was?.severity_before(day)
+    and history.remembered_before(grade, day) == history.remembered_before(was, day)
     and grade.failed_on == if is_failure { day } else { was?.failed_on }
 }
 
@@ -142,13 +142,16 @@ pub spec fn Defect.severity_follows(
 pub spec fn Defect.terms_follow(self, before: Defect, event: Event, day: Date) -> Bool {
   kept = before.terms() else return false
   now = @terms()
-  if @grade.severity_before(day) != before.grade.severity_before(day) { return false }
+  if history.remembered_before(@grade, day) != history.remembered_before(before.grade, day) {
+    return false
+  }
+
   (:found(check, _) | :failed(check, _)) =
     event else return now == kept and @grade.failed_on == before.grade.failed_on
 
-  own = before.tracks.get(check.setup)?.grade.severity_before(day)
+  own = history.remembered_before(before.tracks.get(check.setup)?.grade, day)
   severity = history.given_by(event)
-    else history.most_urgent(before.grade.severity_before(day), own)
+    else history.most_urgent(history.remembered_before(before.grade, day), own)
     else kept.severity
   due = day.plus_days(severity.days_to_repair) else return false
   fresh = Terms { severity, due }

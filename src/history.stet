@@ -6,6 +6,7 @@ part proofs/history
 import time { Date }
 import ./defect { Check, Defect, Event, is_failing_after }
 import ./entry { Entry, Identity }
+import ./grade { Grade }
 import ./site { Page, Setup, Severity }
 import ./track { Cover, Track, Waiver }
 
@@ -221,7 +222,7 @@ pub spec fn leads_to_track(history: [Entry], setup: Setup, track: Track) -> Bool
     and track.cover == cover_in(history, setup)
     and track.grade.severity == severity_in(history, setup)
     and track.grade.failed_on <= last.date
-    and track.grade.severity_before(last.date) == severity_in(eve_of(history, last.date), setup)
+    and remembered_before(track.grade, last.date) == severity_in(eve_of(history, last.date), setup)
     and (track.failing_pages.is_empty() and track.changed_on < last.date)
       == was_fixed_in(history, setup, last.date)
 }
@@ -244,7 +245,14 @@ pub spec fn knows_when_fixed(history: [Entry], defect: Defect) -> Bool {
 pub spec fn knows_the_day_before(history: [Entry], defect: Defect) -> Bool {
   last = history.last() else return false
   defect.grade.failed_on <= last.date
-    and defect.grade.severity_before(last.date) == terms(eve_of(history, last.date))?.severity
+    and remembered_before(defect.grade, last.date) == terms(eve_of(history, last.date))?.severity
+}
+
+// Returns the severity that a grade has for the day before. Claims use this in place of the grade's
+// own method, so that they can catch a slip there.
+pub spec fn remembered_before(grade: Grade?, day: Date) -> Severity? {
+  known = try grade
+  if known.failed_on < day { known.severity } else { known.earlier_severity }
 }
 
 // Returns true if this entry can be the next in the history, and records this event on this day.

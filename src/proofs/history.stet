@@ -74,7 +74,7 @@ proof fn agree_on_severity_in(history: [Entry], defect: Defect, setup: Setup, da
   require leads_to(history, defect), every entry in history { entry.date <= day }
 
   claim defect.tracks.get(setup)?.grade.severity == severity_in(history, setup)
-  claim defect.tracks.get(setup)?.grade.severity_before(day)
+  claim remembered_before(defect.tracks.get(setup)?.grade, day)
     == severity_in(eve_of(history, day), setup)
 }
 
@@ -88,7 +88,7 @@ proof fn agree_on_next_terms(history: [Entry], next: Entry, before: Defect, afte
   claim knows_the_day_before(history + [next], after)
 
   agree_on_return(history, before, next.date)
-  prove before.grade.severity_before(next.date) == terms(eve_of(history, next.date))?.severity
+  prove remembered_before(before.grade, next.date) == terms(eve_of(history, next.date))?.severity
   prove identical(eve_of(history + [next], next.date), eve_of(history, next.date))
   if next.event is :failed(check, _) {
     agree_on_severity_in(history, before, check.setup, next.date)
