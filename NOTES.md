@@ -16,7 +16,8 @@
 9. A sheet has each wanted retest of its pages exactly once, and nothing else. No page is taken ahead
    of one that ranks before it.
 10. A sheet always reads back after the logs that it came from. Untouched, it changes no defect. A row
-    marked `passed` or `failed` is a result for just the defect, page and setup that it was printed for.
+    that's changed to `passed` or `failed` is a result for just the defect, page and setup that it was
+    printed for.
 11. No cell of an `--excel` sheet starts with `=`, `+`, `-` or `@`.
 12. Nothing is marked in a sheet without `--excel`, or in the report.
 13. Which of one day's failures is written first never changes the deadline that they give.

@@ -240,7 +240,7 @@ harms that they rule out.
   unverified and waived.
 - Against that model too: every cell of a sheet, the order of its rows and the plan's totals. A sheet
   reads back after its log, changes no report or plan if it's untouched, and otherwise does just what
-  its marked rows would do if they were typed into the log.
+  its filled-in rows would do if they were typed into the log.
 - On generated names, with quotes, line breaks, invisible characters and signs, or that differ only by
   an apostrophe: that a sheet's rows read back as the same defect, page and setup, even if they're
   copied into another log, and that no cell of an `--excel` sheet starts like a formula.

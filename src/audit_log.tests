@@ -139,7 +139,7 @@ test "two stray quotes can't make a row part of an earlier one's note" {
 }
 
 // These are the cells of a header and four rows. The last column isn't one of the log's own.
-const sheet: [Str] = [
+const sample_rows: [Str] = [
   "date|event|page|component|criterion|element|setup|severity|until|note|auditor",
   "2027-01-01|found|/cart|header|2.1.1|Menu|keyboard|minor||No focus|Ana",
   "2027-01-02| Claimed ||header|2.1.1|Menu|||||",
@@ -148,7 +148,7 @@ const sheet: [Str] = [
 ]
 
 // Returns the cells of these rows, with that many columns moved from their start to their end.
-fn cells_of_sheet(moved: Int, rows: [Str] = sheet) -> List<List<Text>> {
+fn cells_of(moved: Int, rows: [Str] = sample_rows) -> List<List<Text>> {
   rows.map(row => {
     cells: List<Text> = row.split('|').map(cell => "{cell}")
     cells[moved..] + cells[..moved]
@@ -170,7 +170,7 @@ fn with_stray_quotes(clean: [List<Text>], separator: Str, line_end: Str, check: 
 
 // `rows` is a header, and then a row for each day from the first.
 fn expect_no_row_is_hidden(rows: [Str], moved: Int, separator: Str, line_end: Str) {
-  with_stray_quotes(cells_of_sheet(moved, rows), separator, line_end, text => {
+  with_stray_quotes(cells_of(moved, rows), separator, line_end, text => {
     entries = read_log(text) catch _ { return }
     expect entries.map(entry => entry.date) == day(1).through(day(rows.size - 1))
   })
@@ -178,12 +178,12 @@ fn expect_no_row_is_hidden(rows: [Str], moved: Int, separator: Str, line_end: St
 
 test "wherever two stray quotes are, each row is read or the log is refused" {
   (separator, line_end) = each((",", "\n"), (";", "\r\n"))
-  expect_no_row_is_hidden(sheet, each(0..11), separator, line_end)
+  expect_no_row_is_hidden(sample_rows, each(0..11), separator, line_end)
 }
 
 test "two stray quotes can't hide a planned row either" {
   rows = [
-    sheet[0],
+    sample_rows[0],
     "2027-01-01|planned|/cart|header|2.1.1|Menu|keyboard||||",
     "2027-01-02| Planned |/||2.4.2||keyboard||||Ana",
     "2027-01-03|passed|/||2.4.2||screen reader||||",
@@ -195,15 +195,18 @@ test "two stray quotes can't hide a planned row either" {
 
 test "wherever two stray quotes are, a row that makes no sense is still refused" {
   nonsense = "?|?|?|?|?|?|?|?|?|?|?"
-  rows: List<Str> = each([sheet[0], sheet[1], nonsense], [sheet[0], nonsense, nonsense, sheet[2]])
+  rows: List<Str> = each(
+    [sample_rows[0], sample_rows[1], nonsense],
+    [sample_rows[0], nonsense, nonsense, sample_rows[2]],
+  )
   (separator, line_end) = each((",", "\n"), (";", "\r\n\r\n"))
-  with_stray_quotes(cells_of_sheet(each(0..11), rows), separator, line_end, text => {
+  with_stray_quotes(cells_of(each(0..11), rows), separator, line_end, text => {
     expect read_log(text) fails Refused { .. }
   })
 }
 
 test "wherever two stray quotes are, a log's only row isn't lost" {
-  rows = cells_of_sheet(each(0..11), sheet[..2])
+  rows = cells_of(each(0..11), sample_rows[..2])
   with_stray_quotes(rows, ",", "\n", text => {
     entries = read_log(text) catch _ { return }
 
@@ -272,7 +275,7 @@ test "a note may have several lines, and mention dates and results" {
 
 test "a cell is read as it looks, whatever invisible characters are around it" {
   invisible = each("\u{ad}", "\u{200b}", "\u{200e}", " \u{feff} ")
-  rows = cells_of_sheet(0) + [List.filled(11, Text(""))]
+  rows = cells_of(0) + [List.filled(11, Text(""))]
   pasted = rows.map(row => row.map(cell => invisible + cell + invisible))
   expect read_log(pasted.map(row => row.join(",")).join("\n"))
     == read_log(rows.map(row => row.join(",")).join("\n"))
@@ -316,7 +319,7 @@ type Few = Int where 0 <= it <= 2
 test "a log's entries don't depend on its separator, its start or its other columns" (
   layout: Layout,
 ) {
-  var rows = cells_of_sheet(0)
+  var rows = cells_of(0)
   for other in layout.others {
     at = Int(other.at) % (rows[0].size + 1)
     for n, edit row in rows {
@@ -330,7 +333,7 @@ test "a log's entries don't depend on its separator, its start or its other colu
   start = if layout.has_byte_order_mark { "\u{feff}" } else { "" }
   text = start + "\r\n".repeat(layout.blank_lines) + writer.take_text()
 
-  plain = sheet.map(row => row.replace("|", ",")).join("\n")
+  plain = sample_rows.map(row => row.replace("|", ",")).join("\n")
   expect read_log(text).map(entry => Entry { ..entry, source: "" })
     == read_log(plain).map(entry => Entry { ..entry, source: "" })
 }
@@ -339,7 +342,7 @@ test "a log's entries don't depend on its separator, its start or its other colu
 fn with_columns(event: Str, headings: Str, cells: Str, moved: Int = 0) -> Text {
   header = "{log_header.replace(",", "|")}|{headings}"
   only_row = "2027-01-01|{event}|/||2.4.2||keyboard|minor||why|{cells}"
-  cells_of_sheet(moved, [header, only_row]).map(row => row.join(",")).join("\n")
+  cells_of(moved, [header, only_row]).map(row => row.join(",")).join("\n")
 }
 
 test "whatever is typed over a planned row's status is refused" (drawn: List<u8>, moved: u8) {
@@ -370,4 +373,11 @@ test "a status is ignored in other rows, and in a log that isn't a sheet" {
   event = each("found", "failed", "passed", "claimed", "waived")
   expect refusal(with_columns(event, "status|last_failed", "done|2026-12-01")) == "accepted"
   expect refusal(with_columns("planned", each("status", "last_failed"), "passed")) == "accepted"
+}
+
+test "a sheet's last_failed changes nothing, even if a spreadsheet has rewritten it" {
+  event = each(EventName.all).name
+  last_failed = each("2027-01-01", "2027-01-04", "01.01.2027", "")
+  expect read_log(with_columns(event, "last_failed", last_failed))
+    == read_log(with_columns(event, "auditor", ""))
 }

@@ -626,14 +626,14 @@ test "a few defects' retests are planned as the model says" (steps: List<Step>, 
   expect_plans(accepted(few), request)
 }
 
-type Mark = planned | passed | failed
+type Outcome = planned | passed | failed
 
-// The marks are put on the sheet's first rows, and any rows after them stay planned.
-test "a sheet that's handed back does what the auditor marked, and nothing else" (
+// The outcomes are written in the sheet's first rows, and any rows after them stay planned.
+test "a sheet that's handed back does what the auditor filled in, and nothing else" (
   drawn: List<Step>,
   date: Day,
   for_excel: Bool,
-  drawn_marks: List<Mark>,
+  drawn_outcomes: List<Outcome>,
 ) {
   (steps, today, site) = (accepted(drawn), date * 4, shop())
   request = Request { only: View.all, page: none, setups: [], takes_both_pages: true, for_excel }
@@ -641,12 +641,12 @@ test "a sheet that's handed back does what the auditor marked, and nothing else"
   rows = steps.map(step => step.row())
   plan = plan_on(today, rows, 2, Filter { only: View.all })
 
-  for results in [[], drawn_marks] {
+  for outcomes in [[], drawn_outcomes] {
     var lines = sheet.text(plan, for_excel).lines().map(line => "{line}"), typed = copy rows
-    for at, mark in results.first_items(wanted.size) {
-      if mark == :planned { continue }
-      lines[at + 1] = lines[at + 1].replace("planned", mark.name)
-      kind: Kind = if mark == :passed { :passed } else { :failed }
+    for at, outcome in outcomes.first_items(wanted.size) {
+      if outcome == :planned { continue }
+      lines[at + 1] = lines[at + 1].replace("planned", outcome.name)
+      kind: Kind = if outcome == :passed { :passed } else { :failed }
       typed.push(Step { ..wanted[at].failure, date, kind, is_brief: true, note: none }.row())
     }
 

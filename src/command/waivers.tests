@@ -27,7 +27,8 @@ test "a more urgent finding drops the waiver of its own setup" with scenarios {
   expect run(client_site, [log_file(rows)], "--on 2027-01-07") == CommandResult { stdout }
 }
 
-test "each waiver covers the severity that the defect had when it was logged" with scenarios {
+test "a new waiver covers the severity that dropped the old one, but just in its own setup"
+    with scenarios {
   rows = [
     "2026-10-05,found,/cart,,3.3.2,Coupon field,keyboard,minor,,",
     "2026-10-05,found,/cart,,3.3.2,Coupon field,screen reader,minor,,",
