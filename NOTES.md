@@ -18,7 +18,7 @@
 10. A sheet always reads back after the logs that it came from. Untouched, it changes no defect. A row
     that's changed to `passed` or `failed` is a result for just the defect, page and setup that it was
     printed for.
-11. No cell of an `--excel` sheet starts with `=`, `+`, `-` or `@`, and no other output is marked.
+11. No cell of an `--excel` sheet starts with `=`, `+`, `-` or `@`, and no other output has a mark added.
 12. Which of one day's failures is written first never changes the deadline that they give.
 
 ## Other rules
@@ -28,8 +28,8 @@
   wording, so `1.4.3` isn't `WCAG 1.4.3`, and a straight apostrophe isn't a curly one.
 - Invisible characters, such as a soft hyphen or a zero-width space, don't count in a name. A cell
   that has nothing else is blank.
-- A mark doesn't count in a name, whether in a log, the site or an option. It's a first apostrophe with
-  `=`, `+`, `-` or `@` next. Other apostrophes count, as in `'Go`, `' +` and `''+`.
+- A mark doesn't count in a name, whether in a log, the site or an option. It's an apostrophe at the
+  start, with `=`, `+`, `-` or `@` next. Other apostrophes count, as in `'Go`, `' +` and `''+`.
 - A site can't list two names of one kind that match. A page, component, setup or severity that it
   doesn't list is refused.
 - A defect is shown with the spelling of its first finding, including any mark.
