@@ -100,6 +100,14 @@ proof fn waivers_stay_fair(history: [Entry], next: Entry, before: Defect) {
   require leads_to(history, before), not before.is_understated(next.event)
 
   claim has_fair_waivers(history + [next])
+
+  // The defect and its history agree on the severity that each setup goes by.
+  prove every setup: Setup {
+    before.severity_in(setup) == (severity_in(history, setup) else terms(history)?.severity)
+  }
+
+  // The earlier waivers are known to be fair, which leaves this entry.
+  prove is_fair(history, next.event)
 }
 
 // If the next entry changes each setup as it should, each is where the longer history leads.
